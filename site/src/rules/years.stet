@@ -1,0 +1,54 @@
+// Whole years, and ranges of them that may be open at either end.
+import json { Json }
+
+pub type Year = Int where 1000 <= it <= 9999, "Write a year in four figures, such as 1887."
+
+// Both ends are included. An end that's none is open: nothing limits it.
+pub data Span { from: Year? = none, to: Year? = none }
+  where are_in_order(from, to), "The first year can't be after the last."
+
+pub Span is Json
+
+pub fn are_in_order(from: Year?, to: Year?) -> Bool {
+  if from is some(first) and to is some(last) { first <= last } else { true }
+}
+
+pub fn Span.has(self, year: Int) -> Bool { (@from else year) <= year <= (@to else year) }
+
+pub fn Span.is_open(self) -> Bool { @from is none and @to is none }
+
+// Whether all of this span is over before the other begins.
+pub fn Span.ends_before(self, other: Span) -> Bool { not are_in_order(other.from, @to) }
+
+pub fn Span.overlaps(self, other: Span) -> Bool {
+  not @ends_before(other) and not other.ends_before(self)
+}
+
+// The years that both spans have.
+pub fn Span.within(self, other: Span) -> Span {
+  require @overlaps(other)
+  claim every year: Int { result.has(year) == (@has(year) and other.has(year)) }
+
+  Span { from: later_start(@from, other.from), to: earlier_end(@to, other.to) }
+}
+
+fn later_start(a: Year?, b: Year?) -> Year? {
+  first = a else return b
+  second = b else return a
+  if first < second { b } else { a }
+}
+
+fn earlier_end(a: Year?, b: Year?) -> Year? {
+  first = a else return b
+  second = b else return a
+  if first < second { a } else { b }
+}
+
+pub fn Span.label(self) -> Text {
+  match (@from, @to) {
+    (some(first), some(last)) => if first == last { "{first}" } else { "{first}–{last}" }
+    (some(first), none) => "{first} or later"
+    (none, some(last)) => "{last} or earlier"
+    (none, none) => "Undated"
+  }
+}
