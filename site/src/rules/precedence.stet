@@ -62,3 +62,21 @@ fn include(edit row: List<Bool>, more: [Bool]) {
     if is_included { row[at] = true }
   }
 }
+
+// How many works lead to this one, counting itself.
+pub fn Precedence.depth(self, work: Size) -> Size {
+  require work < @size()
+
+  @rows.count(row => row[work])
+}
+
+pub proof fn depth_grows(order: Precedence, a: Size, b: Size) {
+  require a < order.size() and b < order.size() and order.leads(a, b)
+  claim order.depth(a) <= order.depth(b)
+  claim order.leads(b, a) or order.depth(a) < order.depth(b)
+
+  prove every n in 0..=order.size() {
+    order.rows[..n].count(row => row[a]) + (if b < n and not order.leads(b, a) { 1 } else { 0 })
+      <= order.rows[..n].count(row => row[b])
+  }
+}
