@@ -46,6 +46,13 @@ pub fn Chronology.new(count: Size) -> Chronology {
 
 pub fn Chronology.size(self) -> Size { @spans.size }
 
+// How many works the links put no later than this one. It rises along every chain of links.
+pub fn Chronology.depth(self, work: Size) -> Size {
+  require work < @size()
+
+  @order.depth(work)
+}
+
 // Whether the fact could be true too. `admits_just_the_possible` proves that.
 pub fn Chronology.admits(self, fact: Fact) -> Bool {
   require fact.is_among(@size())
