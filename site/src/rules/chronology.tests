@@ -1,4 +1,4 @@
-fn in_year(work: Size, year: Year) -> Fact { :dated(work, Span { from: year, to: year }) }
+import ./helpers { in_year }
 
 fn labels(count: Size, facts: [Fact]) -> List<Text>? {
   (try deduce(count, facts)).spans.map(span => span.label())

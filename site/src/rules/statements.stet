@@ -1,0 +1,75 @@
+// Facts that remember which observation they came from, and the search for those that clash.
+import ./chronology { Chronology, admits_just_the_possible, has_a_history }
+import ./facts { Fact, History, Time }
+
+pub data Statement { id: Int, fact: Fact }
+
+pub spec fn all_true(statements: [Statement], history: [Time]) -> Bool {
+  every statement in statements { statement.fact.is_true_of(history) }
+}
+
+// Whether the statements could all be true, along with what's known.
+pub spec fn can_hold(known: Chronology, statements: [Statement]) -> Bool {
+  any history: History { known.allows(history) and all_true(statements, history) }
+}
+
+// Whether they could all be true, apart from the one at `skipped`.
+pub spec fn can_hold_without(known: Chronology, statements: [Statement], skipped: Int) -> Bool {
+  any history: History {
+    known.allows(history)
+      and every at, statement in statements { at == skipped or statement.fact.is_true_of(history) }
+  }
+}
+
+// They can't all be true, and none is a bystander: without any one of them, the rest agree.
+pub spec fn is_minimal_clash(known: Chronology, clash: [Statement]) -> Bool {
+  not can_hold(known, clash) and every at in 0..clash.size { can_hold_without(known, clash, at) }
+}
+
+pub fn are_among(statements: [Statement], count: Size) -> Bool {
+  statements.all(statement => statement.fact.is_among(count))
+}
+
+// Returns some of the statements that can't all be true along with what's known, or none if they
+// all could be.
+pub fn find_clash(known: Chronology, statements: [Statement]) -> List<Statement>? {
+  require are_among(statements, known.size())
+  claim (result is none) == can_hold(known, statements)
+  claim if result is some(clash) {
+    every statement in clash { statements.has(statement) }
+  }
+
+  claim if result is some(clash) { is_minimal_clash(known, clash) }
+
+  at = longest_agreement(known, statements)
+  last = try statements.get(at)
+  proof has_a_history(known)
+  proof admits_just_the_possible(known, last.fact)
+  if not known.admits(last.fact) { return [last] }
+
+  others = find_clash((copy known).given(last.fact), statements[..at]) else never
+  others + [last]
+}
+
+// How many of the statements can be taken in turn, before one of them is impossible.
+fn longest_agreement(start: Chronology, statements: [Statement]) -> Size {
+  require are_among(statements, start.size())
+  claim result <= statements.size and can_hold(start, statements[..result])
+  claim if result < statements.size { not can_hold(start, statements[..result + 1]) }
+
+  var known = start
+  for at, statement in statements {
+    invariant known.size() == start.size()
+    invariant every history: History {
+      known.allows(history) == (start.allows(history) and all_true(statements[..at], history))
+    }
+
+    proof has_a_history(known)
+    proof admits_just_the_possible(known, statement.fact)
+    if not known.admits(statement.fact) { return at }
+    known = known.given(statement.fact)
+  }
+
+  proof has_a_history(known)
+  statements.size
+}
