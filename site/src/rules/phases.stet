@@ -1,0 +1,72 @@
+// Sorts the works into building phases, which count from 0 for the oldest.
+import ./chronology { Chronology }
+import ./ordering { compare }
+
+// Puts each work in the first phase that's after all of the works known to be earlier.
+pub fn phases_of(known: Chronology) -> List<Int> {
+  claim result.size == known.size()
+  claim every a in 0..known.size() {
+    every b in 0..known.size() {
+      match compare(known, a, b) {
+        :earlier => result[a] < result[b]
+        :together => result[a] == result[b]
+        :later => result[a] > result[b]
+        :unordered => true
+      }
+    }
+  }
+
+  // No work is put later than it has to be, and so no phase is empty.
+  claim every work in 0..known.size() { rests_on_another(known, result, work, result[work]) }
+
+  // In this order each work comes after all that are earlier, so one pass settles them. The loop
+  // below confirms it, which spares the proof from relying on the order.
+  var phases = List.filled(known.size(), 0)
+  works = List.filled_by(known.size(), work => work)
+  for work in works.sorted_by(it => (known.spans[it].from else 0, known.depth(it))) {
+    phases[work] = first_free_phase(known, phases, work)
+  }
+
+  loop {
+    invariant phases.size == known.size()
+
+    next = List.filled_by(known.size(), work => first_free_phase(known, phases, work))
+    if next == phases { return phases }
+    phases = next
+  }
+}
+
+fn first_free_phase(known: Chronology, phases: [Int], work: Size) -> Int {
+  require phases.size == known.size() and work < known.size()
+  claim result >= 0 and rests_on_another(known, phases, work, result)
+  claim every other, phase in phases {
+    if compare(known, other, work) == :earlier { phase < result }
+  }
+
+  var first = 0
+  for other, phase in phases {
+    if phase >= first and compare(known, other, work) == :earlier { first = phase + 1 }
+  }
+
+  first
+}
+
+spec fn rests_on_another(known: Chronology, phases: [Int], work: Size, phase: Int) -> Bool {
+  require phases.size == known.size() and work < known.size()
+
+  phase == 0 or any other, below in phases {
+    below == phase - 1 and compare(known, other, work) == :earlier
+  }
+}
+
+// The last phase that a work could be moved up to while all the later works stay where they are.
+pub fn last_free_phase(known: Chronology, phases: [Int], work: Size) -> Int {
+  require phases.size == known.size() and work < known.size()
+
+  var last = phases.max() else never
+  for other, phase in phases {
+    if phase <= last and compare(known, other, work) == :later { last = phase - 1 }
+  }
+
+  last
+}
