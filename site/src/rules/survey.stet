@@ -1,0 +1,135 @@
+// What the caretakers have entered. This is all that's saved, and the rest is worked out from it.
+import json { Json }
+import ./years { Span }
+
+pub table Material | label: Str {
+  stone            | "Stonework"
+  patch            | "Patch"
+  mortar           | "Mortar"
+  iron             | "Ironwork"
+  concrete         | "Concrete"
+  opening          | "Crack or opening"
+}
+
+// One piece of building, repair or damage, which is drawn as a box.
+pub data Work { name: Text, material: Material = :patch, note: Text = "" }
+
+pub table Contact | verb: Str {
+  overlies        | "overlies"
+  cuts            | "cuts through"
+  built_with      | "was built with"
+}
+
+// Reads as a sentence, such as "subject overlies object". Both are the numbers of works.
+pub data Link { subject: Int, contact: Contact, object: Int }
+
+pub data Dating { work: Int, years: Span }
+
+pub type Finding = link(Link) | dating(Dating)
+
+// One that's set aside stays on file, but nothing is concluded from it.
+pub data Observation { finding: Finding, source: Text = "", is_set_aside: Bool = false }
+
+pub fn Finding.mentions(self, work: Int) -> Bool {
+  match self {
+    :link(link) => link.subject == work or link.object == work
+    :dating(dating) => dating.work == work
+  }
+}
+
+// A link has to join two different works, and a dating has to give a year.
+fn Finding.makes_sense(self, works: Map<Int, Work>) -> Bool {
+  match self {
+    :link(link) =>
+      works.has(link.subject) and works.has(link.object) and link.subject != link.object
+    :dating(dating) => works.has(dating.work) and not dating.years.is_open()
+  }
+}
+
+pub type Survey {
+  pub title: Text,
+  pub readonly works: Map<Int, Work>,
+  pub readonly observations: Map<Int, Observation>,
+  last_work: Int,
+  last_observation: Int,
+}
+  claim every _, observation in @observations { observation.finding.makes_sense(@works) }
+  // A new number is never one that's in use.
+  claim every number, _ in @works { number <= @last_work }
+  claim every id, _ in @observations { id <= @last_observation }
+
+pub Survey is Json { is_saved = true }
+
+pub fn Survey.new(title: Str) -> Survey {
+  Survey { title, works: Map(), observations: Map(), last_work: 0, last_observation: 0 }
+}
+
+// Returns the work's number.
+pub fn Survey.add_work(edit self, take work: Work) -> ignorable Int {
+  claim every number, other in old @works { @works.get(number) == other }
+
+  @last_work += 1
+  @works[@last_work] = work
+  @last_work
+}
+
+pub fn Survey.change_work(edit self, number: Int, change: fn(edit Work)) {
+  if edit @works.get(number) is some(work) { change(edit work) }
+}
+
+// The observations that mention the work go with it, and no others do.
+pub fn Survey.remove_work(edit self, number: Int) {
+  claim not @works.has(number)
+  claim every id, observation in old @observations {
+    @observations.has(id) == not observation.finding.mentions(number)
+  }
+
+  @observations.retain((_, observation) => not observation.finding.mentions(number))
+  @works.retain((other, _) => other != number)
+  prove every other: Int {
+    @works.has(other) == (other != number and (old @works).has(other))
+  }
+
+  prove every _, observation in @observations {
+    observation.finding.makes_sense(old @works) and not observation.finding.mentions(number)
+  }
+}
+
+pub type Refusal = makes_no_sense | already_recorded
+
+// An observation is taken even if it contradicts others, since it may be they that are wrong.
+// Returns its id.
+pub fn Survey.observe(edit self, finding: Finding, source: Str = "") -> ignorable Int {
+  claim if fails { identical(self, old self) }
+  claim every id, other in old @observations { @observations.get(id) == other }
+
+  observation = Observation { finding, source }
+  if not finding.makes_sense(@works) { fail Refusal.makes_no_sense }
+  if @observations.any((_, other) => other == observation) { fail Refusal.already_recorded }
+  @last_observation += 1
+  @observations[@last_observation] = observation
+  @last_observation
+}
+
+pub fn Survey.set_aside(edit self, id: Int, is_set_aside: Bool) {
+  if edit @observations.get(id) is some(observation) { observation.is_set_aside = is_set_aside }
+}
+
+pub fn Survey.remove_observation(edit self, id: Int) {
+  @observations.retain((other, _) => other != id)
+}
+
+pub fn Survey.name_of(self, number: Int) -> Str { @works[number].name }
+
+pub fn Survey.sentence(self, finding: Finding) -> Text {
+  match finding {
+    :link(link) => "{@name_of(link.subject)} {link.contact.verb} {@name_of(link.object)}"
+    :dating(dating) => "{@name_of(dating.work)} is dated {dating.years.label()}"
+  }
+}
+
+pub fn link(subject: Int, contact: Contact, object: Int) -> Finding {
+  :link(Link { subject, contact, object })
+}
+
+pub fn dating(work: Int, years: Span) -> Finding { :dating(Dating { work, years }) }

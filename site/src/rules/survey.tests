@@ -1,0 +1,44 @@
+fn pier() -> Survey {
+  var survey = Survey("Pier")
+  for name in ["Wall", "Patch", "Tie"] { survey.add_work(Work { name }) }
+  survey.observe(link(2, :overlies, 1))
+  survey.observe(link(3, :cuts, 2))
+  survey.observe(dating(3, Span { to: 1902 }), source: "Photograph")
+  survey
+}
+
+fn sentences(survey: Survey) -> List<Text> {
+  survey.observations.values().map(it => survey.sentence(it.finding))
+}
+
+expect sentences(pier())
+  == ["Patch overlies Wall", "Tie cuts through Patch", "Tie is dated 1902 or earlier"]
+
+test "a removed work takes its links at both ends, and its number isn't used again" {
+  var survey = pier()
+  survey.remove_work(2)
+  expect sentences(survey) == ["Tie is dated 1902 or earlier"]
+  survey.remove_work(3)
+  number = survey.add_work(Work { name: "Mortar" })
+  expect number == 4
+}
+
+test "nonsense and repeats are refused, but a contradiction or a second source is taken" {
+  var survey = pier()
+  expect survey.observe(link(1, :cuts, 1)) fails :makes_no_sense
+  expect survey.observe(link(1, :cuts, 9)) fails :makes_no_sense
+  expect survey.observe(dating(1, Span {})) fails :makes_no_sense
+  expect survey.observe(link(2, :overlies, 1)) fails :already_recorded
+  survey.observe(link(1, :overlies, 2))
+  survey.observe(link(2, :overlies, 1), source: "Second visit")
+  expect survey.observations.size == 5
+}
+
+test "a survey reads back from JSON, unless it has been made nonsense" {
+  text = json.encode(pier())
+  expect json.try_decode<Survey>(text) == pier()
+  expect json.try_decode<Survey>(text.replace(`"object":1`, `"object":7`)) is none
+  expect json.try_decode<Survey>(text.replace(`"last_work":3`, `"last_work":2`)) is none
+  expect json.try_decode<Survey>(text.replace(`"to":1902`, `"from":1903,"to":1902`)) is none
+  expect json.try_decode<Survey>(`{}`) is none
+}
