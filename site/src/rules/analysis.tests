@@ -1,0 +1,91 @@
+import ../example { example_survey }
+import ./helpers { Entry, survey_of }
+
+// The example's works are numbered from 1, in the order that it lists them.
+test "the example's dates and phases are those worked out by hand" {
+  found = analyze(example_survey())
+  expect List.filled_by(12, at => found.years(at + 1).label()) == [
+    "1861–1863", "1861–1863", "1861–1891", "1861–1908", "1891", "1891", "1861–1949", "1891–1936",
+    "1861–1908", "1948–1949", "1891 or later", "1948 or later",
+  ]
+  expect List.filled_by(found.phase_count(), at => found.works_in(at + 1))
+    == [[1, 2], [3, 4], [5, 6, 7, 9], [8], [10, 11], [12]]
+  expect found.places[7] == Place { first: 3, last: 4 }
+  expect found.phase_years(3).label() == "1861–1949"
+  expect found.phase_years(5).label() == "1891 or later"
+  expect found.contradictions.map(it => it.sorted()) == [[20, 21, 22]]
+  expect found.standings.filter((_, it) => it == :implied).keys() == [6, 10]
+}
+
+test "an observation that's set aside no longer contradicts, orders or places anything" {
+  var survey = example_survey()
+  survey.set_aside(22, true)
+  survey.set_aside(12, true)
+  survey.set_aside(13, true)
+  found = analyze(survey)
+  expect found.contradictions.is_empty() and found.standings[22] == :set_aside
+  expect found.years(11).label() == "1891–1962"
+  expect found.works_in(none) == [9] and found.order(9, 4) == :unordered
+}
+
+test "numbers still find their works once an earlier work is removed" {
+  var survey = example_survey()
+  survey.remove_work(3)
+  found = analyze(survey)
+  expect found.years(8).label() == "1891–1936"
+  expect found.order(2, 5) == :earlier and found.standings[6] == :in_use
+}
+
+// Every conclusion about the works: the years of each, and the order of each pair.
+fn conclusions(survey: Survey) -> List<(Span, List<Order>)> {
+  (found, works) = (analyze(survey), survey.works.keys())
+  works.map(work => (found.years(work), works.map(other => found.order(work, other))))
+}
+
+fn without(take survey: Survey, standing: Standing) -> Survey {
+  for id, it in analyze(survey).standings {
+    if it == standing { survey.remove_observation(id) }
+  }
+
+  survey
+}
+
+test "nothing is concluded from a disputed observation, or lost with an implied one" (
+  entries: List<Entry>,
+) {
+  survey = survey_of(entries)
+  sound = without(survey, :disputed)
+  expect analyze(sound).contradictions.is_empty()
+  expect conclusions(sound) == conclusions(survey)
+  expect conclusions(without(sound, :implied)) == conclusions(survey)
+}
+
+test "every link that's drawn is needed" (entries: List<Entry>) {
+  links = entries.filter(entry => entry is :link(_, _, _))
+  drawn = without(without(survey_of(links), :disputed), :implied)
+  for id, _ in drawn.observations {
+    var fewer = copy drawn
+    fewer.remove_observation(id)
+    expect conclusions(fewer) != conclusions(drawn)
+  }
+}
+
+test "no conclusion takes sides against a disputed observation" (entries: List<Entry>) {
+  survey = survey_of(entries)
+  sound = without(survey, :disputed)
+  for _, observation in survey.observations {
+    var tried = copy sound
+    tried.observe(observation.finding, source: "Tried alone")
+    expect analyze(tried).contradictions.is_empty()
+  }
+}
+
+test "the phases keep every known order, even while evidence is disputed" (entries: List<Entry>) {
+  found = analyze(survey_of(entries))
+  for work, place in found.places {
+    for other, other_place in found.places {
+      if found.order(work, other) == :earlier { expect place.last < other_place.first }
+      if found.order(work, other) == :together { expect place == other_place }
+    }
+  }
+}
