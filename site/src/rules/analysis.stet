@@ -6,9 +6,9 @@ import ./facts { Fact }
 import ./implied { essential_links }
 import ./ordering { Order, compare }
 import ./phases { last_free_phase, phases_of }
-import ./statements { Statement }
+import ./statements { Statement, find_clash, in_reading_order }
 import ./survey { Finding, Survey }
-import ./years { Span }
+import ./years { Span, Year }
 
 // What has become of an observation.
 pub table Standing | label: Str {
@@ -25,6 +25,7 @@ pub data Place { first: Int, last: Int }
 pub type Analysis {
   positions: Map<Int, Size>,
   known: Chronology,
+  trusted: List<Statement>,
   // Each has the ids of some observations that can't all be true.
   pub readonly contradictions: List<List<Int>>,
   pub readonly standings: Map<Int, Standing>,
@@ -42,9 +43,10 @@ pub fn analyze(survey: Survey) -> Analysis {
     else panic("what's trusted is consistent")
 
   Analysis {
-    contradictions: sifted.contradictions.map(clash => clash.map(it => it.id)),
+    contradictions: sifted.contradictions.map(clash => in_reading_order(clash)),
     standings: standings_of(survey, known, sifted.trusted),
     places: places_of(survey, arrangement(known, evidence)),
+    trusted: sifted.trusted,
     positions,
     known,
   }
@@ -114,6 +116,29 @@ pub fn Analysis.years(self, work: Int) -> Span { @known.spans[@positions[work]] 
 // Where `work` stands relative to `other`.
 pub fn Analysis.order(self, work: Int, other: Int) -> Order {
   compare(@known, @positions[work], @positions[other])
+}
+
+// The ids of some observations that are enough to put the two works in their order.
+pub fn Analysis.why_ordered(self, work: Int, other: Int) -> List<Int> {
+  (a, b) = (@positions[work], @positions[other])
+  @evidence_against(if @order(work, other) == :earlier { :earlier(b, a) } else { :earlier(a, b) })
+}
+
+// The same for the first of a work's years.
+pub fn Analysis.why_no_earlier(self, work: Int) -> List<Int> {
+  year_before = Year.of((@years(work).from else return []) - 1) else return []
+  @evidence_against(:dated(@positions[work], Span { to: year_before }))
+}
+
+pub fn Analysis.why_no_later(self, work: Int) -> List<Int> {
+  year_after = Year.of((@years(work).to else return []) + 1) else return []
+  @evidence_against(:dated(@positions[work], Span { from: year_after }))
+}
+
+// The reason for a conclusion is whatever would clash with its opposite.
+fn Analysis.evidence_against(self, opposite: Fact) -> List<Int> {
+  supposed = deduce(@known.size(), [opposite]) else return []
+  in_reading_order(find_clash(supposed, @trusted) else [])
 }
 
 pub fn Analysis.phase_count(self) -> Int { @places.values().map(it => it.first).max() else 0 }

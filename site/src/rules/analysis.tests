@@ -36,6 +36,17 @@ test "numbers still find their works once an earlier work is removed" {
   expect found.order(2, 5) == :earlier and found.standings[6] == :in_use
 }
 
+test "a conclusion's reasons are listed along their chain" {
+  found = analyze(example_survey())
+  expect found.why_no_earlier(3) == [2, 1, 3]
+  expect found.why_no_later(3) == [5, 8]
+  expect found.why_no_later(12) == []
+  expect found.why_ordered(3, 8) == [5, 7, 11] and found.why_ordered(8, 3) == [5, 7, 11]
+  expect found.why_ordered(5, 6) == [7]
+  expect found.why_ordered(5, 10) == [8, 15]
+  expect found.why_ordered(7, 9) == []
+}
+
 // Every conclusion about the works: the years of each, and the order of each pair.
 fn conclusions(survey: Survey) -> List<(Span, List<Order>)> {
   (found, works) = (analyze(survey), survey.works.keys())

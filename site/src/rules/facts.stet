@@ -23,6 +23,13 @@ pub fn Fact.is_among(self, count: Size) -> Bool {
   }
 }
 
+pub fn Fact.works(self) -> List<Size> {
+  match self {
+    :earlier(a, b) | :together(a, b) => [a, b]
+    :dated(work, _) => [work]
+  }
+}
+
 pub fn Fact.is_true_of(self, history: [Time]) -> Bool {
   if not @is_among(history.size) { return false }
   match self {

@@ -73,3 +73,21 @@ fn longest_agreement(start: Chronology, statements: [Statement]) -> Size {
   proof has_a_history(known)
   statements.size
 }
+
+// Returns the ids of a chain or a loop of statements, arranged so that each leads on to the next.
+pub fn in_reading_order(statements: [Statement]) -> List<Int> {
+  // The ends of a chain have the fewest neighbors, so one of them goes first.
+  var left = statements.sorted_by(it => (statements.count(other => it.touches(other)), it.id))
+  var ids = List<Int>(), next: Size = 0
+  while not left.is_empty() {
+    statement = left.remove(next)
+    ids.push(statement.id)
+    next = left.find_where(other => statement.touches(other)) else 0
+  }
+
+  ids
+}
+
+fn Statement.touches(self, other: Statement) -> Bool {
+  @fact.works().any(work => other.fact.works().has(work))
+}
