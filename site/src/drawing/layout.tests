@@ -1,0 +1,46 @@
+import ../example { example_survey }
+import ../rules/analysis { analyze }
+import ../rules/helpers { Entry, survey_of }
+
+fn is_on_edge(point: Point, middle: Point) -> Bool {
+  (across, down) = ((point.x - middle.x).abs() * 2.0, (point.y - middle.y).abs() * 2.0)
+  across <= box_width and down <= box_height and (across == box_width or down == box_height)
+}
+
+test "boxes are on the sheet and apart, with earlier ones lower" (
+  entries: List<Entry>,
+  shows_implied: Bool,
+) {
+  survey = survey_of(entries)
+  found = analyze(survey)
+  layout = lay_out(survey, found, shows_implied)
+  expect layout.boxes.size == survey.works.size
+  for work, at in layout.boxes {
+    expect left_margin <= at.x - box_width / 2.0 and at.x + box_width / 2.0 <= layout.width
+    expect 0.0 < at.y < layout.height and layout.work_at(at) == work
+    for other, other_at in layout.boxes {
+      if other != work and at.y == other_at.y { expect (at.x - other_at.x).abs() > box_width }
+      if found.order(work, other) == :earlier { expect at.y > other_at.y }
+    }
+  }
+}
+
+test "each link runs from its subject's box to its object's" (entries: List<Entry>) {
+  survey = survey_of(entries)
+  layout = lay_out(survey, analyze(survey), true)
+  for id, observation in survey.observations {
+    :link(link) = observation.finding else continue
+    wire = layout.wires.first_where(it => it.id == id) else panic("link {id} isn't drawn")
+    expect is_on_edge(wire.start, layout.boxes[link.subject])
+    expect is_on_edge(wire.end, layout.boxes[link.object])
+    expect wire.path.starts_with("M{wire.start.x} {wire.start.y} ")
+    expect wire.path.ends_with("{wire.end.x} {wire.end.y}")
+  }
+}
+
+test "implied links and those set aside are left out, and disputed ones are drawn" {
+  var survey = example_survey()
+  survey.set_aside(12, true)
+  drawn = lay_out(survey, analyze(survey), false).wires.map(wire => wire.id)
+  expect drawn == [1, 3, 4, 5, 7, 9, 11, 14, 16, 18, 19, 20]
+}
