@@ -11,8 +11,9 @@ pub data Point { x: F64, y: F64 }
 // Goes from the middle of a link's subject to the middle of its object, with a point in each row.
 pub data Route { id: Int, points: List<Point> }
 
-// `id` is the observation's, and `path` is an SVG path from `start` to `end`.
-pub data Wire { key id: Int, start: Point, end: Point, path: Text }
+// `id` is the observation's, and `path` is an SVG path from `start` to `end`. It arrives going
+// in the direction `heading`, in degrees clockwise from rightward.
+pub data Wire { key id: Int, start: Point, end: Point, path: Text, heading: F64 }
 
 pub fn trace_all(routes: [Route]) -> List<Wire> {
   routes.map(route => if route.is_level() {
@@ -40,7 +41,7 @@ fn upright_wire(route: Route, routes: [Route]) -> Wire {
 
   // It ends with a straight piece, so that its tip stands square to the box.
   path.add("{bend(pen, Point { x: end.x, y: end.y - half / 3.0 })} L{end.x} {end.y}")
-  Wire { id: route.id, start, end, path }
+  Wire { id: route.id, start, end, path, heading: if start.y < end.y { 90.0 } else { 270.0 } }
 }
 
 fn bend(from: Point, to: Point) -> Text {
@@ -85,7 +86,8 @@ fn level_wire(route: Route, routes: [Route]) -> Wire {
   if earlier == 0 and (to.x - from.x).abs() < 2.0 * box_width {
     start = Point { x: from.x + way * box_width / 2.0, y: from.y }
     end = Point { x: to.x - way * box_width / 2.0, y: to.y }
-    return Wire { id: route.id, start, end, path: "M{start.x} {start.y} L{end.x} {end.y}" }
+    path = "M{start.x} {start.y} L{end.x} {end.y}"
+    return Wire { id: route.id, start, end, path, heading: if from.x < to.x { 0.0 } else { 180.0 } }
   }
 
   inset = way * max(0.0, box_width / 2.0 - 14.0 * F64(earlier + 1))
@@ -93,5 +95,5 @@ fn level_wire(route: Route, routes: [Route]) -> Wire {
   end = Point { x: to.x - inset, y: start.y }
   top = start.y - arch_height
   path = "M{start.x} {start.y} C{start.x} {top} {end.x} {top} {end.x} {end.y}"
-  Wire { id: route.id, start, end, path }
+  Wire { id: route.id, start, end, path, heading: 90.0 }
 }

@@ -1,0 +1,64 @@
+// The sequence: a box for each work, in courses from the oldest at the bottom to the newest.
+import extra/zoomable { Zoomable }
+import ../drawing/layout { Layout, lay_out, row_height }
+import ../notebook
+import ./box { WorkBox }
+import ./wire { Key, Line }
+
+var shows_implied = false
+
+live sheet = lay_out(notebook.survey, notebook.found, @shows_implied)
+
+pub view Diagram() {
+  <div class="diagram">
+    <div class="frame">
+      <Zoomable label="Sequence diagram" fills={true} most={24.0}><Drawing/></Zoomable>
+    </div>
+    <footer>
+      <Key/>
+      <label>
+        <input type="checkbox" role="switch" checked={edit @shows_implied}/>
+        "Show {notebook.found.count(:implied).with_noun("implied link", "implied links")}"
+      </label>
+    </footer>
+  </div>
+}
+
+view Drawing() {
+  <svg id="sequence" viewBox="0 0 {@sheet.width} {@sheet.height}">
+    <Courses/>
+    for wire in @sheet.wires {
+      if notebook.survey.observations[wire.id].finding is :link(link) {
+        <Line
+          wire={wire}
+          contact={link.contact}
+          standing={notebook.found.standings[wire.id]}
+          data-link="{link.subject}-{link.object}"
+        />
+      }
+    }
+    for number in notebook.survey.works.keys() {
+      <WorkBox number={number} at={@sheet.boxes[number]}/>
+    }
+  </svg>
+}
+
+view Courses() {
+  count = notebook.found.phase_count()
+
+  for phase in 1..=count {
+    <Course row={phase} name="Phase {phase}" detail={notebook.found.phase_years(phase).label()}/>
+  }
+  if not notebook.found.works_in(none).is_empty() {
+    <Course row={count + 1} name="Not placed" detail="No evidence yet"/>
+  }
+}
+
+view Course(row: Int, name: Str, detail: Str) {
+  <g class="course" class.shaded={row % 2 == 1} transform="translate(0 {@sheet.top_of(row)})">
+    // It runs past the sheet's edges, to fill a frame that's wider.
+    <rect x={-2.0 * @sheet.height} width={@sheet.width + 4.0 * @sheet.height} height={row_height}/>
+    <text class="course-name" x="18" y="54">{name}</text>
+    <text class="course-years" x="18" y="72">{detail}</text>
+  </g>
+}

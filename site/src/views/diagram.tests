@@ -1,0 +1,36 @@
+import test_tabs { css, open_tab }
+
+with test_tabs
+
+test "each box and each phase shows its years" {
+  tab = open_tab("/")
+  expect tab.texts(css(".box .name"))[2..5] == ["Settlement crack", "Lime repointing", "Iron ties"]
+  expect tab.texts(css(".box .years")) == [
+    "1861–1863", "1861–1863", "1861–1891", "1861–1908", "1891", "1891", "1861–1949", "1891–1936",
+    "1861–1908", "1948–1949", "1891 or later", "1948 or later",
+  ]
+  expect tab.texts(css(".course-years"))
+    == ["1861–1863", "1861–1908", "1861–1949", "1891–1936", "1891 or later", "1948 or later"]
+}
+
+test "each box is drawn in the course of its phase" {
+  tab = open_tab("/")
+  for at, phase in [1, 1, 2, 2, 3, 3, 3, 4, 3, 5, 5, 6] {
+    box = tab.bounding_box(css(".box[data-work='{at + 1}'] .face"))
+    name = tab.bounding_box(css(".course-name", text: "Phase {phase}"))
+    expect box.y < name.y < box.y + box.height
+  }
+}
+
+test "showing the implied links adds just those, and changes no date" {
+  tab = open_tab("/")
+  years = tab.texts(css(".box .years"))
+  expect tab.count(css("#sequence .wire")) == 13 and tab.count(css("#sequence .implied")) == 0
+  expect tab.count(css("#sequence .cuts")) == 4 and tab.count(css("#sequence .built_with")) == 2
+  expect tab.attribute(css("#sequence .wire.disputed"), "data-link") == "12-11"
+
+  tab.click("Show 2 implied links")
+  expect tab.count(css("#sequence .wire")) == 15
+  expect tab.count(css(".implied[data-link='5-2'], .implied[data-link='7-1']")) == 2
+  expect tab.texts(css(".box .years")) == years
+}
