@@ -23,3 +23,8 @@ h1, h2 { font-family: var(--font-heading); }
 .material-iron { --material: #8798a6; }
 .material-concrete { --material: #c3c1ba; }
 .material-opening { --material: #b9a0b4; }
+
+.order-earlier { --order: light-dark(#96580a, #e8b563); }
+.order-later { --order: light-dark(#22628f, #86bfe8); }
+.order-together { --order: light-dark(#3d7035, #9bcf8d); }
+.order-unordered { --order: var(--faint-ink); }

@@ -1,5 +1,27 @@
+import extra/panes { Pane, Panes }
+import widgets/tooltips { Tooltips }
 import ./notebook
 import ./views/diagram { Diagram }
+import ./views/side { Side }
+
+const side_by_side = [
+  Pane { label: "Survey", least: 360 },
+  Pane { label: "Details", size: 380, least: 300 },
+]
+
+const stacked = [
+  Pane { label: "Survey", least: 120 },
+  Pane { label: "Details", size: 260, least: 80 },
+]
+
+var is_narrow = false
+
+task follow_window {
+  loop {
+    @is_narrow = Window.size().0 < 760
+    await Window.wait_for(["resize"])
+  }
+}
 
 view Page() {
   <div class="app">
@@ -9,6 +31,17 @@ view Page() {
         <h1>{notebook.survey.title}</h1>
       </hgroup>
     </header>
-    <main><Diagram/></main>
+    <main>
+      <Panes
+        key={@is_narrow}
+        panes={if @is_narrow { stacked } else { side_by_side }}
+        is_stacked={@is_narrow}
+      >
+        view pane(index) {
+          if index == 0 { <Diagram/> } else { <Side/> }
+        }
+      </Panes>
+    </main>
+    <Tooltips/>
   </div>
 }

@@ -12,12 +12,12 @@ fn add(edit survey: Survey, name: Str, material: Material, note: Str) -> Int {
 
 fn build() -> Survey {
   var it = Survey("Glen Darroch Viaduct")
-  piers = add(edit it, "Sandstone piers", :stone, "Red ashlar, with masons' marks.")
-  arches = add(edit it, "Arch rings", :stone, "Five semicircular spans.")
+  piers = add(edit it, "Pier ashlar", :stone, "Red sandstone, with masons' marks.")
+  arches = add(edit it, "Arch masonry", :stone, "Five semicircular spans.")
   crack = add(edit it, "Settlement crack", :opening, "Runs up the spandrel over pier 2.")
   lime = add(edit it, "Lime repointing", :mortar, "Soft and buff, with shell in the sand.")
-  ties = add(edit it, "Iron ties", :iron, "Three rods through the spandrel walls.")
-  plates = add(edit it, "Pattress plates", :iron, "Cast iron, with no maker's name.")
+  tie = add(edit it, "Iron tie", :iron, "A rod through both spandrel walls.")
+  plate = add(edit it, "Pattress plate", :iron, "Cast iron, with no maker's name.")
   whin = add(edit it, "Whinstone patch", :patch, "Dark rubble, low on pier 3.")
   brick = add(edit it, "Blue brick patch", :patch, "Engineering brick, in English bond.")
   parapet = add(edit it, "Rebuilt parapet", :stone, "Paler stone, sawn by machine.")
@@ -29,13 +29,13 @@ fn build() -> Survey {
   it.observe(dating(piers, Span { from: 1861, to: 1863 }), source: "Contractor's accounts")
   it.observe(link(crack, :cuts, arches))
   it.observe(link(lime, :overlies, piers))
-  it.observe(link(ties, :cuts, crack), source: "The rods are drilled across it")
-  it.observe(link(ties, :cuts, arches))
-  it.observe(link(plates, :built_with, ties))
-  it.observe(dating(ties, Span { from: 1891, to: 1891 }), source: "Engineer's letter book")
+  it.observe(link(tie, :cuts, crack), source: "The rod is drilled across it")
+  it.observe(link(tie, :cuts, arches))
+  it.observe(link(plate, :built_with, tie))
+  it.observe(dating(tie, Span { from: 1891, to: 1891 }), source: "Engineer's letter book")
   it.observe(link(whin, :cuts, lime))
   it.observe(link(whin, :cuts, piers))
-  it.observe(link(brick, :overlies, plates), source: "The brick laps the rim of one plate")
+  it.observe(link(brick, :overlies, plate), source: "The brick laps the rim of the plate")
   it.observe(link(parapet, :overlies, lime))
   it.observe(dating(parapet, Span { to: 1908 }), source: "Shown on a postcard sent in 1908")
   it.observe(link(collar, :overlies, whin))

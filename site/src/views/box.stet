@@ -2,24 +2,47 @@
 import ../drawing/wires { Point, box_height, box_width }
 import ../drawing/wrap { two_lines }
 import ../notebook
+import ../rules/ordering { Order }
+import ../selection
 import ./swatch { Hatching }
 
 pub view WorkBox(number: Int, at: Point, ...g) {
   work = notebook.survey.works.get(number) else return
   years = notebook.found.years(number).label()
-  lines = two_lines(work.name, 18)
+  lines = two_lines(work.name, 17)
 
   <g
     class="box"
+    role="button"
+    tabindex="0"
+    aria-label="{work.name}, {years}"
+    aria-pressed={selection.work == number}
     data-work="{number}"
     style.translate="{at.x - box_width / 2.0}px {at.y - box_height / 2.0}px"
+    on.keydown.enter={selection.choose(number)}
+    on.keydown.space.prevent={selection.choose(number)}
     ...
   >
     <rect class="face" width={box_width} height={box_height} rx="5"/>
+    if selection.work is some(chosen) and chosen != number {
+      <OrderMark
+        order={notebook.found.order(number, chosen)}
+        is_compared={selection.other == number}
+      />
+    }
     <g transform="translate(9 15) scale(1.25)"><Hatching material={work.material}/></g>
     for index, line in lines key index {
       <text class="name" x="47" y={35 - 8 * lines.size + 15 * index}>{line}</text>
     }
     <text class="years" x="47" y={37 + 7 * lines.size}>{years}</text>
+  </g>
+}
+
+// Says where a box stands relative to the chosen one.
+view OrderMark(order: Order, is_compared: Bool) {
+  <g class="mark order-{order.name}" class.compared={is_compared}>
+    <rect class="tint" width={box_width} height={box_height} rx="5"/>
+    <rect class="tag" x={box_width - 66.0} y="-8" width="62" height="15" rx="7.5"/>
+    <text x={box_width - 35.0} y="3">{order.name}</text>
   </g>
 }

@@ -2,6 +2,7 @@
 import extra/zoomable { Zoomable }
 import ../drawing/layout { Layout, lay_out, row_height }
 import ../notebook
+import ../selection
 import ./box { WorkBox }
 import ./wire { Key, Line }
 
@@ -33,12 +34,19 @@ view Drawing() {
           wire={wire}
           contact={link.contact}
           standing={notebook.found.standings[wire.id]}
+          class.reason={selection.reasons.has(wire.id)}
           data-link="{link.subject}-{link.object}"
         />
       }
     }
     for number in notebook.survey.works.keys() {
-      <WorkBox number={number} at={@sheet.boxes[number]}/>
+      <WorkBox
+        number={number}
+        at={@sheet.boxes[number]}
+        on.click={
+          if event.shift { selection.compare_with(number) } else { selection.choose(number) }
+        }
+      />
     }
   </svg>
 }

@@ -4,7 +4,7 @@ with test_tabs
 
 test "each box and each phase shows its years" {
   tab = open_tab("/")
-  expect tab.texts(css(".box .name"))[2..5] == ["Settlement crack", "Lime repointing", "Iron ties"]
+  expect tab.texts(css(".box .name"))[2..5] == ["Settlement crack", "Lime repointing", "Iron tie"]
   expect tab.texts(css(".box .years")) == [
     "1861–1863", "1861–1863", "1861–1891", "1861–1908", "1891", "1891", "1861–1949", "1891–1936",
     "1861–1908", "1948–1949", "1891 or later", "1948 or later",

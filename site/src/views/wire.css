@@ -8,6 +8,8 @@
 .wire.implied { stroke-dasharray: 2 4; }
 .disputed { color: var(--doubt); }
 .wire.disputed { stroke-dasharray: 7 3; }
+.reason { color: var(--ink); }
+.reason:not(.built_with) .line { stroke-width: 3.5; }
 
 .key { display: flex; flex-wrap: wrap; gap: 0.25rem 1.1rem; margin: 0; padding: 0; list-style: none; }
 .key li { display: flex; align-items: center; gap: 0.4rem; margin: 0; }

@@ -1,0 +1,29 @@
+// The panel beside the diagram, which has the chosen work, or else an introduction.
+import ../selection
+import ./inspector { Inspector }
+
+pub view Side() {
+  <aside key={selection.work else 0} aria-label="Details" tabindex="-1">
+    if selection.work is some(number) { <Inspector number={number}/> } else { <Introduction/> }
+  </aside>
+}
+
+view Introduction() {
+  <section class="stack">
+    <h2>"Reading the stonework"</h2>
+    <p>
+      "Whatever covers or cuts something came after it. From that, and a few records, the page works out the order of the repairs and the years open to each."
+    </p>
+    <ol>
+      <li><strong>"Add a box"</strong> " for each patch, mortar or tie."</li>
+      <li>
+        <strong>"Drag one box onto another"</strong>
+        " to say that it overlies it, cuts through it or was built with it."
+      </li>
+      <li><strong>"Choose a box"</strong> " to date it, and to see what came before and after."</li>
+    </ol>
+    <p class="muted">
+      "The oldest work is at the bottom, and each box sits as low as the evidence lets it. So a higher box isn't always a later one. Choose either to find out."
+    </p>
+  </section>
+}
