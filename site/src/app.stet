@@ -1,8 +1,13 @@
 import extra/panes { Pane, Panes }
+import widgets/shortcuts
+import widgets/toasts { ToastList }
 import widgets/tooltips { Tooltips }
+import ./commands
+import ./forms/forms { OpenForm }
 import ./notebook
 import ./views/diagram { Diagram }
 import ./views/side { Side }
+import ./views/toolbar { Toolbar }
 
 const side_by_side = [
   Pane { label: "Survey", least: 360 },
@@ -24,12 +29,20 @@ task follow_window {
 }
 
 view Page() {
-  <div class="app">
+  var listener = shortcuts.Listener()
+
+  <div
+    class="app"
+    on.keydown={
+      if @listener.press(event, commands.all) is some(chosen) { commands.perform(chosen) }
+    }
+  >
     <header>
       <hgroup>
         <p>"Masonry Repair Sequence"</p>
         <h1>{notebook.survey.title}</h1>
       </hgroup>
+      <Toolbar/>
     </header>
     <main>
       <Panes
@@ -42,6 +55,8 @@ view Page() {
         }
       </Panes>
     </main>
+    <OpenForm/>
+    <ToastList/>
     <Tooltips/>
   </div>
 }

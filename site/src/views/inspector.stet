@@ -1,9 +1,11 @@
 // All that's known about one work.
-import icons { Icon }
+import icons
+import ../commands { perform }
+import ../forms/forms
 import ../notebook
 import ../rules/analysis { Place }
-import ../selection
 import ./comparison { Comparison }
+import ./icon_button { IconButton }
 import ./observations { Reasons }
 import ./swatch { Swatch }
 
@@ -13,14 +15,9 @@ pub view Inspector(number: Int) {
   <section class="stack">
     <header>
       <h2><Swatch material={work.material}/>{work.name}</h2>
-      <button
-        class="ghost icon"
-        aria-label="Close"
-        data-tip="Close"
-        on.click={selection.choose(none)}
-      >
-        <Icon name={icons.x}/>
-      </button>
+      <IconButton icon={icons.pencil} tip="Edit this box" on.click={forms.open(:work(number))}/>
+      <IconButton icon={icons.trash_2} tip="Remove this box" on.click={perform(:remove_work)}/>
+      <IconButton icon={icons.x} tip="Close" on.click={perform(:deselect)}/>
     </header>
     <p class="muted about">"{work.material.label}. {work.note}"</p>
     <Years number={number}/>

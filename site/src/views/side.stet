@@ -1,9 +1,15 @@
 // The panel beside the diagram, which has the chosen work, or else an introduction.
+import ../notebook
 import ../selection
 import ./inspector { Inspector }
 
 pub view Side() {
   <aside key={selection.work else 0} aria-label="Details" tabindex="-1">
+    if notebook.is_unreadable {
+      <p class="alert warning">
+        "The survey saved in this browser couldn't be read, so this is the example."
+      </p>
+    }
     if selection.work is some(number) { <Inspector number={number}/> } else { <Introduction/> }
   </aside>
 }

@@ -1,0 +1,35 @@
+// What the toolbar and the keyboard can do.
+import widgets/shortcuts { Command }
+import widgets/toasts
+import ./forms/forms
+import ./notebook
+import ./selection
+
+pub type Action = add_work | remove_work | deselect | undo | redo
+
+pub const all = [
+  Command { id: Action.add_work, label: "Add a box", keys: "n" },
+  Command { id: Action.remove_work, label: "Remove the chosen box", keys: "delete" },
+  Command { id: Action.deselect, label: "Choose nothing", keys: "escape" },
+  Command { id: Action.undo, label: "Undo", keys: "mod+z" },
+  Command { id: Action.redo, label: "Redo", keys: "mod+shift+z" },
+]
+
+pub fn perform(chosen: Action) {
+  match chosen {
+    :add_work => forms.open(:new_work)
+    :remove_work => remove_work()
+    :deselect => selection.choose(none)
+    :undo => notebook.step_back()
+    :redo => notebook.step_forward()
+  }
+}
+
+fn remove_work() {
+  number = selection.work else return
+  count = notebook.survey.observations.count((_, it) => it.finding.mentions(number))
+  toasts.show(
+    "Removed {notebook.survey.name_of(number)} and {count.with_noun("observation", "observations")}. You can undo that."
+  )
+  notebook.change(survey => survey.remove_work(number))
+}

@@ -1,0 +1,77 @@
+import unicode
+import ../notebook
+import ../rules/survey { Material, Work }
+import ../selection
+import ./forms { Frame }
+
+// With no number, it adds a work.
+pub view WorkForm(number: Int?) {
+  var draft = first_draft(number)
+  var problem = ""
+
+  fn save() {
+    work = Work { ..@draft, name: unicode.trim(@draft.name), note: unicode.trim(@draft.note) }
+    @problem = problem_with(work.name, number) else ""
+    if not @problem.is_empty() { return }
+
+    if number is some(changed) {
+      notebook.change(survey => survey.change_work(changed, it => it = copy work))
+    } else {
+      selection.choose(notebook.change(survey => survey.add_work(work)))
+    }
+
+    forms.close()
+  }
+
+  <Frame
+    title={if number is none { "Add a box" } else { "Edit this box" }}
+    problem={@problem}
+    on.save={save()}
+  >
+    <label>
+      "Name"
+      <input
+        value={edit @draft.name}
+        placeholder="Rubble patch, pier 4"
+        autocomplete="off"
+        autofocus
+      />
+    </label>
+    <label>
+      "Kind"
+      <select value={edit @draft.material}>
+        for material in Material.all { <option value={material.name}>{material.label}</option> }
+      </select>
+    </label>
+    <label>
+      "Notes"
+      <textarea
+        value={edit @draft.note}
+        placeholder="Where it is, and what it looks like"
+      ></textarea>
+    </label>
+  </Frame>
+}
+
+fn first_draft(number: Int?) -> Work {
+  if number is some(known) and notebook.survey.works.get(known) is some(work) { return work }
+  Work { name: "" }
+}
+
+// Observations are shown as sentences, which would be ambiguous if two works had one name.
+fn problem_with(name: Str, number: Int?) -> Text? {
+  works = notebook.survey.works
+  if number is some(changed) and not works.has(changed) {
+    return "This box has been removed in another tab."
+  }
+
+  if name.is_empty() { return "Give it a name." }
+
+  wanted = unicode.name_key(name)
+  is_taken = works.any((other, work) => number != other and unicode.name_key(work.name) == wanted)
+  if is_taken {
+    "Another box has that name. Add where this one is, to tell them apart."
+  } else {
+    none
+  }
+}
