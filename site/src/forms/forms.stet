@@ -1,8 +1,19 @@
 // Which form is open, and the frame that they share.
 import widgets/dialog
+import ../recording
+import ../rules/survey { Finding }
+import ../rules/years { Span }
+import ../notebook
+import ./dating_form { DatingForm }
+import ./link_form { LinkForm }
 import ./work_form { WorkForm }
 
-pub type Form = new_work | work(number: Int)
+pub type Form =
+  | new_work
+  | work(number: Int)
+  | new_link(subject: Int)
+  | new_dating(work: Int)
+  | correction(id: Int, finding: Finding)
 
 var current: Form? = none
 
@@ -16,6 +27,24 @@ pub view OpenForm() {
   match form {
     :new_work => <WorkForm number={none}/>
     :work(number) => <WorkForm number={number}/>
+    :new_link(subject) => <LinkForm
+      id={none}
+      first_subject={subject}
+      first_contact={:overlies}
+      first_object={none}
+    />
+    :new_dating(work) => <DatingForm id={none} work={work} first_years={Span {}}/>
+    :correction(id, :link(link)) => <LinkForm
+      id={id}
+      first_subject={link.subject}
+      first_contact={link.contact}
+      first_object={link.object}
+    />
+    :correction(id, :dating(dating)) => <DatingForm
+      id={id}
+      work={dating.work}
+      first_years={dating.years}
+    />
   }
 }
 
@@ -32,4 +61,33 @@ pub view Frame(title: Str, problem: Str, on.save, children: view()) {
       </footer>
     </form>
   </dialog.AlertDialog>
+}
+
+// What an observation's fields add up to so far.
+pub type Entry = ready(Finding) | mistake(Text)
+
+pub view ObservationFrame(noun: Str, id: Int?, entry: Entry, hint: Str, children: view()) {
+  var source = source_of(id)
+  var problem = ""
+
+  fn save() {
+    @problem = match entry {
+      :ready(finding) =>
+        recording.record(finding, source: @source.trim(), id: id) else return close()
+      :mistake(mistake) => mistake
+    }
+  }
+
+  <Frame
+    title={if id is none { "Add a {noun}" } else { "Correct this {noun}" }}
+    problem={@problem}
+    on.save={save()}
+  >
+    children()
+    <label>"Source" <input value={edit @source} placeholder={hint} autocomplete="off"/></label>
+  </Frame>
+}
+
+fn source_of(id: Int?) -> Text {
+  notebook.survey.observations.get(id else return "")?.source else ""
 }

@@ -60,16 +60,13 @@ fn first_draft(number: Int?) -> Work {
 
 // Observations are shown as sentences, which would be ambiguous if two works had one name.
 fn problem_with(name: Str, number: Int?) -> Text? {
-  works = notebook.survey.works
-  if number is some(changed) and not works.has(changed) {
+  if number is some(changed) and not notebook.survey.works.has(changed) {
     return "This box has been removed in another tab."
   }
 
   if name.is_empty() { return "Give it a name." }
 
-  wanted = unicode.name_key(name)
-  is_taken = works.any((other, work) => number != other and unicode.name_key(work.name) == wanted)
-  if is_taken {
+  if notebook.survey.find(name) is some(other) and number != other {
     "Another box has that name. Add where this one is, to tell them apart."
   } else {
     none

@@ -1,5 +1,6 @@
 // What the caretakers have entered. This is all that's saved, and the rest is worked out from it.
 import json { Json }
+import unicode
 import ./years { Span }
 
 pub table Material | label: Str {
@@ -104,11 +105,27 @@ pub fn Survey.observe(edit self, finding: Finding, source: Str = "") -> ignorabl
   claim every id, other in old @observations { @observations.get(id) == other }
 
   observation = Observation { finding, source }
-  if not finding.makes_sense(@works) { fail Refusal.makes_no_sense }
-  if @observations.any((_, other) => other == observation) { fail Refusal.already_recorded }
+  @check(@last_observation + 1, observation)
   @last_observation += 1
   @observations[@last_observation] = observation
   @last_observation
+}
+
+// A corrected observation keeps its id, and stays set aside if it was.
+pub fn Survey.correct(edit self, id: Int, finding: Finding, source: Str) {
+  claim if fails { identical(self, old self) }
+
+  before = @observations.get(id) else fail Refusal.makes_no_sense
+  observation = Observation { ..before, finding, source }
+  @check(id, observation)
+  @observations[id] = observation
+}
+
+fn Survey.check(self, id: Int, observation: Observation) {
+  if not observation.finding.makes_sense(@works) { fail Refusal.makes_no_sense }
+  if @observations.any((other_id, other) => other_id != id and other == observation) {
+    fail Refusal.already_recorded
+  }
 }
 
 pub fn Survey.set_aside(edit self, id: Int, is_set_aside: Bool) {
@@ -120,6 +137,12 @@ pub fn Survey.remove_observation(edit self, id: Int) {
 }
 
 pub fn Survey.name_of(self, number: Int) -> Str { @works[number].name }
+
+// Returns the number of the work that has this name, in whatever case.
+pub fn Survey.find(self, name: Str) -> Int? {
+  wanted = unicode.name_key(name)
+  @works.keys().first_where(number => unicode.name_key(@name_of(number)) == wanted)
+}
 
 pub fn Survey.sentence(self, finding: Finding) -> Text {
   match finding {

@@ -8,3 +8,18 @@ pub fn add_box(tab: BrowserTab, name: Str) {
   tab.type("Name", name)
   tab.click("Save")
 }
+
+// These two add to the box that's chosen.
+pub fn add_link(tab: BrowserTab, verb: Str, object: Str) {
+  tab.click("Add a link")
+  tab.type("That box", object)
+  tab.type("Relation", verb)
+  tab.click("Save")
+}
+
+pub fn add_date(tab: BrowserTab, wording: Str, year: Str) {
+  tab.click("Add a date")
+  tab.type("When it was made", wording)
+  tab.type("Year", year)
+  tab.click("Save")
+}

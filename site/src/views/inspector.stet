@@ -1,12 +1,12 @@
 // All that's known about one work.
-import icons
+import icons { Icon }
 import ../commands { perform }
 import ../forms/forms
 import ../notebook
 import ../rules/analysis { Place }
 import ./comparison { Comparison }
 import ./icon_button { IconButton }
-import ./observations { Reasons }
+import ./observations { ObservationList, Reasons }
 import ./swatch { Swatch }
 
 pub view Inspector(number: Int) {
@@ -22,7 +22,32 @@ pub view Inspector(number: Int) {
     <p class="muted about">"{work.material.label}. {work.note}"</p>
     <Years number={number}/>
   </section>
+  <Evidence number={number}/>
   <Comparison work={number}/>
+}
+
+view Evidence(number: Int) {
+  ids = notebook.survey.observations.filter((_, it) => it.finding.mentions(number)).keys()
+
+  <section class="stack">
+    <header>
+      <h3>"Evidence"</h3>
+      <button
+        class="small"
+        disabled={notebook.survey.works.size < 2}
+        on.click={forms.open(:new_link(number))}
+      >
+        <Icon name={icons.spline}/>"Add a link"
+      </button>
+      <button class="small" on.click={forms.open(:new_dating(number))}>
+        <Icon name={icons.calendar}/>"Add a date"
+      </button>
+    </header>
+    if ids.is_empty() {
+      <p class="muted">"Nothing has been recorded about it yet."</p>
+    }
+    <ObservationList ids={ids}/>
+  </section>
 }
 
 view Years(number: Int) {

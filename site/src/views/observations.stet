@@ -1,7 +1,11 @@
 // Observations, written out as sentences.
+import icons
+import ../forms/forms
 import ../notebook
+import ../rules/analysis { Standing }
 import ../rules/survey { Finding }
 import ../selection
+import ./icon_button { IconButton }
 
 pub view Sentence(finding: Finding) {
   <span class="sentence">
@@ -38,4 +42,65 @@ pub view Reasons(ids: [Int]) {
       </li>
     }
   </ol>
+}
+
+pub view ObservationList(ids: [Int], shows_standing: Bool = true) {
+  <ul class="observations">
+    for id in ids {
+      observation = notebook.survey.observations.get(id) else continue
+      standing = notebook.found.standings[id]
+      <li class.aside={observation.is_set_aside}>
+        <div>
+          <Sentence finding={observation.finding}/>
+          if not observation.source.is_empty() { <small>{observation.source}</small> }
+          if shows_standing and standing != :in_use {
+            <div><StandingBadge standing={standing}/></div>
+          }
+        </div>
+        <ObservationButtons id={id}/>
+      </li>
+    }
+  </ul>
+}
+
+pub view StandingBadge(standing: Standing) {
+  <span class="badge" class.danger={standing == :disputed} class.success={standing == :in_use}>
+    {standing.label}
+  </span>
+}
+
+pub view ObservationButtons(id: Int) {
+  observation = notebook.survey.observations.get(id) else return
+  sentence = notebook.survey.sentence(observation.finding)
+  is_aside = observation.is_set_aside
+  toggle = if is_aside { "Put back" } else { "Set aside" }
+
+  <div class="buttons">
+    <IconButton
+      class="small"
+      icon={icons.pencil}
+      tip="Correct"
+      label="Correct: {sentence}"
+      on.click={forms.open(:correction(id, observation.finding))}
+    />
+    <IconButton
+      class="small"
+      icon={if is_aside { icons.archive_restore } else { icons.archive }}
+      tip={toggle}
+      label="{toggle}: {sentence}"
+      on.click={notebook.change(survey => survey.set_aside(id, not is_aside))}
+    />
+    <IconButton
+      class="small"
+      icon={icons.trash_2}
+      tip="Remove"
+      label="Remove: {sentence}"
+      on.click={remove(id, event)}
+    />
+  </div>
+}
+
+// The next row moves up under the pointer, so a double click would remove that one too.
+fn remove(id: Int, click: PointerEvent) {
+  if click.click_count <= 1 { notebook.change(survey => survey.remove_observation(id)) }
 }

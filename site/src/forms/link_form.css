@@ -1,0 +1,1 @@
+.row select { flex: 1; width: auto; }

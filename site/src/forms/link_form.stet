@@ -1,0 +1,69 @@
+import icons { Icon }
+import text_search
+import widgets/combobox { Combobox }
+import ../notebook
+import ../rules/survey { Contact, link }
+import ./forms { ObservationFrame }
+
+// `id` is that of the observation that's being corrected, if any. The rest are first values.
+pub view LinkForm(id: Int?, first_subject: Int, first_contact: Contact, first_object: Int?) {
+  var subject = name_of(first_subject)
+  var contact = first_contact
+  var object = name_of(first_object)
+
+  <ObservationFrame
+    noun="link"
+    id={id}
+    entry={entry_for(@subject, @contact, @object)}
+    hint="Who saw it, and how"
+  >
+    <WorkField label="This box" name={edit @subject}/>
+    <div class="row">
+      <select aria-label="Relation" value={edit @contact}>
+        for choice in Contact.all { <option value={choice.name}>{choice.verb}</option> }
+      </select>
+      <button
+        type="button"
+        class="ghost"
+        on.click={(@subject, @object) = (copy @object, copy @subject)}
+      >
+        <Icon name={icons.arrow_up_down}/>"Swap them"
+      </button>
+    </div>
+    <WorkField label="That box" name={edit @object} has_focus={first_object is none}/>
+  </ObservationFrame>
+}
+
+view WorkField(label: Str, edit name: Text, has_focus: Bool = false) {
+  live names = notebook.survey.works.values().map(work => work.name)
+
+  <Combobox
+    aria-label={label}
+    placeholder="Type or pick a box"
+    autofocus={has_focus}
+    mode={:auto_highlight}
+    text={@name}
+    options={@names.filter(it => text_search.contains(it, @name)).sorted_by(it => it != @name)}
+    on.input={@name = value}
+    on.pick={@name = value}
+  >
+    view row(option) { {option} }
+  </Combobox>
+}
+
+fn entry_for(subject_name: Str, contact: Contact, object_name: Str) -> forms.Entry {
+  (some(subject), some(object)) = (
+    notebook.survey.find(subject_name),
+    notebook.survey.find(object_name),
+  ) else return :mistake("Pick both boxes from their lists.")
+
+  if subject == object {
+    :mistake("Pick two different boxes.")
+  } else {
+    :ready(link(subject, contact, object))
+  }
+}
+
+fn name_of(number: Int?) -> Text {
+  notebook.survey.works.get(number else return "")?.name else ""
+}

@@ -1,0 +1,29 @@
+// Enters observations, and tells the person when one doesn't simply go into use.
+import widgets/toasts
+import ./notebook
+import ./rules/survey { Finding, Refusal }
+
+// With an `id`, it corrects that observation. Returns the reason if the survey refuses it.
+pub fn record(finding: Finding, source: Str = "", id: Int? = none) -> Text? {
+  saved = notebook.change(survey => {
+    corrected = id else return survey.observe(finding, source: source)
+    survey.correct(corrected, finding, source)
+    corrected
+  }) catch refusal {
+    return explain(refusal)
+  }
+
+  match notebook.found.standings[saved] {
+    :implied =>
+      toasts.show("Recorded. Other links already imply it, so it needs no line of its own.")
+    :disputed => toasts.show("Recorded, but it contradicts other evidence.")
+    :in_use | :set_aside => {}
+  }
+
+  none
+}
+
+table explain(refusal: Refusal) -> Str {
+  :already_recorded => "That has already been recorded."
+  :makes_no_sense   => "Part of this has been removed in another tab."
+}
