@@ -4,6 +4,7 @@ import widgets/toasts
 import ./forms/forms
 import ./notebook
 import ./selection
+import ./views/linking
 
 pub type Action = add_work | remove_work | deselect | undo | redo
 
@@ -16,6 +17,9 @@ pub const all = [
 ]
 
 pub fn perform(chosen: Action) {
+  // Any of these may move the boxes, so a link that's half drawn is dropped.
+  linking.cancel()
+
   match chosen {
     :add_work => forms.open(:new_work)
     :remove_work => remove_work()

@@ -9,6 +9,7 @@
 .box[aria-pressed="true"] text { fill: var(--sheet); }
 
 .tint { fill: color-mix(in srgb, var(--order) 13%, var(--sheet)); stroke: var(--order); stroke-width: 1.5; }
+.target .face, .target .mark .tint { stroke: var(--primary-text); stroke-width: 4; stroke-dasharray: none; }
 .tag { fill: var(--order); }
 .mark text { fill: var(--sheet); font-size: 10px; font-weight: 600; text-anchor: middle; }
 .order-unordered .tint { fill: var(--paper); stroke: var(--paper); stroke-dasharray: 4 4; }

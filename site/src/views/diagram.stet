@@ -4,6 +4,7 @@ import ../drawing/layout { Layout, lay_out, row_height }
 import ../notebook
 import ../selection
 import ./box { WorkBox }
+import ./linking { LinkMenu, Thread }
 import ./wire { Key, Line }
 
 var shows_implied = false
@@ -22,11 +23,13 @@ pub view Diagram() {
         "Show {notebook.found.count(:implied).with_noun("implied link", "implied links")}"
       </label>
     </footer>
+    <LinkMenu/>
   </div>
 }
 
 view Drawing() {
   <svg id="sequence" viewBox="0 0 {@sheet.width} {@sheet.height}">
+    <rect id="sheet" width={@sheet.width} height={@sheet.height} fill="none"/>
     <Courses/>
     for wire in @sheet.wires {
       if notebook.survey.observations[wire.id].finding is :link(link) {
@@ -43,11 +46,17 @@ view Drawing() {
       <WorkBox
         number={number}
         at={@sheet.boxes[number]}
+        class.target={linking.target == number}
+        on.pointerdown={linking.press(number, event)}
+        on.pointermove={linking.follow(event, @sheet)}
+        on.pointerup={linking.release(event)}
+        on.pointercancel={linking.cancel()}
         on.click={
           if event.shift { selection.compare_with(number) } else { selection.choose(number) }
         }
       />
     }
+    <Thread sheet={@sheet}/>
   </svg>
 }
 
