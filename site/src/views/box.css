@@ -17,6 +17,9 @@
 .order-unordered text { fill: var(--order); }
 .compared .tint { stroke: var(--order); stroke-width: 3.5; }
 
+.doubt circle { fill: var(--doubt); }
+.doubt text { fill: var(--sheet); font-size: 13px; font-weight: 700; text-anchor: middle; }
+
 @media (prefers-reduced-motion: no-preference) {
   .box { transition: translate 0.25s; }
 }

@@ -35,6 +35,7 @@ pub view WorkBox(number: Int, at: Point, ...g) {
       <text class="name" x="47" y={35 - 8 * lines.size + 15 * index}>{line}</text>
     }
     <text class="years" x="47" y={37 + 7 * lines.size}>{years}</text>
+    if is_in_doubt(number) { <DoubtMark/> }
   </g>
 }
 
@@ -45,4 +46,14 @@ view OrderMark(order: Order, is_compared: Bool) {
     <rect class="tag" x={box_width - 66.0} y="-8" width="62" height="15" rx="7.5"/>
     <text x={box_width - 35.0} y="3">{order.name}</text>
   </g>
+}
+
+fn is_in_doubt(number: Int) -> Bool {
+  notebook.found.contradictions.any(
+    ids => ids.any(id => notebook.survey.observations[id].finding.mentions(number))
+  )
+}
+
+view DoubtMark() {
+  <g class="doubt"><circle r="9"/><text y="4.5">"!"</text></g>
 }

@@ -1,6 +1,7 @@
 // The panel beside the diagram, which has the chosen work, or else an introduction.
 import ../notebook
 import ../selection
+import ./doubts { Doubts, DoubtsReminder }
 import ./inspector { Inspector }
 
 pub view Side() {
@@ -10,7 +11,13 @@ pub view Side() {
         "The survey saved in this browser couldn't be read, so this is the example."
       </p>
     }
-    if selection.work is some(number) { <Inspector number={number}/> } else { <Introduction/> }
+    if selection.work is some(number) {
+      <DoubtsReminder/>
+      <Inspector number={number}/>
+    } else {
+      <Doubts/>
+      <Introduction/>
+    }
   </aside>
 }
 
