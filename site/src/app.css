@@ -12,3 +12,11 @@ header {
 hgroup { display: block; min-width: 0; }
 hgroup p { font-size: 0.7rem; letter-spacing: 0.1em; text-transform: uppercase; }
 h1 { font-size: 1.4rem; line-height: 1.2; overflow: hidden; text-overflow: ellipsis; white-space: nowrap; }
+
+@media (width < 760px) {
+  header { gap: 0.25rem 0.5rem; padding: 0.5rem 0.75rem 0; }
+  hgroup { flex: 1; }
+  hgroup p { display: none; }
+  h1 { font-size: 1.15rem; }
+  nav { order: 1; width: 100%; }
+}

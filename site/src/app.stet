@@ -5,7 +5,7 @@ import widgets/tooltips { Tooltips }
 import ./commands
 import ./forms/forms { OpenForm }
 import ./notebook
-import ./views/diagram { Diagram }
+import ./views/screens { CurrentScreen, ScreenTabs }
 import ./views/side { Side }
 import ./views/toolbar { Toolbar }
 
@@ -42,6 +42,7 @@ view Page() {
         <p>"Masonry Repair Sequence"</p>
         <h1>{notebook.survey.title}</h1>
       </hgroup>
+      <nav><ScreenTabs/></nav>
       <Toolbar/>
     </header>
     <main>
@@ -51,7 +52,7 @@ view Page() {
         is_stacked={@is_narrow}
       >
         view pane(index) {
-          if index == 0 { <Diagram/> } else { <Side/> }
+          if index == 0 { <CurrentScreen/> } else { <Side/> }
         }
       </Panes>
     </main>

@@ -1,6 +1,7 @@
 // The survey that's open, which is saved in the browser, and what follows from it.
 import storage
 import extra/undo
+import ./drawing/time_scale { scale_for }
 import ./example { example_survey }
 import ./rules/analysis { analyze }
 import ./rules/survey { Survey }
@@ -13,6 +14,7 @@ live store =
 
 pub live survey = @store.value
 pub live found = analyze(@survey)
+pub live scale = scale_for(@survey.works.keys().map(work => @found.years(work)))
 pub live is_unreadable = @store.is_unreadable
 pub live can_undo = @history.can_undo()
 pub live can_redo = @history.can_redo()

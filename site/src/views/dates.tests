@@ -1,0 +1,39 @@
+import test_tabs { css, open_tab, role }
+
+with test_tabs
+
+test "the works are listed from oldest to newest, with their phases and years" {
+  tab = open_tab("/")
+  tab.click(role(:tab, "Dates"))
+  cells = tab.texts(css("tbody :is(td, th):not(.bar-cell)"))
+  expect cells.chunks(4).map(row => row.join(" ")) == [
+    "Pier ashlar 1 1861 1863",
+    "Arch masonry 1 1861 1863",
+    "Settlement crack 2 1861 1891",
+    "Lime repointing 2 1861 1908",
+    "Rebuilt parapet 3 1861 1908",
+    "Whinstone patch 3 1861 1949",
+    "Iron tie 3 1891 1891",
+    "Pattress plate 3 1891 1891",
+    "Blue brick patch 4 1891 1936",
+    "Drain hole 5 1891 –",
+    "Scour collar 5 1948 1949",
+    "Cement pointing 6 1948 –",
+  ]
+  expect tab.texts(css("tr:has(.recorded) .work"))
+    == ["Pier ashlar", "Rebuilt parapet", "Iron tie", "Blue brick patch", "Scour collar"]
+  expect tab.texts(css("tr:has(.open-end) .work")) == ["Drain hole", "Cement pointing"]
+}
+
+test "a bar lines up with the years on the axis" {
+  tab = open_tab("/")
+  tab.resize(1440, 900)
+  tab.click(role(:tab, "Dates"))
+  marks = ["1900", "1925"]
+    .map(year => tab.bounding_box(css(".year", text: year)))
+    .map(it => it.x + it.width / 2.0)
+  pixels_a_year = (marks[1] - marks[0]) / 25.0
+  bar = tab.bounding_box(css("[aria-label='1891–1936'] .bar"))
+  expect ((bar.x - marks[0]) / pixels_a_year).round() == -9.0
+  expect (bar.width / pixels_a_year).round() == 46.0
+}
