@@ -1,4 +1,5 @@
 import extra/panes { Pane, Panes }
+import widgets/dialog { ConfirmDialog }
 import widgets/shortcuts
 import widgets/toasts { ToastList }
 import widgets/tooltips { Tooltips }
@@ -57,6 +58,7 @@ view Page() {
       </Panes>
     </main>
     <OpenForm/>
+    <ConfirmDialog/>
     <ToastList/>
     <Tooltips/>
   </div>

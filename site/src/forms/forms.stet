@@ -6,9 +6,11 @@ import ../rules/years { Span }
 import ../notebook
 import ./dating_form { DatingForm }
 import ./link_form { LinkForm }
+import ./survey_form { SurveyForm }
 import ./work_form { WorkForm }
 
 pub type Form =
+  | survey
   | new_work
   | work(number: Int)
   | new_link(subject: Int)
@@ -25,6 +27,7 @@ pub view OpenForm() {
   form = @current else return
 
   match form {
+    :survey => <SurveyForm/>
     :new_work => <WorkForm number={none}/>
     :work(number) => <WorkForm number={number}/>
     :new_link(subject) => <LinkForm

@@ -144,6 +144,10 @@ pub fn Survey.find(self, name: Str) -> Int? {
   @works.keys().first_where(number => unicode.name_key(@name_of(number)) == wanted)
 }
 
+pub fn Survey.has_distinct_names(self) -> Bool {
+  Set.of(@works.values().map(work => unicode.name_key(work.name))).size == @works.size
+}
+
 pub fn Survey.sentence(self, finding: Finding) -> Text {
   match finding {
     :link(link) => "{@name_of(link.subject)} {link.contact.verb} {@name_of(link.object)}"

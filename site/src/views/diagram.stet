@@ -1,6 +1,7 @@
 // The sequence: a box for each work, in courses from the oldest at the bottom to the newest.
 import extra/zoomable { Zoomable }
 import ../drawing/layout { Layout, lay_out, row_height }
+import ../forms/forms
 import ../notebook
 import ../selection
 import ./box { WorkBox }
@@ -14,7 +15,11 @@ live sheet = lay_out(notebook.survey, notebook.found, @shows_implied)
 pub view Diagram() {
   <div class="diagram">
     <div class="frame">
-      <Zoomable label="Sequence diagram" fills={true} most={24.0}><Drawing/></Zoomable>
+      if notebook.survey.works.is_empty() {
+        <Welcome/>
+      } else {
+        <Zoomable label="Sequence diagram" fills={true} most={24.0}><Drawing/></Zoomable>
+      }
     </div>
     <footer>
       <Key/>
@@ -24,6 +29,14 @@ pub view Diagram() {
       </label>
     </footer>
     <LinkMenu/>
+  </div>
+}
+
+view Welcome() {
+  <div class="empty">
+    <h2>"Nothing surveyed yet"</h2>
+    <p>"The original masonry is a good place to begin, since everything else rests on it."</p>
+    <button on.click={forms.open(:new_work)}>"Add the first box"</button>
   </div>
 }
 

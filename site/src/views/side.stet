@@ -1,4 +1,8 @@
 // The panel beside the diagram, which has the chosen work, or else an introduction.
+import widgets/shortcuts
+import ../commands
+import ../example { example_survey }
+import ../survey_files
 import ../notebook
 import ../selection
 import ./doubts { Doubts, DoubtsReminder }
@@ -38,5 +42,16 @@ view Introduction() {
     <p class="muted">
       "The oldest work is at the bottom, and each box sits as low as the evidence lets it. So a higher box isn't always a later one. Choose either to find out."
     </p>
+    if notebook.survey.title == example_survey().title {
+      <p>
+        "This viaduct is invented, so try anything. "
+        <button class="link" on.click={survey_files.start_new()}>"Start your own survey"</button>
+      </p>
+    }
+    <details class="wide-only">
+      <summary>"Keys"</summary>
+      <shortcuts.Sheet commands={commands.all}/>
+      <p class="muted">"Shift-click a second box to compare it with the chosen one."</p>
+    </details>
   </section>
 }

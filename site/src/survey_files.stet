@@ -1,0 +1,53 @@
+// Downloading the survey, and replacing it with another.
+import json
+import widgets/dialog
+import widgets/toasts
+import ./example { example_survey }
+import ./forms/forms
+import ./notebook
+import ./rules/survey { Survey }
+import ./selection
+
+pub fn download() {
+  text = json.encode(notebook.survey)
+  Files.download(Files.from_bytes("{notebook.survey.title}.json", "application/json", text))
+}
+
+pub action start_new() {
+  skip if running
+
+  if await replace_with(Survey("Our viaduct")) { forms.open(:survey) }
+}
+
+pub action open_example() {
+  skip if running
+
+  _ = await replace_with(example_survey())
+}
+
+pub action open_file(file: File) {
+  queue if running
+
+  text = await Files.read_text(file) else ""
+  if json.try_decode<Survey>(text) is some(opened) and opened.has_distinct_names() {
+    _ = await replace_with(opened)
+  } else {
+    toasts.show("That file isn't a survey from this page, so nothing was changed.", kind: :error)
+  }
+}
+
+// Returns false if the person would rather keep what they have.
+fn replace_with(next: Survey) -> Bool {
+  has_own_work = not notebook.survey.works.is_empty() and notebook.survey != example_survey()
+  if has_own_work {
+    detail = "This browser keeps one survey. Undo can bring this one back until the page is closed or reloaded, so download it first to keep it for good."
+    question = "Replace {notebook.survey.title}?"
+    if not await dialog.confirm(question, detail: detail, accept: "Replace", is_destructive: true) {
+      return false
+    }
+  }
+
+  selection.choose(none)
+  notebook.change(survey => survey = copy next)
+  true
+}

@@ -1,0 +1,59 @@
+import test_tabs { BrowserTab, css, open_tab, role }
+import ./views/helpers { add_box, add_date, add_link }
+
+with test_tabs
+
+fn open_text(tab: BrowserTab, text: Str) {
+  tab.add_file("survey.json", "application/json", text.bytes)
+  tab.click("Survey menu")
+  tab.type(css("input[type=file]"), "survey.json")
+}
+
+test "a survey is begun from nothing, downloaded, and opened in another browser" {
+  tab = open_tab("/")
+  tab.click("Start your own survey")
+  tab.type("Name", "Leaderfoot")
+  tab.click("Save")
+  expect tab.is_visible("Nothing surveyed yet")
+  add_box(tab, "Wall")
+  expect tab.is_disabled("Add a link")
+  add_date(tab, "in the year", "1863")
+  add_box(tab, "Tie")
+  add_link(tab, "cuts through", "Wall")
+  tab.click("Survey menu")
+  tab.click("Download a copy")
+  expect tab.downloads().map(file => file.name) == ["Leaderfoot.json"]
+
+  other = open_tab("/", browser: "laptop")
+  open_text(other, tab.downloads()[0].text())
+  expect other.texts(css("h1, .box .years")) == ["Leaderfoot", "1863", "1863 or later"]
+}
+
+test "someone's own work is replaced only if they agree, and Undo brings it back" {
+  tab = open_tab("/")
+  add_box(tab, "Mine")
+  for (answer, boxes) in [("Cancel", 13), ("Replace", 12)] {
+    tab.click("Survey menu")
+    tab.click("Open the example")
+    tab.click(answer)
+    expect tab.count(css(".box")) == boxes
+  }
+
+  tab.click("Undo")
+  expect tab.count(css(".box")) == 13
+}
+
+test "a file that isn't a sound survey changes nothing" {
+  sound = json.encode(example_survey())
+  tab = open_tab("/")
+  open_text(
+    tab,
+    each(
+      "",
+      "[]",
+      sound.replace(`"object":1`, `"object":99`),
+      sound.replace("Drain hole", "Iron tie"),
+    ),
+  )
+  expect tab.has_text(css(".toast"), "isn't a survey") and tab.is_disabled("Undo")
+}
