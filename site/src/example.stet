@@ -1,5 +1,5 @@
 // An invented viaduct, which the page opens with. It has one contradiction, on purpose.
-import ./rules/survey { Material, Survey, Work, dating, link }
+import ./rules/survey { Material, Spot, Survey, Work, dating, link }
 import ./rules/years { Span }
 
 pub fn example_survey() -> Survey {
@@ -47,5 +47,22 @@ fn build() -> Survey {
   it.observe(link(cement, :overlies, drain), source: "Seen through binoculars")
   it.observe(dating(cement, Span { from: 1962, to: 1962 }), source: "Scratched in the wet mortar")
   it.observe(dating(drain, Span { from: 1974, to: 1974 }), source: "Drainage works order")
+
+  spots = [
+    (piers, 250, 330),
+    (arches, 170, 172),
+    (crack, 410, 228),
+    (lime, 570, 318),
+    (tie, 410, 168),
+    (plate, 325, 146),
+    (whin, 570, 384),
+    (brick, 495, 146),
+    (parapet, 770, 120),
+    (collar, 570, 455),
+    (drain, 570, 186),
+    (cement, 570, 252),
+  ]
+  for (number, x, y) in spots { it.change_work(number, work => work.spot = Spot { x, y }) }
+
   it
 }

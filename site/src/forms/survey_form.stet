@@ -1,9 +1,11 @@
 import unicode
 import ../notebook
+import ../rules/survey { ArchCount }
 import ./forms { Frame }
 
 pub view SurveyForm() {
   var typed_title = copy notebook.survey.title
+  var typed_arches: ArchCount = notebook.survey.arches
   var problem = ""
 
   fn save() {
@@ -13,11 +15,17 @@ pub view SurveyForm() {
       return
     }
 
-    notebook.change(survey => survey.title = copy title)
+    arches = @typed_arches
+    notebook.change(survey => {
+      survey.title = copy title
+      survey.arches = arches
+    })
+
     forms.close()
   }
 
   <Frame title="About this viaduct" problem={@problem} on.save={save()}>
     <label>"Name" <input value={edit @typed_title} autocomplete="off" autofocus/></label>
+    <label>"Arches" <input inputmode="numeric" required value={edit @typed_arches}/></label>
   </Frame>
 }

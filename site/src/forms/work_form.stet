@@ -15,7 +15,10 @@ pub view WorkForm(number: Int?) {
     if not @problem.is_empty() { return }
 
     if number is some(changed) {
-      notebook.change(survey => survey.change_work(changed, it => it = copy work))
+      notebook.change(survey => survey.change_work(changed, it => it = Work {
+        ..work,
+        spot: it.spot,
+      }))
     } else {
       selection.choose(notebook.change(survey => survey.add_work(work)))
     }

@@ -12,8 +12,13 @@ pub table Material | label: Str {
   opening          | "Crack or opening"
 }
 
+// A place on the drawing of the viaduct, from its top left corner.
+pub data Spot { x: Int, y: Int }
+
+pub type ArchCount = Int where 1 <= it <= 200, "The drawing has room for 1 to 200 arches."
+
 // One piece of building, repair or damage, which is drawn as a box.
-pub data Work { name: Text, material: Material = :patch, note: Text = "" }
+pub data Work { name: Text, material: Material = :patch, note: Text = "", spot: Spot? = none }
 
 pub table Contact | verb: Str {
   overlies        | "overlies"
@@ -49,6 +54,7 @@ fn Finding.makes_sense(self, works: Map<Int, Work>) -> Bool {
 
 pub type Survey {
   pub title: Text,
+  pub arches: ArchCount = 5,
   pub readonly works: Map<Int, Work>,
   pub readonly observations: Map<Int, Observation>,
   last_work: Int,

@@ -44,6 +44,26 @@ fn earlier_end(a: Year?, b: Year?) -> Year? {
   if first < second { a } else { b }
 }
 
+pub table Presence | label: Str {
+  certainly        | "Certainly there"
+  perhaps          | "Perhaps there"
+  not_yet          | "Not yet there"
+}
+
+// Whether a work that was done within this span had been done by the end of a year.
+pub fn Span.presence_after(self, year: Int) -> Presence {
+  claim every done: Int {
+    if @has(done) and result == :certainly { done <= year }
+  }
+
+  claim every done: Int {
+    if @has(done) and result == :not_yet { done > year }
+  }
+
+  if @to is some(last) and last <= year { return :certainly }
+  if @from is some(first) and first > year { :not_yet } else { :perhaps }
+}
+
 pub fn Span.label(self) -> Text {
   match (@from, @to) {
     (some(first), some(last)) => if first == last { "{first}" } else { "{first}–{last}" }

@@ -3,10 +3,12 @@ import widgets/tabs
 import ./dates { Dates }
 import ./diagram { Diagram }
 import ./evidence { Evidence }
+import ./viaduct { Viaduct }
 
 table Screen | label: Str {
   sequence   | "Sequence"
   dates      | "Dates"
+  viaduct    | "Viaduct"
   evidence   | "Evidence"
 }
 
@@ -29,6 +31,7 @@ pub view CurrentScreen() {
     match @screen {
       :sequence => <Diagram/>
       :dates => <Dates/>
+      :viaduct => <Viaduct/>
       :evidence => <Evidence/>
     }
   </tabs.Panel>

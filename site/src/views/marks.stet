@@ -1,0 +1,94 @@
+// A work's mark on the viaduct, which can be dragged, or moved with the arrow keys.
+import page
+import ../drawing/elevation { nearest_spot, springing, width }
+import ../notebook
+import ../rules/survey { Spot, Work }
+import ../rules/years { Presence }
+import ../selection
+import ./swatch { Hatching }
+
+const key_step = 10
+
+// A press that moves less than this many pixels is a click.
+const slack = 4.0
+
+pub fn add_mark(number: Int) {
+  move_mark(number, Spot { x: width(notebook.survey.arches) / 2, y: springing })
+  Window.focus("mark-{number}")
+}
+
+pub fn move_mark(number: Int, spot: Spot?) {
+  notebook.change(survey => survey.change_work(number, work => work.spot = spot))
+}
+
+fn moved(spot: Spot, right: Int, down: Int) -> Spot {
+  nearest_spot(spot.x + right, spot.y + down, notebook.survey.arches)
+}
+
+pub view Mark(number: Int, work: Work, saved_spot: Spot, presence: Presence) {
+  var press: PointerEvent? = none
+  var dragged_to: Spot? = none
+
+  // The viaduct may have lost some arches since the mark was made.
+  live spot = moved(saved_spot, 0, 0)
+  live shown = @dragged_to else @spot
+
+  fn follow(pointer: PointerEvent) {
+    start = copy (@press else return)
+    (right, down) = (pointer.client_x - start.client_x, pointer.client_y - start.client_y)
+    if pointer.id != start.id or (@dragged_to is none and right.abs() + down.abs() < slack) {
+      return
+    }
+
+    scale = F64(width(notebook.survey.arches)) / (page.rect("#glen") else return).width
+    @dragged_to = moved(
+      @spot,
+      (right * scale).round().to_int() else return,
+      (down * scale).round().to_int() else return,
+    )
+  }
+
+  fn let_go() { (@press, @dragged_to) = (none, none) }
+
+  fn hear(key: KeyEvent) {
+    match key.key {
+      "Enter" | " " => selection.choose(number)
+      "ArrowLeft" => move_mark(number, moved(@spot, -key_step, 0))
+      "ArrowRight" => move_mark(number, moved(@spot, key_step, 0))
+      "ArrowUp" => move_mark(number, moved(@spot, 0, -key_step))
+      "ArrowDown" => move_mark(number, moved(@spot, 0, key_step))
+      "Escape" if @press is not none => let_go()
+      else => return
+    }
+
+    key.prevent_default()
+  }
+
+  <g
+    id="mark-{number}"
+    class="pin {presence.name}"
+    role="button"
+    tabindex="0"
+    aria-label="Mark of {work.name}"
+    aria-pressed={selection.work == number}
+    transform="translate({@shown.x} {@shown.y})"
+    on.pointerdown={
+      event.stop_propagation()
+      if event.button == 0 { @press = event }
+    }
+    on.pointermove={follow(event)}
+    on.pointerup={
+      if @dragged_to is not none { move_mark(number, @dragged_to) }
+      let_go()
+    }
+    on.pointercancel={let_go()}
+    on.click={selection.choose(number)}
+    on.keydown={hear(event)}
+  >
+    <rect class="rim" x="-15" y="-15" width="30" height="30" rx="6"/>
+    <g class="sign" transform="translate(-12 -12)"><Hatching material={work.material}/></g>
+    <text y="30">
+      {work.name} if presence == :perhaps { "?" }
+    </text>
+  </g>
+}

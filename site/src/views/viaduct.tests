@@ -1,0 +1,61 @@
+import test_tabs { BrowserTab, css, open_tab, role }
+import ./helpers { add_box }
+
+with test_tabs
+
+fn open_viaduct() -> BrowserTab {
+  tab = open_tab("/")
+  tab.click(role(:tab, "Viaduct"))
+  tab
+}
+
+test "a year sorts the works into those that were there, may have been, and were still to come" {
+  tab = open_viaduct()
+  tab.type("Year shown", "1890")
+  expect tab.texts(css(".roll-certainly li")) == ["Pier ashlar", "Arch masonry"]
+  expect tab.texts(css(".pin.perhaps"))
+    == ["Settlement crack?", "Lime repointing?", "Whinstone patch?", "Rebuilt parapet?"]
+  expect not tab.is_visible("Mark of Iron tie")
+
+  tab.type("Year shown", "1891")
+  expect tab.texts(css(".roll h3"))
+    == ["Certainly there (5)", "Perhaps there (5)", "Not yet there (2)"]
+  expect tab.is_visible("Mark of Iron tie") and tab.count(css(".unbuilt")) == 0
+
+  tab.type("Year shown", "1860")
+  expect tab.count(css(".unbuilt")) == 1
+}
+
+test "a new work is marked, moved by the keys, and unmarked" {
+  tab = open_viaduct()
+  add_box(tab, "Cope")
+  tab.click("Add its mark")
+  tab.press("left")
+  tab.press("down")
+  expect tab.attribute("Mark of Cope", "transform") == "translate(480 250)"
+  tab.click("Remove its mark")
+  expect not tab.is_visible("Mark of Cope")
+}
+
+test "a mark follows a drag, unless that's escaped" {
+  tab = open_viaduct()
+  for (is_escaped, place) in [(true, "translate(250 330)"), (false, "translate(410 168)")] {
+    tab.point_at(css("#mark-1 .sign"), 10.0, 10.0)
+    tab.pointer_down()
+    tab.point_at(css("#mark-5 .sign"), 10.0, 10.0)
+    if is_escaped { tab.press("escape") }
+    tab.pointer_up()
+    expect tab.attribute("Mark of Pier ashlar", "transform") == place
+  }
+}
+
+test "marks stay in sight on a shorter viaduct, and go back when it's lengthened" {
+  tab = open_viaduct()
+  for (arches, place) in [("2", "translate(480 120)"), ("21", "translate(770 120)")] {
+    tab.click("Survey menu")
+    tab.click("About this viaduct")
+    tab.type("Arches", arches)
+    tab.click("Save")
+    expect tab.attribute("Mark of Rebuilt parapet", "transform") == place
+  }
+}
