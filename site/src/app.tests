@@ -1,4 +1,4 @@
-import test_tabs { css, open_tab }
+import test_tabs { css, open_tab, role }
 
 with test_tabs
 
@@ -6,4 +6,19 @@ test "the page opens with the example" {
   tab = open_tab("/")
   expect tab.texts(css("h1")) == ["Glen Darroch Viaduct"]
   expect tab.count(css(".box")) == 12
+}
+
+test "every view fits a phone" {
+  tab = open_tab("/")
+  tab.resize(360, 720)
+  for name in ["Sequence", "Dates", "Viaduct", "Evidence"] {
+    tab.click(role(:tab, name))
+    expect not tab.overflows_horizontally(css("html"))
+    expect not tab.overflows_horizontally(role(:tabpanel))
+  }
+}
+
+test "nothing that someone does at random breaks the page" {
+  set_time_limit(5m)
+  simulate(only: [], () => open_tab("/").run_random_steps(40))
 }

@@ -1,5 +1,5 @@
 // Where each box and link of the diagram goes. Phases are rows, laid like courses of stone with
-// the oldest at the bottom. Works that have no place yet wait in a row above them all.
+// the oldest at the bottom. Works that have no place yet wait in rows above them all.
 import ../rules/analysis { Analysis }
 import ../rules/survey { Link, Survey }
 import ./rows { Item, Tie }
@@ -38,7 +38,7 @@ data Plan { items: List<Item> = [], ties: List<Tie> = [], stops: Map<Int, Stop> 
 pub fn lay_out(survey: Survey, found: Analysis, shows_implied: Bool) -> Layout {
   var plan = Plan {}
   for phase in 1..=found.phase_count() { plan.add_row(phase, found.works_in(phase), found) }
-  plan.add_row(found.phase_count() + 1, found.works_in(none), found)
+  for at, works in waiting_rows(found) { plan.add_row(found.phase_count() + 1 + at, works, found) }
 
   var paths = List<(Int, List<Stop>)>()
   for id, observation in survey.observations {
@@ -57,6 +57,15 @@ pub fn lay_out(survey: Survey, found: Analysis, shows_implied: Bool) -> Layout {
       points: stops.map(it => it.point(middles)),
     })),
   }
+}
+
+// Someone may enter dozens of boxes before any link, and one long row would shrink them to specks.
+fn waiting_rows(found: Analysis) -> List<List<Int>> {
+  works = found.works_in(none)
+  widest_phase = List.filled_by(found.phase_count(), at => found.works_in(at + 1).size).max() else 0
+  var row_size = max(4, widest_phase)
+  while row_size * row_size < works.size { row_size += 1 }
+  works.chunks(row_size).map(row => row.map(work => work))
 }
 
 // Works that were built together are one item, so that they stay side by side.

@@ -1,6 +1,7 @@
 import ../example { example_survey }
 import ../rules/analysis { analyze }
 import ../rules/helpers { Entry, survey_of }
+import ../rules/survey { Work }
 
 fn is_on_edge(point: Point, middle: Point) -> Bool {
   (across, down) = ((point.x - middle.x).abs() * 2.0, (point.y - middle.y).abs() * 2.0)
@@ -43,4 +44,11 @@ test "implied links and those set aside are left out, and disputed ones are draw
   survey.set_aside(12, true)
   drawn = lay_out(survey, analyze(survey), false).wires.map(wire => wire.id)
   expect drawn == [1, 3, 4, 5, 7, 9, 11, 14, 16, 18, 19, 20]
+}
+
+test "many boxes with no evidence wait in a block" {
+  var survey = Survey("Just begun")
+  for number in 1..=36 { survey.add_work(Work { name: "Patch {number}" }) }
+  boxes = lay_out(survey, analyze(survey), false).boxes.values()
+  expect Set.of(boxes.map(box => "{box.y}")).size == 6
 }

@@ -17,7 +17,7 @@ pub view Dates() {
     column("phase", "Phase"),
     column("earliest", "Earliest"),
     column("latest", "Latest"),
-    column("bar", "Possible years", cell_class: "bar-cell", has_data: false),
+    column("bar", "Possible years", cell_class: "bar-cell wide-only", has_data: false),
   ]
   live listing = data_table.table(
     notebook.survey.works.keys().map(row_for),

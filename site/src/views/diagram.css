@@ -19,3 +19,7 @@ footer {
   color: var(--faint-ink);
   font-size: 0.85rem;
 }
+
+@media (width < 760px) {
+  footer { gap: 0.2rem; padding: 0.4rem 0.75rem; font-size: 0.7rem; }
+}

@@ -77,15 +77,22 @@ view Courses() {
   count = notebook.found.phase_count()
 
   for phase in 1..=count {
-    <Course row={phase} name="Phase {phase}" detail={notebook.found.phase_years(phase).label()}/>
+    years = notebook.found.phase_years(phase)
+    detail = if years.is_open() { "No limits yet" } else { years.label() }
+    <Course
+      row={phase}
+      name="Phase {phase}"
+      detail={detail}
+      class.shaded={(count - phase) % 2 == 0}
+    />
   }
   if not notebook.found.works_in(none).is_empty() {
     <Course row={count + 1} name="Not placed" detail="No evidence yet"/>
   }
 }
 
-view Course(row: Int, name: Str, detail: Str) {
-  <g class="course" class.shaded={row % 2 == 1} transform="translate(0 {@sheet.top_of(row)})">
+view Course(row: Int, name: Str, detail: Str, ...g) {
+  <g class="course" transform="translate(0 {@sheet.top_of(row)})" ...>
     // It runs past the sheet's edges, to fill a frame that's wider.
     <rect x={-2.0 * @sheet.height} width={@sheet.width + 4.0 * @sheet.height} height={row_height}/>
     <text class="course-name" x="18" y="54">{name}</text>

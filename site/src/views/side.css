@@ -1,4 +1,6 @@
-aside {
+aside { height: 100%; outline: none; }
+
+.details {
   --gap: 0.7rem;
   position: relative;
   display: flex;
@@ -6,7 +8,6 @@ aside {
   gap: 1.4rem;
   height: 100%;
   padding: 1rem 1.25rem 2rem;
-  outline: none;
   overflow-y: auto;
   overflow-wrap: anywhere;
 }

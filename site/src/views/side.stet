@@ -9,19 +9,22 @@ import ./doubts { Doubts, DoubtsReminder }
 import ./inspector { Inspector }
 
 pub view Side() {
-  <aside key={selection.work else 0} aria-label="Details" tabindex="-1">
-    if notebook.is_unreadable {
-      <p class="alert warning">
-        "The survey saved in this browser couldn't be read, so this is the example."
-      </p>
-    }
-    if selection.work is some(number) {
-      <DoubtsReminder/>
-      <Inspector number={number}/>
-    } else {
-      <Doubts/>
-      <Introduction/>
-    }
+  // The inner part starts afresh for each work, and the outer one keeps the focus meanwhile.
+  <aside aria-label="Details" tabindex="-1">
+    <div class="details" key={selection.work else 0}>
+      if notebook.is_unreadable {
+        <p class="alert warning">
+          "The survey saved in this browser couldn't be read, so this is the example."
+        </p>
+      }
+      if selection.work is some(number) {
+        <DoubtsReminder/>
+        <Inspector number={number}/>
+      } else {
+        <Doubts/>
+        <Introduction/>
+      }
+    </div>
   </aside>
 }
 

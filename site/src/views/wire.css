@@ -15,6 +15,12 @@
 .key li { display: flex; align-items: center; gap: 0.4rem; margin: 0; }
 .key svg { width: 32px; height: 18px; }
 
+@media (width < 760px) {
+  .key { gap: 0.2rem 0.6rem; }
+  .key li { gap: 0.2rem; }
+  .key svg { width: 18px; }
+}
+
 @media (prefers-reduced-motion: no-preference) {
   .wire path { transition: d 0.25s; }
 }
