@@ -20,5 +20,5 @@ test "every view fits a phone" {
 
 test "nothing that someone does at random breaks the page" {
   set_time_limit(5m)
-  simulate(only: [], () => open_tab("/").run_random_steps(40))
+  open_tab("/").run_random_steps(150)
 }

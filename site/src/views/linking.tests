@@ -1,4 +1,4 @@
-import test_tabs { BrowserTab, css, open_blank_tab, open_tab, role }
+import test_tabs { BrowserTab, css, open_blank_tab, open_tab, role, wait }
 import ./helpers { box }
 
 with test_tabs
@@ -60,4 +60,12 @@ test "a finger draws from the chosen box alone, and an interrupted touch draws n
   expect tab.count(css(".thread")) == 1
   tab.cancel_touch()
   expect tab.count(css(".thread, .target, [role=menuitem]")) == 0
+}
+
+test "a link lands on the right box when the diagram is zoomed in" {
+  tab = open_tab("/")
+  tab.click("Zoom in")
+  wait(1s)
+  drag_over(tab, 7, box(5))
+  expect tab.attribute(css(".target"), "data-work") == "5"
 }
