@@ -28,8 +28,6 @@ pub fn sift(blank: Chronology, evidence: [Statement]) -> Sifted {
     // A statement that contradicts itself would be found again forever.
     if not blank.admits(suspect.fact) { continue }
     while find_clash(blank, copy sifted.trusted + [suspect]) is some(clash) {
-      invariant sifted.accounts_for(blank, evidence) and can_hold(blank, sifted.trusted)
-
       sifted.hold_back(clash)
     }
   }

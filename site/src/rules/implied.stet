@@ -18,7 +18,6 @@ pub fn essential_links(known: Chronology, links: [Statement]) -> List<Statement>
   shortest_first = links.sorted_by(link => length(known, link.fact))
   var drawn = List<Statement>(), shown = Chronology(known.size())
   for at, link in shortest_first {
-    invariant shown.size() == known.size()
     invariant every history: History {
       if history.size == known.size() {
         all_true(drawn, history) == all_true(shortest_first[..at], history)

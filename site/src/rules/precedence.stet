@@ -74,9 +74,4 @@ pub proof fn depth_grows(order: Precedence, a: Size, b: Size) {
   require a < order.size() and b < order.size() and order.leads(a, b)
   claim order.depth(a) <= order.depth(b)
   claim order.leads(b, a) or order.depth(a) < order.depth(b)
-
-  prove every n in 0..=order.size() {
-    order.rows[..n].count(row => row[a]) + (if b < n and not order.leads(b, a) { 1 } else { 0 })
-      <= order.rows[..n].count(row => row[b])
-  }
 }

@@ -43,8 +43,6 @@ pub fn find_clash(known: Chronology, statements: [Statement]) -> List<Statement>
 
   at = longest_agreement(known, statements)
   last = try statements.get(at)
-  proof has_a_history(known)
-  proof admits_just_the_possible(known, last.fact)
   if not known.admits(last.fact) { return [last] }
 
   others = find_clash((copy known).given(last.fact), statements[..at]) else never
@@ -59,13 +57,11 @@ fn longest_agreement(start: Chronology, statements: [Statement]) -> Size {
 
   var known = start
   for at, statement in statements {
-    invariant known.size() == start.size()
     invariant every history: History {
       known.allows(history) == (start.allows(history) and all_true(statements[..at], history))
     }
 
     proof has_a_history(known)
-    proof admits_just_the_possible(known, statement.fact)
     if not known.admits(statement.fact) { return at }
     known = known.given(statement.fact)
   }

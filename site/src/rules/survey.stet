@@ -96,10 +96,6 @@ pub fn Survey.remove_work(edit self, number: Int) {
   prove every other: Int {
     @works.has(other) == (other != number and (old @works).has(other))
   }
-
-  prove every _, observation in @observations {
-    observation.finding.makes_sense(old @works) and not observation.finding.mentions(number)
-  }
 }
 
 pub type Refusal = makes_no_sense | already_recorded

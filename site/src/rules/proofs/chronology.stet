@@ -6,6 +6,8 @@ pub proof fn has_a_history(known: Chronology) {
   claim any history: History { known.allows(history) }
 
   count = known.size()
+
+  // Depth rises along every link, and is the same for works that were built together.
   prove every a in 0..count {
     every b in 0..count {
       if known.order.leads(a, b) {
