@@ -13,9 +13,15 @@ pub fn two_lines(text: Str, width: Size) -> List<Text> {
   [spelled(first), if rest.size <= width { spelled(rest) } else { "{spelled(rest[..width - 1])}…" }]
 }
 
+// Capitals are wider, so fewer of them fit on a line.
+pub fn is_mostly_capitals(text: Str) -> Bool {
+  text.bytes.count(byte => byte is 'A'..='Z') * 2 > text.size
+}
+
 fn spelled(letters: [Char]) -> Text { letters.map(letter => "{letter}").join("") }
 
 expect two_lines("Iron ties", 9) == ["Iron ties"]
 expect two_lines("Blue brick patch", 10) == ["Blue brick", "patch"]
 expect two_lines("Mòine Mhòr culvert lining", 10) == ["Mòine Mhòr", "culvert l…"]
 expect two_lines("Whinstone", 5) == ["Whins", "tone"]
+expect is_mostly_capitals("WING WALL 3") and not is_mostly_capitals("NW Wing Wall")

@@ -56,3 +56,13 @@ test "an implied link is kept, and is drawn once the chain that implied it is br
     "Scour collar overlies Lime repointing",
   ]
 }
+
+test "the other box can be picked with no typing" {
+  tab = open_tab("/")
+  tab.click(box(9))
+  tab.click("Add a link")
+  tab.click("That box")
+  tab.click(role(:option, "Iron tie"))
+  tab.click("Save")
+  expect tab.texts(css(".span")) == ["1891–1908"]
+}

@@ -1,5 +1,5 @@
 // The sequence: a box for each work, in courses from the oldest at the bottom to the newest.
-import extra/zoomable { Zoomable }
+import extra/zoomable { Zoom, Zoomable }
 import ../drawing/layout { Layout, lay_out, row_height }
 import ../forms/forms
 import ../notebook
@@ -13,12 +13,23 @@ var shows_implied = false
 live sheet = lay_out(notebook.survey, notebook.found, @shows_implied)
 
 pub view Diagram() {
+  var zoom = Zoom.new()
+
+  // A new box would otherwise appear out of sight.
+  task show_all {
+    restart on notebook.survey.works.size
+
+    @zoom = Zoom.new()
+  }
+
   <div class="diagram">
     <div class="frame">
       if notebook.survey.works.is_empty() {
         <Welcome/>
       } else {
-        <Zoomable label="Sequence diagram" fills={true} most={24.0}><Drawing/></Zoomable>
+        <Zoomable label="Sequence diagram" fills={true} most={24.0} zoom={edit @zoom}>
+          <Drawing/>
+        </Zoomable>
       }
     </div>
     <footer>

@@ -1,4 +1,5 @@
-import test_tabs { css, open_tab }
+import test_tabs { css, open_tab, wait }
+import ./helpers { add_box }
 
 with test_tabs
 
@@ -33,4 +34,16 @@ test "showing the implied links adds just those, and changes no date" {
   expect tab.count(css("#sequence .wire")) == 15
   expect tab.count(css(".implied[data-link='5-2'], .implied[data-link='7-1']")) == 2
   expect tab.texts(css(".box .years")) == years
+}
+
+test "a new box is brought into sight, but other changes leave the zoom alone" {
+  tab = open_tab("/")
+  whole = tab.bounding_box(css("#sequence")).width
+  tab.click("Zoom in")
+  tab.click("Set aside: Drain hole is dated 1974")
+  wait(1s)
+  expect tab.bounding_box(css("#sequence")).width > whole
+  add_box(tab, "Cope")
+  wait(1s)
+  expect tab.bounding_box(css("#sequence")).width == whole
 }

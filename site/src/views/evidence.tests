@@ -16,3 +16,13 @@ test "each observation is listed with its standing, which follows a change" {
   expect tab.texts(css("tbody .badge"))[17..]
     == ["Implied by others", "In use", "In use", "In use", "Set aside"]
 }
+
+test "a double click removes only one observation" {
+  tab = open_tab("/")
+  tab.click(role(:tab, "Evidence"))
+  target = "Remove: Lime repointing overlies Pier ashlar"
+  clicked = tab.bounding_box(target)
+  tab.double_click(target)
+  expect tab.bounding_box("Remove: Iron tie cuts through Settlement crack").overlaps(clicked)
+  expect tab.count(css("tbody .sentence")) == 21
+}
