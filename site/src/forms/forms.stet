@@ -1,9 +1,9 @@
 // Which form is open, and the frame that they share.
 import widgets/dialog
+import ../notebook
 import ../recording
 import ../rules/survey { Finding }
 import ../rules/years { Span }
-import ../notebook
 import ./dating_form { DatingForm }
 import ./link_form { LinkForm }
 import ./survey_form { SurveyForm }

@@ -1,5 +1,5 @@
-import ./helpers { ids, in_year, numbered }
 import ./facts { Fact }
+import ./helpers { ids, in_year, numbered }
 
 // The ids that are trusted, and those in each contradiction.
 fn sifted(facts: [Fact]) -> (List<Int>, List<List<Int>>) {

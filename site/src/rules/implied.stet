@@ -1,7 +1,7 @@
 // Chooses the links to draw, by leaving out those that the others imply.
 import ./chronology { Chronology }
 import ./facts { Fact, History }
-import ./ordering { compare, orders_are_exact }
+import ./ordering { compare }
 import ./statements { Statement, all_true, are_among }
 
 // `known` is only a guide to which links are short. The links are taken shortest first, so by the

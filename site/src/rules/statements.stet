@@ -1,5 +1,5 @@
 // Facts that remember which observation they came from, and the search for those that clash.
-import ./chronology { Chronology, admits_just_the_possible, has_a_history }
+import ./chronology { Chronology, has_a_history }
 import ./facts { Fact, History, Time }
 
 pub data Statement { id: Int, fact: Fact }

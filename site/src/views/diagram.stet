@@ -1,6 +1,6 @@
 // The sequence: a box for each work, in courses from the oldest at the bottom to the newest.
 import extra/zoomable { Zoom, Zoomable }
-import ../drawing/layout { Layout, lay_out, row_height }
+import ../drawing/layout { lay_out, row_height }
 import ../forms/forms
 import ../notebook
 import ../selection

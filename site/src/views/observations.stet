@@ -88,21 +88,14 @@ pub view ObservationButtons(id: Int) {
       icon={if is_aside { icons.archive_restore } else { icons.archive }}
       tip={toggle}
       label="{toggle}: {sentence}"
-      on.click={
-        if is_single(event) {
-          notebook.change(survey => survey.set_aside(id, not is_aside))
-        }
-      }
+      on.click={notebook.change(survey => survey.set_aside(id, not is_aside))}
     />
     <IconButton
       class="small"
       icon={icons.trash_2}
       tip="Remove"
       label="Remove: {sentence}"
-      on.click={if is_single(event) { notebook.change(survey => survey.remove_observation(id)) }}
+      on.click={notebook.change(survey => survey.remove_observation(id))}
     />
   </div>
 }
-
-// Another row may move up under the pointer, and the second half of a double click would hit that.
-fn is_single(click: PointerEvent) -> Bool { click.click_count <= 1 }

@@ -2,9 +2,9 @@
 import widgets/shortcuts
 import ../commands
 import ../example { example_survey }
-import ../survey_files
 import ../notebook
 import ../selection
+import ../survey_files
 import ./doubts { Doubts, DoubtsReminder }
 import ./inspector { Inspector }
 

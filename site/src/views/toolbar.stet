@@ -1,10 +1,10 @@
 import icons { Icon }
 import uploads { FileButton }
 import widgets/menus { Popover, close_popover }
-import ../forms/forms
-import ../survey_files
 import ../commands { perform }
+import ../forms/forms
 import ../notebook
+import ../survey_files
 import ./icon_button { IconButton }
 
 pub view Toolbar() {
