@@ -58,3 +58,15 @@ test "a box that another tab has removed can't be dated" {
   one.click("Save")
   expect one.is_visible("Part of this has been removed in another tab.")
 }
+
+test "a range of years is recorded with its source" {
+  tab = open_tab("/")
+  tab.click(box(7))
+  tab.click("Add a date")
+  tab.type("When it was made", "between two years")
+  tab.type("First year", "1880")
+  tab.type("Last year", "1885")
+  tab.type("Source", "Mason's invoice")
+  tab.click("Save")
+  expect tab.texts(css(".span, .observations small")) == ["1880–1885", "Mason's invoice"]
+}

@@ -1,5 +1,5 @@
 import test_tabs { css, open_tab, wait }
-import ./helpers { add_box }
+import ./helpers { add_box, box }
 
 with test_tabs
 
@@ -17,9 +17,9 @@ test "each box and each phase shows its years" {
 test "each box is drawn in the course of its phase" {
   tab = open_tab("/")
   for at, phase in [1, 1, 2, 2, 3, 3, 3, 4, 3, 5, 5, 6] {
-    box = tab.bounding_box(css(".box[data-work='{at + 1}'] .face"))
+    face = tab.bounding_box(box(at + 1))
     name = tab.bounding_box(css(".course-name", text: "Phase {phase}"))
-    expect box.y < name.y < box.y + box.height
+    expect face.y < name.y < face.y + face.height
   }
 }
 
@@ -46,4 +46,10 @@ test "a new box is brought into sight, but other changes leave the zoom alone" {
   add_box(tab, "Cope")
   wait(1s)
   expect tab.bounding_box(css("#sequence")).width == whole
+}
+
+test "a link's tip touches the work that's cut, and not the one that cuts" {
+  tab = open_tab("/")
+  tip = tab.bounding_box(css("[data-link='5-3'] .tip"))
+  expect tip.overlaps(tab.bounding_box(box(3))) and not tip.overlaps(tab.bounding_box(box(5)))
 }
