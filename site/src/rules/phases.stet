@@ -62,6 +62,7 @@ spec fn rests_on_another(known: Chronology, phases: [Int], work: Size, phase: In
 // The last phase that a work could be moved up to while all the later works stay where they are.
 pub fn last_free_phase(known: Chronology, phases: [Int], work: Size) -> Int {
   require phases.size == known.size() and work < known.size()
+  claim every phase: Int { (phase <= result) == has_room(known, phases, work, phase) }
 
   var last = phases.max() else never
   for other, phase in phases {
@@ -69,4 +70,14 @@ pub fn last_free_phase(known: Chronology, phases: [Int], work: Size) -> Int {
   }
 
   last
+}
+
+// Whether the work, if it were put in this phase, would be below all later works and no higher than
+// the newest phase.
+pub spec fn has_room(known: Chronology, phases: [Int], work: Size, phase: Int) -> Bool {
+  require phases.size == known.size() and work < known.size()
+
+  (any highest in phases { phase <= highest }) and every other, above in phases {
+    if compare(known, work, other) == :earlier { phase < above }
+  }
 }

@@ -60,6 +60,11 @@ pub fn Span.presence_after(self, year: Int) -> Presence {
     if @has(done) and result == :not_yet { done > year }
   }
 
+  // It's left in doubt only if the span has years on both sides. The largest Int has none after it.
+  claim if result == :perhaps and year < Int.max_value() {
+    (any done: Int { @has(done) and done <= year }) and any done: Int { @has(done) and done > year }
+  }
+
   if @to is some(last) and last <= year { return :certainly }
   if @from is some(first) and first > year { :not_yet } else { :perhaps }
 }

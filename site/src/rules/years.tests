@@ -10,3 +10,10 @@ test "spans that share just one year overlap in that year" {
   expect early.within(late) == Span { from: 1900, to: 1900 }
   expect early.ends_before(Span { from: 1901 })
 }
+
+test "a work is in doubt from its first year until its last is over" {
+  span = Span { from: 1900, to: 1902 }
+  expect [1899, 1900, 1901, 1902].map(year => span.presence_after(year))
+    == [:not_yet, :perhaps, :perhaps, :certainly]
+  expect Span {}.presence_after(1900) == :perhaps
+}
