@@ -73,7 +73,9 @@ pub fn Survey.new(title: Str) -> Survey {
 
 // Returns the work's number.
 pub fn Survey.add_work(edit self, take work: Work) -> ignorable Int {
-  claim every number, other in old @works { @works.get(number) == other }
+  claim not (old @works).has(result) and @works.get(result) == old work
+  claim agree_except(@works, old @works, result)
+  claim identical(self, Survey { ..old self, works: @works, last_work: @last_work })
 
   @last_work += 1
   @works[@last_work] = work
@@ -81,15 +83,21 @@ pub fn Survey.add_work(edit self, take work: Work) -> ignorable Int {
 }
 
 pub fn Survey.change_work(edit self, number: Int, change: fn(edit Work)) {
+  claim @works.has(number) == (old @works).has(number) and agree_except(@works, old @works, number)
+  claim identical(self, Survey { ..old self, works: @works })
+
   if edit @works.get(number) is some(work) { change(edit work) }
 }
 
 // The observations that mention the work go with it, and no others do.
 pub fn Survey.remove_work(edit self, number: Int) {
-  claim not @works.has(number)
+  claim not @works.has(number) and agree_except(@works, old @works, number)
   claim every id, observation in old @observations {
-    @observations.has(id) == not observation.finding.mentions(number)
+    @observations.get(id) == if observation.finding.mentions(number) { none } else { observation }
   }
+
+  claim every id, _ in @observations { (old @observations).has(id) }
+  claim identical(self, Survey { ..old self, works: @works, observations: @observations })
 
   @observations.retain((_, observation) => not observation.finding.mentions(number))
   @works.retain((other, _) => other != number)
@@ -103,8 +111,21 @@ pub type Refusal = makes_no_sense | already_recorded
 // An observation is taken even if it contradicts others, since it may be they that are wrong.
 // Returns its id.
 pub fn Survey.observe(edit self, finding: Finding, source: Str = "") -> ignorable Int {
+  claim succeeds
+    == (finding.makes_sense(old @works)
+      and every _, other in old @observations { other != Observation { finding, source } })
   claim if fails { identical(self, old self) }
-  claim every id, other in old @observations { @observations.get(id) == other }
+  claim if succeeds {
+    not (old @observations).has(result)
+      and @observations.get(result) == Observation { finding, source }
+      and agree_except(@observations, old @observations, result)
+  }
+
+  claim identical(self, Survey {
+    ..old self,
+    observations: @observations,
+    last_observation: @last_observation,
+  })
 
   observation = Observation { finding, source }
   @check(@last_observation + 1, observation)
@@ -115,7 +136,19 @@ pub fn Survey.observe(edit self, finding: Finding, source: Str = "") -> ignorabl
 
 // A corrected observation keeps its id, and stays set aside if it was.
 pub fn Survey.correct(edit self, id: Int, finding: Finding, source: Str) {
+  claim succeeds
+    == ((old @observations).get(id) is some(was)
+      and finding.makes_sense(old @works)
+      and every other_id, other in old @observations {
+        other_id == id or other != Observation { ..was, finding, source }
+      })
+
   claim if fails { identical(self, old self) }
+  claim if succeeds and (old @observations).get(id) is some(was) {
+    @observations.get(id) == Observation { ..was, finding, source }
+  }
+
+  claim changes_only_observation(old self, self, id)
 
   before = @observations.get(id) else fail Refusal.makes_no_sense
   observation = Observation { ..before, finding, source }
@@ -131,11 +164,27 @@ fn Survey.check(self, id: Int, observation: Observation) {
 }
 
 pub fn Survey.set_aside(edit self, id: Int, is_set_aside: Bool) {
+  claim @observations.get(id)
+    == (old @observations).get(id).map(was => Observation { ..was, is_set_aside })
+  claim changes_only_observation(old self, self, id)
+
   if edit @observations.get(id) is some(observation) { observation.is_set_aside = is_set_aside }
 }
 
 pub fn Survey.remove_observation(edit self, id: Int) {
+  claim not @observations.has(id) and changes_only_observation(old self, self, id)
+
   @observations.retain((other, _) => other != id)
+}
+
+// Nothing was added, lost or altered under any other key.
+spec fn agree_except<V: Equal + Copy>(now: Map<Int, V>, was: Map<Int, V>, changed: Int) -> Bool {
+  every other: Int { other == changed or now.get(other) == was.get(other) }
+}
+
+spec fn changes_only_observation(was: Survey, now: Survey, id: Int) -> Bool {
+  agree_except(now.observations, was.observations, id)
+    and identical(now, Survey { ..was, observations: now.observations })
 }
 
 pub fn Survey.name_of(self, number: Int) -> Str { @works[number].name }

@@ -34,6 +34,17 @@ test "nonsense and repeats are refused, but a contradiction or a second source i
   expect survey.observations.size == 5
 }
 
+test "a correction keeps its place, stays set aside, and can't repeat another observation" {
+  var survey = pier()
+  expect survey.correct(2, link(2, :overlies, 1), "") fails :already_recorded
+  expect survey.correct(9, link(3, :cuts, 1), "") fails :makes_no_sense
+  survey.set_aside(2, true)
+  survey.correct(2, link(3, :cuts, 1), "Second visit")
+  expect sentences(survey)
+    == ["Patch overlies Wall", "Tie cuts through Wall", "Tie is dated 1902 or earlier"]
+  expect survey.observations[2].is_set_aside
+}
+
 test "a survey reads back from JSON, unless it has been made nonsense" {
   text = json.encode(pier())
   expect json.try_decode<Survey>(text) == pier()
