@@ -57,3 +57,17 @@ test "a file that isn't a sound survey changes nothing" {
   )
   expect tab.has_text(css(".toast"), "isn't a survey") and tab.is_disabled("Undo")
 }
+
+test "a file with the largest numbers can still be added to" {
+  largest = each("9223372036854775806", "9223372036854775807")
+  text = json.encode(example_survey())
+    .replace(`"last_work":12`, `"last_work":` + largest)
+    .replace(`"last_observation":22`, `"last_observation":` + largest)
+  tab = open_tab("/")
+  open_text(tab, text)
+  add_box(tab, "Cope")
+  add_link(tab, "overlies", "Iron tie")
+  add_date(tab, "no later than", "1950")
+  tab.reload()
+  expect tab.texts(css(".box .name, .box .years"))[24..] == ["Cope", "1891–1950"]
+}

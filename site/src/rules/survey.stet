@@ -61,7 +61,7 @@ pub type Survey {
   last_observation: Int,
 }
   claim every _, observation in @observations { observation.finding.makes_sense(@works) }
-  // A new number is never one that's in use.
+  // The counts are past every number that's in use.
   claim every number, _ in @works { number <= @last_work }
   claim every id, _ in @observations { id <= @last_observation }
 
@@ -71,15 +71,34 @@ pub fn Survey.new(title: Str) -> Survey {
   Survey { title, works: Map(), observations: Map(), last_work: 0, last_observation: 0 }
 }
 
+// Numbers count up, so that a form that's open on a removed work can't land on a new one. A file
+// can set the count as high as it will go, and only then is an old number given out again.
+fn free_number<V>(used: Map<Int, V>, last: Int) -> Int {
+  proved require every number, _ in used { number <= last }
+  claim never panics
+  claim not used.has(result)
+  claim result > last or last == Int.max_value()
+
+  if last < Int.max_value() { return last + 1 }
+  for number in 1..used.size + 2 {
+    if not used.has(number) { return number }
+  }
+
+  proof pigeonhole(range_list(1, used.size + 2), number => number, used.keys())
+  never
+}
+
 // Returns the work's number.
 pub fn Survey.add_work(edit self, take work: Work) -> ignorable Int {
+  claim never panics
   claim not (old @works).has(result) and @works.get(result) == old work
   claim agree_except(@works, old @works, result)
   claim identical(self, Survey { ..old self, works: @works, last_work: @last_work })
 
-  @last_work += 1
-  @works[@last_work] = work
-  @last_work
+  number = free_number(@works, @last_work)
+  @last_work = max(@last_work, number)
+  @works[number] = work
+  number
 }
 
 pub fn Survey.change_work(edit self, number: Int, change: fn(edit Work)) {
@@ -111,6 +130,7 @@ pub type Refusal = makes_no_sense | already_recorded
 // An observation is taken even if it contradicts others, since it may be they that are wrong.
 // Returns its id.
 pub fn Survey.observe(edit self, finding: Finding, source: Str = "") -> ignorable Int {
+  claim never panics
   claim succeeds
     == (finding.makes_sense(old @works)
       and every _, other in old @observations { other != Observation { finding, source } })
@@ -128,10 +148,11 @@ pub fn Survey.observe(edit self, finding: Finding, source: Str = "") -> ignorabl
   })
 
   observation = Observation { finding, source }
-  @check(@last_observation + 1, observation)
-  @last_observation += 1
-  @observations[@last_observation] = observation
-  @last_observation
+  id = free_number(@observations, @last_observation)
+  @check(id, observation)
+  @last_observation = max(@last_observation, id)
+  @observations[id] = observation
+  id
 }
 
 // A corrected observation keeps its id, and stays set aside if it was.

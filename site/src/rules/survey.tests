@@ -53,3 +53,17 @@ test "a survey reads back from JSON, unless it has been made nonsense" {
   expect json.try_decode<Survey>(text.replace(`"to":1902`, `"from":1903,"to":1902`)) is none
   expect json.try_decode<Survey>(`{}`) is none
 }
+
+test "a survey whose numbers have run out takes the lowest that are free" {
+  text = json.encode(pier())
+    .replace(`"last_work":3`, `"last_work":9223372036854775806`)
+    .replace(`"last_observation":3`, `"last_observation":9223372036854775807`)
+  var survey = json.decode<Survey>(text)
+  survey.remove_work(1)
+  for name in ["Cope", "Drain", "Mortar"] { survey.add_work(Work { name }) }
+  survey.observe(link(4, :overlies, 1))
+  survey.observe(link(4, :overlies, 2))
+  expect survey.works.keys() == [2, 3, Int.max_value(), 1, 4]
+  expect survey.observations.keys() == [2, 3, 1, 4]
+  expect json.try_decode<Survey>(json.encode(survey)) == survey
+}
