@@ -3,7 +3,7 @@ import ./rules/survey { Material, Spot, Survey, Work, dating, link }
 import ./rules/years { Span }
 
 pub fn example_survey() -> Survey {
-  build() catch _ { panic("the example's observations make sense") }
+  build() catch _ { panic("the example's names and observations make sense") }
 }
 
 fn add(edit survey: Survey, name: Str, material: Material, note: Str) -> Int {
@@ -62,7 +62,7 @@ fn build() -> Survey {
     (drain, 570, 186),
     (cement, 570, 252),
   ]
-  for (number, x, y) in spots { it.change_work(number, work => work.spot = Spot { x, y }) }
+  for (number, x, y) in spots { it.move_mark(number, Spot { x, y }) }
 
   it
 }

@@ -1,6 +1,6 @@
 import json
 import test_tabs { css, open_tab }
-import ./views/helpers { add_box }
+import ./views/helpers { add_box, box }
 
 with test_tabs
 
@@ -32,6 +32,18 @@ test "Undo leaves alone a save that this tab hasn't heard of yet" {
   tab.store(:unsent, "survey", json.encode(Survey("Theirs")), is_heard: false)
   tab.click("Undo")
   expect tab.texts(css("h1")) == ["Theirs"]
+}
+
+test "a save that has a blank name is still read, so that it can be mended" {
+  tab = open_tab("/")
+  tab.store(:unsent, "survey", json.encode(example_survey()).replace("Iron tie", ""))
+  tab.reload()
+  tab.click(box(5))
+  expect tab.name_of(box(5)) == ", 1891"
+  tab.click("Edit this box")
+  tab.type("Name", "Wrought tie")
+  tab.click("Save")
+  expect tab.name_of(box(5)) == "Wrought tie, 1891"
 }
 
 test "a damaged save is reported" {

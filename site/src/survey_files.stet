@@ -5,7 +5,7 @@ import widgets/toasts
 import ./example { example_survey }
 import ./forms/forms
 import ./notebook
-import ./rules/survey { Survey }
+import ./rules/survey { Survey, read_file }
 import ./selection
 
 pub fn download() {
@@ -29,7 +29,7 @@ pub action open_file(file: File) {
   queue if running
 
   text = await Files.read_text(file) else ""
-  if json.try_decode<Survey>(text) is some(opened) and opened.has_distinct_names() {
+  if read_file(text) is some(opened) {
     _ = await replace_with(opened)
   } else {
     toasts.show("That file isn't a survey from this page, so nothing was changed.", kind: :error)

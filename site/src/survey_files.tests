@@ -53,6 +53,8 @@ test "a file that isn't a sound survey changes nothing" {
       "[]",
       sound.replace(`"object":1`, `"object":99`),
       sound.replace("Drain hole", "Iron tie"),
+      sound.replace("Drain hole", ""),
+      sound.replace("Glen Darroch Viaduct", ""),
     ),
   )
   expect tab.has_text(css(".toast"), "isn't a survey") and tab.is_disabled("Undo")

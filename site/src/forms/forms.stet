@@ -2,7 +2,7 @@
 import widgets/dialog
 import ../notebook
 import ../recording
-import ../rules/survey { Finding }
+import ../rules/survey { Finding, NameRefusal }
 import ../rules/years { Span }
 import ./dating_form { DatingForm }
 import ./link_form { LinkForm }
@@ -64,6 +64,12 @@ pub view Frame(title: Str, problem: Str, on.save, children: view()) {
       </footer>
     </form>
   </dialog.AlertDialog>
+}
+
+pub table explain(refusal: NameRefusal) -> Str {
+  :blank        => "Give it a name."
+  :taken        => "Another box has that name. Add where this one is, to tell them apart."
+  :work_is_gone => "This box has been removed in another tab."
 }
 
 // What an observation's fields add up to so far.

@@ -1,7 +1,7 @@
 import unicode
 import ../notebook
 import ../rules/survey { ArchCount }
-import ./forms { Frame }
+import ./forms { Frame, explain }
 
 pub view SurveyForm() {
   var typed_title = copy notebook.survey.title
@@ -10,16 +10,11 @@ pub view SurveyForm() {
 
   fn save() {
     title: Text = unicode.trim(@typed_title)
-    if title.is_empty() {
-      @problem = "Give it a name."
+    arches = @typed_arches
+    notebook.change(survey => survey.describe(title, arches)) catch refusal {
+      @problem = explain(refusal)
       return
     }
-
-    arches = @typed_arches
-    notebook.change(survey => {
-      survey.title = copy title
-      survey.arches = arches
-    })
 
     forms.close()
   }

@@ -2,7 +2,7 @@ import unicode
 import ../notebook
 import ../rules/survey { Material, Work }
 import ../selection
-import ./forms { Frame }
+import ./forms { Frame, explain }
 
 // With no number, it adds a work.
 pub view WorkForm(number: Int?) {
@@ -11,16 +11,9 @@ pub view WorkForm(number: Int?) {
 
   fn save() {
     work = Work { ..@draft, name: unicode.trim(@draft.name), note: unicode.trim(@draft.note) }
-    @problem = problem_with(work.name, number) else ""
-    if not @problem.is_empty() { return }
-
-    if number is some(changed) {
-      notebook.change(survey => survey.change_work(changed, it => it = Work {
-        ..work,
-        spot: it.spot,
-      }))
-    } else {
-      selection.choose(notebook.change(survey => survey.add_work(work)))
+    store(work, number) catch refusal {
+      @problem = explain(refusal)
+      return
     }
 
     forms.close()
@@ -61,17 +54,10 @@ fn first_draft(number: Int?) -> Work {
   Work { name: "" }
 }
 
-// Observations are shown as sentences, which would be ambiguous if two works had one name.
-fn problem_with(name: Str, number: Int?) -> Text? {
-  if number is some(changed) and not notebook.survey.works.has(changed) {
-    return "This box has been removed in another tab."
-  }
-
-  if name.is_empty() { return "Give it a name." }
-
-  if notebook.survey.find(name) is some(other) and number != other {
-    "Another box has that name. Add where this one is, to tell them apart."
+fn store(work: Work, number: Int?) {
+  if number is some(changed) {
+    notebook.change(survey => survey.change_work(changed, work))
   } else {
-    none
+    selection.choose(notebook.change(survey => survey.add_work(work)))
   }
 }

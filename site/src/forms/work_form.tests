@@ -1,4 +1,6 @@
+import json
 import test_tabs { css, open_tab }
+import ../example { example_survey }
 import ../views/helpers { add_box, box }
 
 with test_tabs
@@ -51,4 +53,28 @@ test "removing a box takes away what was concluded through it" {
   expect tab.count(css(".box")) == 11
   tab.click("Undo")
   expect tab.name_of(box(3)) == "Settlement crack, 1861–1891"
+}
+
+test "a form is refused if another tab has taken its name or removed its box" {
+  (one, two) = (open_tab("/"), open_tab("/"))
+  one.click(box(5))
+  one.click("Edit this box")
+  one.type("Name", "Cope")
+  add_box(two, "Cope")
+  one.click("Save")
+  expect one.has_text(css("dialog"), "Another box has that name.")
+  two.click(box(5))
+  two.click("Remove this box")
+  one.click("Save")
+  expect one.is_visible("This box has been removed in another tab.")
+}
+
+test "a name is refused if it's in a save that this tab hasn't heard of yet" {
+  tab = open_tab("/")
+  tab.click("Add a box")
+  tab.type("Name", "Cope")
+  theirs = json.encode(example_survey()).replace("Iron tie", "Cope")
+  tab.store(:unsent, "survey", theirs, is_heard: false)
+  tab.click("Save")
+  expect tab.has_text(css("dialog"), "Another box has that name.")
 }

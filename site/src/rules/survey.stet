@@ -53,8 +53,8 @@ fn Finding.makes_sense(self, works: Map<Int, Work>) -> Bool {
 }
 
 pub type Survey {
-  pub title: Text,
-  pub arches: ArchCount = 5,
+  pub readonly title: Text,
+  pub readonly arches: ArchCount = 5,
   pub readonly works: Map<Int, Work>,
   pub readonly observations: Map<Int, Observation>,
   last_work: Int,
@@ -64,6 +64,11 @@ pub type Survey {
   // The counts are past every number that's in use.
   claim every number, _ in @works { number <= @last_work }
   claim every id, _ in @observations { id <= @last_observation }
+  // A browser may hold a survey from before files were checked for blank names. That has to stay
+  // readable, so this is a rule about each change and not about every survey.
+  claim every method {
+    if (old self).is_well_named() { @is_well_named() }
+  }
 
 pub Survey is Json { is_saved = true }
 
@@ -88,24 +93,63 @@ fn free_number<V>(used: Map<Int, V>, last: Int) -> Int {
   never
 }
 
+pub type NameRefusal = blank | taken | work_is_gone
+
+pub fn Survey.describe(edit self, title: Str, arches: ArchCount) {
+  claim fails == is_blank(title)
+  claim identical(self, if fails { old self } else { Survey { ..old self, title, arches } })
+
+  if is_blank(title) { fail NameRefusal.blank }
+  (@title, @arches) = (title, arches)
+}
+
 // Returns the work's number.
 pub fn Survey.add_work(edit self, take work: Work) -> ignorable Int {
-  claim never panics
-  claim not (old @works).has(result) and @works.get(result) == old work
-  claim agree_except(@works, old @works, result)
+  claim succeeds == is_free_name(old @works, old work.name, none)
+  claim if fails { identical(self, old self) }
+  claim if succeeds {
+    not (old @works).has(result)
+      and @works.get(result) == old work
+      and agree_except(@works, old @works, result)
+  }
+
   claim identical(self, Survey { ..old self, works: @works, last_work: @last_work })
 
+  @check_name(work.name, none)
   number = free_number(@works, @last_work)
   @last_work = max(@last_work, number)
   @works[number] = work
   number
 }
 
-pub fn Survey.change_work(edit self, number: Int, change: fn(edit Work)) {
-  claim @works.has(number) == (old @works).has(number) and agree_except(@works, old @works, number)
-  claim identical(self, Survey { ..old self, works: @works })
+// The work keeps its mark, which another tab may have moved meanwhile.
+pub fn Survey.change_work(edit self, number: Int, work: Work) {
+  claim succeeds == ((old @works).has(number) and is_free_name(old @works, work.name, number))
+  claim if fails { identical(self, old self) }
+  claim if succeeds {
+    @works.get(number) == Work { ..work, spot: (old @works)[number].spot }
+  }
 
-  if edit @works.get(number) is some(work) { change(edit work) }
+  claim changes_only_work(old self, self, number)
+
+  before = @works.get(number) else fail NameRefusal.work_is_gone
+  @check_name(work.name, number)
+  @works[number] = Work { ..work, spot: before.spot }
+}
+
+pub fn Survey.move_mark(edit self, number: Int, spot: Spot?) {
+  claim @works.get(number) == (old @works).get(number).map(was => Work { ..was, spot })
+  claim changes_only_work(old self, self, number)
+
+  if edit @works.get(number) is some(work) { work.spot = spot }
+}
+
+fn Survey.check_name(self, name: Str, owner: Int?) {
+  if is_blank(name) { fail NameRefusal.blank }
+  wanted = unicode.name_key(name)
+  for number, work in @works {
+    if number != owner and unicode.name_key(work.name) == wanted { fail NameRefusal.taken }
+  }
 }
 
 // The observations that mention the work go with it, and no others do.
@@ -203,6 +247,10 @@ spec fn agree_except<V: Equal + Copy>(now: Map<Int, V>, was: Map<Int, V>, change
   every other: Int { other == changed or now.get(other) == was.get(other) }
 }
 
+spec fn changes_only_work(was: Survey, now: Survey, number: Int) -> Bool {
+  agree_except(now.works, was.works, number) and identical(now, Survey { ..was, works: now.works })
+}
+
 spec fn changes_only_observation(was: Survey, now: Survey, id: Int) -> Bool {
   agree_except(now.observations, was.observations, id)
     and identical(now, Survey { ..was, observations: now.observations })
@@ -216,9 +264,51 @@ pub fn Survey.find(self, name: Str) -> Int? {
   @works.keys().first_where(number => unicode.name_key(@name_of(number)) == wanted)
 }
 
-pub fn Survey.has_distinct_names(self) -> Bool {
-  Set.of(@works.values().map(work => unicode.name_key(work.name))).size == @works.size
+// Returns none if the text isn't a survey, or has a name that the forms would have refused.
+pub fn read_file(text: Str) -> Survey? {
+  claim if result is some(opened) { opened.is_well_named() }
+  claim if json.try_decode<Survey>(text) is some(sent) and sent.is_well_named() { result == sent }
+
+  opened = try json.try_decode<Survey>(text)
+  if opened.has_good_names() { opened } else { none }
 }
+
+fn Survey.has_good_names(self) -> Bool {
+  claim result == @is_well_named()
+
+  var owners = Map<Text, Int>()
+  for number, work in @works {
+    invariant every other, done in @works {
+      _rest.has(other)
+        or (not is_blank(done.name) and owners.get(unicode.name_key(done.name)) == other)
+    }
+
+    invariant every key, owner in owners {
+      not _rest.has(owner)
+        and @works.get(owner) is some(done)
+        and unicode.name_key(done.name) == key
+    }
+
+    name = unicode.name_key(work.name)
+    if is_blank(work.name) or owners.has(name) { return false }
+    owners[name] = number
+  }
+
+  not is_blank(@title)
+}
+
+// Observations are shown as sentences, which would be ambiguous if two works had one name.
+pub spec fn Survey.is_well_named(self) -> Bool {
+  not is_blank(@title) and every number, work in @works { is_free_name(@works, work.name, number) }
+}
+
+spec fn is_free_name(works: Map<Int, Work>, name: Str, owner: Int?) -> Bool {
+  not is_blank(name) and every number, work in works {
+    number == owner or unicode.name_key(work.name) != unicode.name_key(name)
+  }
+}
+
+fn is_blank(name: Str) -> Bool { unicode.trim(name).is_empty() }
 
 pub fn Survey.sentence(self, finding: Finding) -> Text {
   match finding {

@@ -67,3 +67,70 @@ test "a survey whose numbers have run out takes the lowest that are free" {
   expect survey.observations.keys() == [2, 3, 1, 4]
   expect json.try_decode<Survey>(json.encode(survey)) == survey
 }
+
+test "a name is refused alike when it's added, changed or read from a file" {
+  (name, refusal) = each(
+    ("", NameRefusal.blank),
+    (" \u{a0}", NameRefusal.blank),
+    ("Wall", NameRefusal.taken),
+    (" WALL", NameRefusal.taken),
+  )
+  var survey = pier()
+  expect survey.add_work(Work { name }) fails refusal
+  expect survey.change_work(3, Work { name }) fails refusal
+  expect read_file(json.encode(survey).replace("Tie", name)) is none
+}
+
+test "a changed work keeps its mark, and may keep its name" {
+  var survey = pier()
+  survey.move_mark(1, Spot { x: 30, y: 40 })
+  survey.change_work(1, Work { name: "WALL", material: :stone })
+  expect survey.works[1] == Work { name: "WALL", material: :stone, spot: Spot { x: 30, y: 40 } }
+  expect survey.change_work(9, Work { name: "Cope" }) fails :work_is_gone
+}
+
+test "a file that has two works under one number is refused" {
+  expect read_file(json.encode(pier()).replace(`"works":[`, `"works":[[1,{"name":"Cope"}],`))
+    is none
+}
+
+type Slot = Int where 1 <= it <= 4
+type Name = Int where 0 <= it <= 4
+
+type Change =
+  | describe(Name, ArchCount)
+  | add(Name, Material, Text)
+  | change(Slot, Name)
+  | mark(Slot, Spot?)
+  | remove(Slot)
+  | join(Slot, Contact, Slot)
+  | date(Slot, Span, Text)
+  | correct(Slot, Slot, Contact, Slot)
+  | set_aside(Slot, Bool)
+  | forget(Slot)
+
+fn make(edit survey: Survey, change: Change) {
+  names = ["", "Wall", "WALL ", "Mòine \"Mhòr\"", "Cope"]
+  match change {
+    :describe(name, arches) => survey.describe(names[name], arches)
+    :add(name, material, note) => survey.add_work(Work { name: names[name], material, note })
+    :change(number, name) => survey.change_work(number, Work { name: names[name] })
+    :mark(number, spot) => survey.move_mark(number, spot)
+    :remove(number) => survey.remove_work(number)
+    :join(subject, contact, object) => survey.observe(link(subject, contact, object))
+    :date(work, years, source) => survey.observe(dating(work, years), source: source)
+    :correct(id, subject, contact, object) => survey.correct(id, link(subject, contact, object), "")
+    :set_aside(id, is_set_aside) => survey.set_aside(id, is_set_aside)
+    :forget(id) => survey.remove_observation(id)
+  }
+}
+
+test "whatever the page can make, it can open again" (changes: List<Change>) {
+  var survey = pier()
+  for change in changes {
+    make(edit survey, change) catch _ { continue }
+  }
+
+  text = json.encode(survey)
+  expect read_file(text) == survey and read_file(text).map(it => json.encode(it)) == text
+}

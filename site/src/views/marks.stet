@@ -18,7 +18,7 @@ pub fn add_mark(number: Int) {
 }
 
 pub fn move_mark(number: Int, spot: Spot?) {
-  notebook.change(survey => survey.change_work(number, work => work.spot = spot))
+  notebook.change(survey => survey.move_mark(number, spot))
 }
 
 fn moved(spot: Spot, right: Int, down: Int) -> Spot {
