@@ -31,6 +31,11 @@ test "each link runs from its subject's box to its object's" (entries: List<Entr
   layout = lay_out(survey, analyze(survey), true)
   for id, observation in survey.observations {
     :link(link) = observation.finding else continue
+    if observation.is_set_aside {
+      expect layout.wires.all(it => it.id != id)
+      continue
+    }
+
     wire = layout.wires.first_where(it => it.id == id) else panic("link {id} isn't drawn")
     expect is_on_edge(wire.start, layout.boxes[link.subject])
     expect is_on_edge(wire.end, layout.boxes[link.object])

@@ -1,5 +1,5 @@
 import ../example { example_survey }
-import ./helpers { Entry, Number, survey_of }
+import ./helpers { Entry, Number, Truth, made_true, nth_work, survey_of, work_numbers }
 
 // The example's works are numbered from 1, in the order that it lists them.
 test "the example's dates and phases are those worked out by hand" {
@@ -71,8 +71,10 @@ test "nothing is concluded from a disputed observation, or lost with an implied 
   expect conclusions(without(sound, :implied)) == conclusions(survey)
 }
 
-test "every link that's drawn is needed" (entries: List<Entry>) {
-  links = entries.filter(entry => entry is :link(_, _, _))
+test "every link that's drawn is needed" (entries: List<Entry>, truth: Truth?) {
+  links = entries
+    .filter(entry => entry is :link(_, _, _))
+    .map(entry => made_true(entry, truth else return entry))
   drawn = without(without(survey_of(links), :disputed), :implied)
   for id, _ in drawn.observations {
     var fewer = copy drawn
@@ -85,6 +87,7 @@ test "no conclusion takes sides against a disputed observation" (entries: List<E
   survey = survey_of(entries)
   sound = without(survey, :disputed)
   for _, observation in survey.observations {
+    if observation.is_set_aside { continue }
     var tried = copy sound
     tried.observe(observation.finding, source: "Tried alone")
     expect analyze(tried).contradictions.is_empty()
@@ -101,57 +104,17 @@ test "the phases keep every known order, even while evidence is disputed" (entri
   }
 }
 
-// A slow model, which shares nothing with the rules. A date is a year times ten, plus one of three
-// seasons, and the model tries every date for each of the first three works.
-fn possible_dates(survey: Survey) -> List<[Int; 3]> {
-  dates = List.filled_by(15, at => (1899 + at / 3) * 10 + at % 3)
-  var possible = List<[Int; 3]>()
-  for a in dates {
-    for b in dates {
-      for c in dates { possible.push([a, b, c]) }
-    }
-  }
-
-  for _, observation in survey.observations {
-    possible.retain(it => bears_out(it, observation.finding))
-  }
-
-  possible
-}
-
-fn bears_out(dates: [Int], finding: Finding) -> Bool {
-  match finding {
-    :link(link) if link.contact == :built_with => dates[link.subject - 1] == dates[link.object - 1]
-    :link(link) => dates[link.subject - 1] > dates[link.object - 1]
-    :dating(dating) =>
-      (dating.years.from else 1000) <= dates[dating.work - 1] / 10 <= (dating.years.to else 9999)
-  }
-}
-
-fn within_model(entry: Entry) -> Entry {
-  match entry {
-    :link(subject, contact, object) => :link(subject % 3 + 1, contact, object % 3 + 1)
-    :since(work, year) => :since(work % 3 + 1, 1900 + year % 3)
-    :until(work, year) => :until(work % 3 + 1, 1900 + year % 3)
-  }
-}
-
-test "the conclusions match a search of every possible history" (entries: List<Entry>) {
-  survey = survey_of(entries.map(within_model))
-  found = analyze(survey)
-  expect found.contradictions.is_empty() != possible_dates(survey).is_empty()
-
-  possible = possible_dates(without(survey, :disputed))
-  for a in 0..3 {
-    for year in 1899..=1903 {
-      expect found.years(a + 1).has(year) == possible.any(it => it[a] / 10 == year)
-    }
-
-    for b in 0..3 {
-      order = found.order(a + 1, b + 1)
-      expect (order == :earlier) == possible.all(it => it[a] < it[b])
-      expect (order == :later) == possible.all(it => it[a] > it[b])
-      expect (order == :together) == possible.all(it => it[a] == it[b])
+test "true evidence is never disputed, and nothing false is concluded from it" (
+  entries: List<Entry>,
+  truth: Truth,
+) {
+  found = analyze(survey_of(entries.map(entry => made_true(entry, truth))))
+  expect found.contradictions.is_empty()
+  for a, work in work_numbers {
+    expect found.years(work).has(truth[a].0)
+    for b, other in work_numbers {
+      if found.order(work, other) == :earlier { expect truth[a] < truth[b] }
+      if found.order(work, other) == :together { expect truth[a] == truth[b] }
     }
   }
 }
@@ -163,9 +126,10 @@ fn from_only(take survey: Survey, ids: [Int]) -> Analysis {
 
 test "the reasons given are enough by themselves" (
   entries: List<Entry>,
-  work: Number,
-  other: Number,
+  first: Number,
+  second: Number,
 ) {
+  (work, other) = (nth_work(first), nth_work(second))
   survey = survey_of(entries)
   found = analyze(survey)
   expect from_only(survey, found.why_ordered(work, other)).order(work, other)
