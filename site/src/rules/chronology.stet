@@ -1,7 +1,7 @@
 // All that follows from some facts: the order of the works, and the years open to each.
 import ./facts { Fact, History, Time, fits }
 import ./precedence { Precedence }
-import ./years { Span, Year }
+import ./years { Span }
 
 part proofs/chronology
 
@@ -53,6 +53,24 @@ pub fn Chronology.depth(self, work: Size) -> Size {
   @order.depth(work)
 }
 
+// Whether the fact is a link that the depths agree with.
+pub spec fn Chronology.ranks(self, fact: Fact) -> Bool {
+  fact.is_among(@size()) and match fact {
+    :earlier(a, b) => @depth(a) < @depth(b)
+    :together(a, b) => @depth(a) == @depth(b)
+    :dated(_, _) => false
+  }
+}
+
+// Whether the fact, if it's a link, is among the chains of links.
+spec fn Chronology.has_joined(self, fact: Fact) -> Bool {
+  fact.is_among(@size()) and match fact {
+    :earlier(a, b) => @order.leads(a, b) and not @order.leads(b, a)
+    :together(a, b) => @order.leads(a, b) and @order.leads(b, a)
+    :dated(_, _) => true
+  }
+}
+
 // Whether the fact could be true too. `admits_just_the_possible` proves that.
 pub fn Chronology.admits(self, fact: Fact) -> Bool {
   require fact.is_among(@size())
@@ -71,6 +89,11 @@ pub fn Chronology.given(take self, fact: Fact) -> Chronology {
   claim result.size() == old @size()
   claim every history: History {
     result.allows(history) == ((old self).allows(history) and fact.is_true_of(history))
+  }
+
+  claim result.has_joined(fact)
+  claim every other: Fact {
+    if (old self).has_joined(other) { result.has_joined(other) }
   }
 
   match fact {
@@ -93,10 +116,15 @@ pub fn deduce(count: Size, facts: [Fact]) -> Chronology? {
     every history: History { known.allows(history) == fits(history, count, facts) }
   }
 
+  claim if result is some(known) {
+    every fact in facts { fact is :dated(_, _) or known.ranks(fact) }
+  }
+
   var known = Chronology(count)
   for at, fact in facts {
     invariant known.size() == count
     invariant every history: History { known.allows(history) == fits(history, count, facts[..at]) }
+    invariant every taken in facts[..at] { known.has_joined(taken) }
 
     proof admits_just_the_possible(known, fact)
     if not known.admits(fact) { return none }
@@ -104,6 +132,7 @@ pub fn deduce(count: Size, facts: [Fact]) -> Chronology? {
   }
 
   proof has_a_history(known)
+  proof depth_rises(known)
   known
 }
 
@@ -116,12 +145,13 @@ pub proof fn admits_just_the_possible(known: Chronology, fact: Fact) {
 }
 
 // A work's span has every year in which it could have been done, and no other.
-pub proof fn spans_are_exact(known: Chronology, work: Size, year: Year) {
+pub proof fn spans_are_exact(known: Chronology, work: Size, year: Int) {
   require work < known.size()
   claim known.spans[work].has(year)
     == any history: History { known.allows(history) and history[work].year == year }
 
-  admits_just_the_possible(known, :dated(work, Span { from: year, to: year }))
+  allows_history_near(known, year)
+  prove if known.spans[work].has(year) { history_near(known, year)[work].year == year }
 }
 
 fn Chronology.linked(take self, a: Size, b: Size) -> Chronology {

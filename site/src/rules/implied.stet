@@ -1,8 +1,10 @@
 // Chooses the links to draw, by leaving out those that the others imply.
-import ./chronology { Chronology }
-import ./facts { Fact, History }
+import ./chronology { Chronology, admits_just_the_possible }
+import ./facts { Fact, History, Time }
 import ./ordering { compare }
 import ./statements { Statement, all_true, are_among }
+
+part proofs/implied
 
 // `known` is only a guide to which links are short. The links are taken shortest first, so by the
 // time that a long one is reached, any chain that implies it has been drawn.
@@ -15,6 +17,11 @@ pub fn essential_links(known: Chronology, links: [Statement]) -> List<Statement>
     if history.size == known.size() { all_true(result, history) == all_true(links, history) }
   }
 
+  // Every implied link is hidden: none that's drawn follows from the others that are.
+  claim if ranks_all(known, links) {
+    every at in 0..result.size { is_needed(known.size(), result, at) }
+  }
+
   shortest_first = links.sorted_by(link => length(known, link.fact))
   var drawn = List<Statement>(), shown = Chronology(known.size())
   for at, link in shortest_first {
@@ -25,12 +32,32 @@ pub fn essential_links(known: Chronology, links: [Statement]) -> List<Statement>
       }
     }
 
+    invariant if ranks_all(known, links) { is_lean(known, shown, drawn) }
+
+    invariant every short in drawn {
+      every long in shortest_first[at..] { length(known, short.fact) <= length(known, long.fact) }
+    }
+
     if implies(shown, link.fact) { continue }
+    proof stay_needed(known, shown, drawn, link)
     drawn.push(link)
     if shown.admits(link.fact) { shown = shown.given(link.fact) }
   }
 
+  proof cuts_make_histories(known, drawn)
   drawn
+}
+
+pub spec fn ranks_all(known: Chronology, links: [Statement]) -> Bool {
+  every link in links { known.ranks(link.fact) }
+}
+
+// The link at `at` could be false while all of the others are true.
+pub spec fn is_needed(count: Size, links: [Statement], at: Int) -> Bool {
+  any history: History {
+    history.size == count
+      and every other, link in links { link.fact.is_true_of(history) == (other != at) }
+  }
 }
 
 fn implies(known: Chronology, fact: Fact) -> Bool {

@@ -19,3 +19,7 @@ test "of two links that imply each other, one is still drawn" {
   expect drawn([:earlier(0, 2), :earlier(1, 2), :together(0, 1)]) == [0, 2]
   expect drawn([:together(0, 1), :together(1, 2), :together(2, 0)]) == [0, 1]
 }
+
+test "a link between two groups that were each built together is drawn once" {
+  expect drawn([:earlier(0, 2), :earlier(1, 3), :together(0, 1), :together(2, 3)]) == [0, 2, 3]
+}

@@ -1,15 +1,16 @@
 part of chronology
 
-// What's known is never impossible. One history that it allows puts each work in its first
-// possible year, and within a year, puts those that have more works before them later.
+// What's known is never impossible.
 pub proof fn has_a_history(known: Chronology) {
   claim any history: History { known.allows(history) }
 
-  count = known.size()
+  allows_history_near(known, 0)
+}
 
-  // Depth rises along every link, and is the same for works that were built together.
-  prove every a in 0..count {
-    every b in 0..count {
+// Depth rises along every link, and is the same for works that were built together.
+proof fn depth_rises(known: Chronology) {
+  claim every a in 0..known.size() {
+    every b in 0..known.size() {
       if known.order.leads(a, b) {
         known.order.depth(a) <= known.order.depth(b)
           and (known.order.leads(b, a) or known.order.depth(a) < known.order.depth(b))
@@ -18,15 +19,26 @@ pub proof fn has_a_history(known: Chronology) {
   } by {
     precedence.depth_grows(known.order, a, b)
   }
-
-  prove known.allows(earliest_history(known))
 }
 
-fn earliest_history(known: Chronology) -> History {
+proof fn allows_history_near(known: Chronology, year: Int) {
+  claim known.allows(history_near(known, year))
+
+  depth_rises(known)
+}
+
+// Puts each work as near to the year as its span lets it be. Within a year, those that have more
+// works before them go later.
+fn history_near(known: Chronology, year: Int) -> History {
   claim never panics
 
   List.filled_by(known.size(), work => Time {
-    year: known.spans[work].from else 0,
+    year: nearest(known.spans[work], year),
     turn: known.order.depth(work),
   })
+}
+
+fn nearest(span: Span, year: Int) -> Int {
+  if span.from is some(first) and year < first { return first }
+  if span.to is some(last) and last < year { last } else { year }
 }
