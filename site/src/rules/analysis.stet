@@ -1,14 +1,17 @@
 // Applies the rules to a survey. The rules know a work by its position, and the rest of the page
 // knows it by its number, so this is the one place that translates between the two.
-import ./chronology { Chronology, deduce }
-import ./contradictions { sift }
-import ./facts { Fact }
+import ./chronology { Chronology, deduce, spans_are_exact }
+import ./contradictions { Sifted, sift }
+import ./facts { Fact, History, Time }
 import ./implied { essential_links }
-import ./ordering { Order, compare }
+import ./ordering { Order, compare, orders_are_exact }
+import ./pasts { Past, bears_out, came_before, came_in, came_together, covers }
 import ./phases { last_free_phase, phases_of }
-import ./statements { Statement, find_clash, in_reading_order }
+import ./statements { Statement, all_true, are_among, find_clash, in_reading_order }
 import ./survey { Finding, Survey }
 import ./years { Span, Year }
+
+part proofs/analysis
 
 // What has become of an observation.
 pub table Standing | label: Str {
@@ -23,6 +26,8 @@ pub table Standing | label: Str {
 pub data Place { first: Int, last: Int }
 
 pub type Analysis {
+  // What was analyzed. Only claims read it.
+  survey: ProofOnly<Survey>,
   positions: Map<Int, Size>,
   known: Chronology,
   trusted: List<Statement>,
@@ -32,18 +37,44 @@ pub type Analysis {
   // A work that no observation mentions has no place.
   pub readonly places: Map<Int, Place>,
 }
+  claim are_positions(@positions, @survey) and @known.size() == @positions.size
+  claim are_undisputed(@trusted, @survey, @positions, @contradictions)
+  claim follows_from(@known, @trusted)
+
+// An observation counts unless it's set aside or in a contradiction.
+pub spec fn Analysis.counts(self, id: Int) -> Bool {
+  @survey.observations.get(id) is some(observation)
+    and not observation.is_set_aside
+    and not is_in_any(@contradictions, id)
+}
+
+spec fn is_in_any(contradictions: [List<Int>], id: Int) -> Bool {
+  any clash in contradictions { clash.has(id) }
+}
+
+// Whether things could have happened this way, going by the observations that count.
+pub spec fn Analysis.allows(self, past: Past) -> Bool {
+  covers(past, @survey) and every id, observation in @survey.observations {
+    if @counts(id) { bears_out(past, observation.finding) }
+  }
+}
 
 pub fn analyze(survey: Survey) -> Analysis {
-  var positions = Map<Int, Size>()
-  for position, number in survey.works.keys() { positions[number] = position }
+  claim identical(result.survey, survey)
 
+  positions = positions_of(survey)
   evidence = evidence_of(survey, positions)
   sifted = sift(Chronology(positions.size), evidence)
   known = deduce(positions.size, sifted.trusted.map(it => it.fact))
     else panic("what's trusted is consistent")
 
+  contradictions = ids_of(sifted.contradictions)
+  proof trusted_are_undisputed(survey, positions, evidence, sifted, contradictions)
+  proof follows_from_facts(known, sifted.trusted)
+
   Analysis {
-    contradictions: sifted.contradictions.map(clash => in_reading_order(clash)),
+    survey: proof_only(survey),
+    contradictions,
     standings: standings_of(survey, known, sifted.trusted),
     places: places_of(survey, arrangement(known, evidence)),
     trusted: sifted.trusted,
@@ -52,9 +83,41 @@ pub fn analyze(survey: Survey) -> Analysis {
   }
 }
 
+fn positions_of(survey: Survey) -> Map<Int, Size> {
+  claim are_positions(result, survey)
+
+  var positions = Map<Int, Size>()
+  for position, number in survey.works.keys() {
+    invariant positions.size == position
+    invariant every at, done in survey.works.keys() {
+      positions.get(done) == if at < position { some(at) } else { none }
+    }
+
+    invariant every done, at in positions { at < position and survey.works.keys()[at] == done }
+
+    positions[number] = position
+  }
+
+  positions
+}
+
+fn ids_of(clashes: [List<Statement>]) -> List<List<Int>> {
+  claim name_each(result, clashes)
+
+  clashes.map(clash => in_reading_order(clash))
+}
+
 fn evidence_of(survey: Survey, positions: Map<Int, Size>) -> List<Statement> {
+  proved require are_positions(positions, survey)
+  claim is_all_evidence(result, survey, positions)
+
   var evidence = List<Statement>()
   for id, observation in survey.observations {
+    invariant every statement in evidence { is_evidence(statement, survey, positions) }
+    invariant every other, done in survey.observations {
+      _rest.has(other) or done.is_set_aside or has_id(evidence, other)
+    }
+
     if observation.is_set_aside { continue }
     evidence.push(Statement { id, fact: fact_of(observation.finding, positions) })
   }
@@ -111,11 +174,54 @@ fn places_of(survey: Survey, arranged: Chronology) -> Map<Int, Place> {
   places
 }
 
-pub fn Analysis.years(self, work: Int) -> Span { @known.spans[@positions[work]] }
+// Whether the survey has this work.
+pub fn Analysis.has(self, work: Int) -> Bool {
+  claim result == @survey.works.has(work)
+
+  @positions.has(work)
+}
+
+pub fn Analysis.years(self, work: Int) -> Span {
+  require @has(work)
+
+  // The range has every year in which the work could have been done, and no other.
+  claim every year: Int {
+    result.has(year) == any past: Past { @allows(past) and came_in(past, work, year) }
+  } by {
+    years_are_exact(self, work, year)
+  }
+
+  @known.spans[@positions[work]]
+}
 
 // Where `work` stands relative to `other`.
 pub fn Analysis.order(self, work: Int, other: Int) -> Order {
+  require @has(work) and @has(other)
+  claim (result == :earlier) == @is_surely_before(work, other)
+  claim (result == :later) == @is_surely_before(other, work)
+  claim (result == :together) == @are_surely_together(work, other)
+
+  // They're unordered exactly when either could have come first.
+  claim (result == :unordered) == (@may_be_before(work, other) and @may_be_before(other, work))
+
+  proof order_is_exact(self, work, other)
   compare(@known, @positions[work], @positions[other])
+}
+
+pub spec fn Analysis.is_surely_before(self, work: Int, other: Int) -> Bool {
+  every past: Past {
+    if @allows(past) { came_before(past, work, other) }
+  }
+}
+
+pub spec fn Analysis.are_surely_together(self, work: Int, other: Int) -> Bool {
+  every past: Past {
+    if @allows(past) { came_together(past, work, other) }
+  }
+}
+
+pub spec fn Analysis.may_be_before(self, work: Int, other: Int) -> Bool {
+  any past: Past { @allows(past) and came_before(past, work, other) }
 }
 
 // The ids of some observations that are enough to put the two works in their order.

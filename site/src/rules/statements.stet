@@ -72,10 +72,21 @@ fn longest_agreement(start: Chronology, statements: [Statement]) -> Size {
 
 // Returns the ids of a chain or a loop of statements, arranged so that each leads on to the next.
 pub fn in_reading_order(statements: [Statement]) -> List<Int> {
+  claim every id: Int {
+    result.has(id) == any statement in statements { statement.id == id }
+  }
+
   // The ends of a chain have the fewest neighbors, so one of them goes first.
   var left = statements.sorted_by(it => (statements.count(other => it.touches(other)), it.id))
   var ids = List<Int>(), next: Size = 0
   while not left.is_empty() {
+    invariant every id in ids {
+      any statement in statements { statement.id == id }
+    }
+
+    invariant every statement in left { statements.has(statement) }
+    invariant every statement in statements { ids.has(statement.id) or left.has(statement) }
+
     statement = left.remove(next)
     ids.push(statement.id)
     next = left.find_where(other => statement.touches(other)) else 0

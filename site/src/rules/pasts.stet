@@ -1,0 +1,38 @@
+// What a survey's observations mean, in the terms of the survey itself. The claims in analysis.stet
+// are put in these terms. They know nothing of positions or facts, so that a slip in translating to
+// those can't be on both sides of a claim.
+import ./facts { Time }
+import ./survey { Finding, Survey }
+
+// One way that things might have happened, with a time for each work's number.
+pub type Past = Map<Int, Time>
+
+pub spec fn covers(past: Past, survey: Survey) -> Bool {
+  every number, _ in survey.works { past.has(number) }
+}
+
+pub spec fn came_before(past: Past, work: Int, other: Int) -> Bool {
+  past.get(work) is some(a)
+    and past.get(other) is some(b)
+    and (a.year < b.year or (a.year == b.year and a.turn < b.turn))
+}
+
+pub spec fn came_together(past: Past, work: Int, other: Int) -> Bool {
+  past.has(work) and past.get(work) == past.get(other)
+}
+
+pub spec fn came_in(past: Past, work: Int, year: Int) -> Bool {
+  past.get(work) is some(time) and time.year == year
+}
+
+pub spec fn bears_out(past: Past, finding: Finding) -> Bool {
+  match finding {
+    :link(link) => match link.contact {
+      :overlies | :cuts => came_before(past, link.object, link.subject)
+      :built_with => came_together(past, link.subject, link.object)
+    }
+    :dating(dating) => past.get(dating.work) is some(time)
+      and (if dating.years.from is some(first) { first <= time.year } else { true })
+      and (if dating.years.to is some(last) { time.year <= last } else { true })
+  }
+}
