@@ -1,17 +1,23 @@
 // Applies the rules to a survey. The rules know a work by its position, and the rest of the page
 // knows it by its number, so this is the one place that translates between the two.
 import ./chronology { Chronology, deduce, spans_are_exact }
-import ./contradictions { Sifted, sift }
+import ./contradictions { Sifted, can_join, sift }
 import ./facts { Fact, History, Time }
 import ./implied { essential_links }
 import ./ordering { Order, compare, orders_are_exact }
-import ./pasts { Past, bears_out, came_before, came_in, came_together, covers }
+import ./pasts {
+  Past, bears_out, bears_out_all, bears_out_each, came_before, came_in, came_together, covers,
+  is_contradiction, is_sound,
+}
 import ./phases { last_free_phase, phases_of }
-import ./statements { Statement, all_true, are_among, find_clash, in_reading_order }
+import ./statements {
+  Statement, all_true, can_hold, can_hold_without, find_clash, in_reading_order, is_minimal_clash,
+}
 import ./survey { Finding, Survey }
 import ./years { Span, Year }
 
 part proofs/analysis
+part proofs/disputes
 
 // What has become of an observation.
 pub table Standing | label: Str {
@@ -59,20 +65,35 @@ pub spec fn Analysis.allows(self, past: Past) -> Bool {
   }
 }
 
+// Nothing that's concluded rules out any one observation, even if that's in a contradiction.
+pub spec fn Analysis.takes_no_side(self) -> Bool {
+  every _, observation in @survey.observations {
+    observation.is_set_aside
+      or any past: Past { @allows(past) and bears_out(past, observation.finding) }
+  }
+}
+
 pub fn analyze(survey: Survey) -> Analysis {
   claim identical(result.survey, survey)
+  claim result.contradictions.is_empty() == is_sound(survey)
+  claim every ids in result.contradictions { is_contradiction(survey, ids) }
+  claim result.takes_no_side()
 
   positions = positions_of(survey)
   evidence = evidence_of(survey, positions)
-  sifted = sift(Chronology(positions.size), evidence)
+  blank = Chronology(positions.size)
+  prove is_blank(blank, positions.size)
+  sifted = sift(blank, evidence)
   known = deduce(positions.size, sifted.trusted.map(it => it.fact))
     else panic("what's trusted is consistent")
 
   contradictions = ids_of(sifted.contradictions)
-  proof trusted_are_undisputed(survey, positions, evidence, sifted, contradictions)
+  proof trusted_are_undisputed(survey, positions, blank, evidence, sifted, contradictions)
   proof follows_from_facts(known, sifted.trusted)
+  proof contradictions_are_real(survey, positions, blank, evidence, sifted, contradictions)
+  proof soundness_carries_over(survey, positions, blank, evidence)
 
-  Analysis {
+  found = Analysis {
     survey: proof_only(survey),
     contradictions,
     standings: standings_of(survey, known, sifted.trusted),
@@ -81,6 +102,9 @@ pub fn analyze(survey: Survey) -> Analysis {
     positions,
     known,
   }
+
+  proof no_side_is_taken(found, blank, evidence)
+  found
 }
 
 fn positions_of(survey: Survey) -> Map<Int, Size> {

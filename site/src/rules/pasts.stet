@@ -36,3 +36,33 @@ pub spec fn bears_out(past: Past, finding: Finding) -> Bool {
       and (if dating.years.to is some(last) { time.year <= last } else { true })
   }
 }
+
+// Whether the observations that have these ids are all true of the past, apart from any one that's
+// `skipped`.
+pub spec fn bears_out_each(past: Past, survey: Survey, ids: [Int], skipped: Int?) -> Bool {
+  covers(past, survey) and every id, observation in survey.observations {
+    if ids.has(id) and id != skipped { bears_out(past, observation.finding) }
+  }
+}
+
+// They can't all be true, and none is a bystander: without any one of them, the rest could be.
+pub spec fn is_contradiction(survey: Survey, ids: [Int]) -> Bool {
+  (every id in ids {
+    survey.observations.get(id) is some(it) and not it.is_set_aside
+  })
+    and (not any past: Past { bears_out_each(past, survey, ids, none) })
+    and every id in ids {
+      any past: Past { bears_out_each(past, survey, ids, id) }
+    }
+}
+
+// Whether all of the observations could be true, apart from those that are set aside.
+pub spec fn is_sound(survey: Survey) -> Bool {
+  any past: Past { bears_out_all(past, survey) }
+}
+
+pub spec fn bears_out_all(past: Past, survey: Survey) -> Bool {
+  covers(past, survey) and every _, observation in survey.observations {
+    observation.is_set_aside or bears_out(past, observation.finding)
+  }
+}

@@ -120,13 +120,14 @@ proof fn follows_from_facts(known: Chronology, statements: [Statement]) {
 proof fn trusted_are_undisputed(
   survey: Survey,
   positions: Map<Int, Size>,
+  blank: Chronology,
   evidence: [Statement],
   sifted: Sifted,
   contradictions: [List<Int>],
 ) {
   require is_all_evidence(evidence, survey, positions)
     and name_each(contradictions, sifted.contradictions)
-  require sifted.accounts_for(Chronology(positions.size), evidence)
+  require sifted.accounts_for(blank, evidence)
   claim are_undisputed(sifted.trusted, survey, positions, contradictions)
 
   prove every a in evidence {
@@ -210,4 +211,38 @@ proof fn order_is_exact(found: Analysis, work: Int, other: Int) {
 
   pasts_are_histories(found)
   orders_are_exact(found.known, found.positions[work], found.positions[other])
+}
+
+// Each statement is true of the history just if its observation is true of the past.
+spec fn agree(past: Past, history: [Time], survey: Survey, statements: [Statement]) -> Bool {
+  covers(past, survey) and history.size == survey.works.size and every statement in statements {
+    survey.observations.get(statement.id) is some(observation)
+      and statement.fact.is_true_of(history) == bears_out(past, observation.finding)
+  }
+}
+
+proof fn statements_carry_over(survey: Survey, positions: Map<Int, Size>, statements: [Statement]) {
+  require are_positions(positions, survey)
+  require every statement in statements { is_evidence(statement, survey, positions) }
+  claim every past: Past {
+    if covers(past, survey) {
+      any history: History {
+        are_alike(past, history, positions) and agree(past, history, survey, statements)
+      }
+    }
+  } by {
+    past_has_a_history(survey, positions, past)
+    prove agree(past, as_history(past, survey), survey, statements)
+  }
+
+  claim every history: History {
+    if history.size == positions.size {
+      any past: Past {
+        are_alike(past, history, positions) and agree(past, history, survey, statements)
+      }
+    }
+  } by {
+    history_has_a_past(survey, positions, history)
+    prove agree(as_past(history, positions), history, survey, statements)
+  }
 }
