@@ -3,7 +3,7 @@
 import ./chronology { Chronology, deduce, spans_are_exact }
 import ./contradictions { Sifted, can_join, sift }
 import ./facts { Fact, History, Time }
-import ./implied { essential_links }
+import ./implied { essential_links, is_needed, ranks_all }
 import ./ordering { Order, compare, orders_are_exact }
 import ./pasts {
   Past, bears_out, bears_out_all, bears_out_each, came_before, came_in, came_together, covers,
@@ -18,6 +18,7 @@ import ./years { Span, Year }
 
 part proofs/analysis
 part proofs/disputes
+part proofs/standings
 
 // What has become of an observation.
 pub table Standing | label: Str {
@@ -73,11 +74,60 @@ pub spec fn Analysis.takes_no_side(self) -> Bool {
   }
 }
 
+pub spec fn Analysis.has_true_standings(self) -> Bool {
+  (every id, _ in @standings { @survey.observations.has(id) })
+    and every id, observation in @survey.observations {
+      @standings.get(id) is some(standing) and match standing {
+        :in_use => @counts(id)
+        :implied => @counts(id) and observation.finding is :link(_)
+        :disputed => is_in_any(@contradictions, id) and not observation.is_set_aside
+        :set_aside => observation.is_set_aside
+      }
+    }
+}
+
+// Wherever the links that are drawn are true, so are those that are hidden.
+pub spec fn Analysis.hides_only_implied_links(self) -> Bool {
+  every past: Past {
+    every id, observation in @survey.observations {
+      if @standings.get(id) == :implied and @fits_drawn_links(past, none) {
+        bears_out(past, observation.finding)
+      }
+    }
+  }
+}
+
+// Each link that's drawn could be false while all of the others are true.
+pub spec fn Analysis.hides_every_implied_link(self) -> Bool {
+  every id, observation in @survey.observations {
+    if @draws(id) {
+      any past: Past {
+        @fits_drawn_links(past, id) and not bears_out(past, observation.finding)
+      }
+    }
+  }
+}
+
+// Disputed links are drawn too, but in another color, and nothing is hidden on their account.
+spec fn Analysis.draws(self, id: Int) -> Bool {
+  @standings.get(id) == :in_use
+    and @survey.observations.get(id) is some(it)
+    and it.finding is :link(_)
+}
+
+spec fn Analysis.fits_drawn_links(self, past: Past, skipped: Int?) -> Bool {
+  covers(past, @survey) and every id, observation in @survey.observations {
+    if @draws(id) and id != skipped { bears_out(past, observation.finding) }
+  }
+}
+
 pub fn analyze(survey: Survey) -> Analysis {
   claim identical(result.survey, survey)
   claim result.contradictions.is_empty() == is_sound(survey)
   claim every ids in result.contradictions { is_contradiction(survey, ids) }
   claim result.takes_no_side()
+  claim result.has_true_standings()
+  claim result.hides_only_implied_links() and result.hides_every_implied_link()
 
   positions = positions_of(survey)
   evidence = evidence_of(survey, positions)
@@ -87,6 +137,7 @@ pub fn analyze(survey: Survey) -> Analysis {
   known = deduce(positions.size, sifted.trusted.map(it => it.fact))
     else panic("what's trusted is consistent")
 
+  drawn = drawn_links(known, sifted.trusted)
   contradictions = ids_of(sifted.contradictions)
   proof trusted_are_undisputed(survey, positions, blank, evidence, sifted, contradictions)
   proof follows_from_facts(known, sifted.trusted)
@@ -96,7 +147,7 @@ pub fn analyze(survey: Survey) -> Analysis {
   found = Analysis {
     survey: proof_only(survey),
     contradictions,
-    standings: standings_of(survey, known, sifted.trusted),
+    standings: standings_of(survey, sifted.trusted, drawn),
     places: places_of(survey, arrangement(known, evidence)),
     trusted: sifted.trusted,
     positions,
@@ -104,6 +155,8 @@ pub fn analyze(survey: Survey) -> Analysis {
   }
 
   proof no_side_is_taken(found, blank, evidence)
+  proof standings_are_true(found, drawn)
+  proof hiding_is_exact(found, drawn)
   found
 }
 
@@ -160,16 +213,47 @@ fn fact_of(finding: Finding, positions: Map<Int, Size>) -> Fact {
   }
 }
 
-fn standings_of(survey: Survey, known: Chronology, trusted: [Statement]) -> Map<Int, Standing> {
+fn drawn_links(known: Chronology, trusted: [Statement]) -> List<Statement> {
+  proved require every it in trusted { it.fact is :dated(_, _) or known.ranks(it.fact) }
+  claim are_essential(result, trusted, known.size())
+
+  links = trusted.filter(it => it.fact is not :dated(_, _))
+  prove ranks_all(known, links)
+  essential_links(known, links)
+}
+
+fn standings_of(survey: Survey, trusted: [Statement], drawn: [Statement]) -> Map<Int, Standing> {
+  proved require every a in trusted {
+    every b in trusted { a.id != b.id or a == b }
+  }
+
+  claim every id: Int { result.get(id) == standing_of(id, survey, trusted, drawn) }
+
   var standings = Map<Int, Standing>()
   for id, observation in survey.observations {
+    invariant every other: Int {
+      standings.get(other)
+        == if _rest.has(other) { none } else { standing_of(other, survey, [], []) }
+    }
+
     standings[id] = if observation.is_set_aside { :set_aside } else { :disputed }
   }
 
-  links = trusted.filter(it => it.fact is not :dated(_, _))
-  for statement in trusted { standings[statement.id] = :in_use }
-  for link in links { standings[link.id] = :implied }
-  for link in essential_links(known, links) { standings[link.id] = :in_use }
+  for at, statement in trusted {
+    invariant every id: Int {
+      standings.get(id) == standing_of(id, survey, trusted[..at], [])
+    }
+
+    standings[statement.id] = if statement.fact is :dated(_, _) { :in_use } else { :implied }
+  }
+
+  for at, link in drawn {
+    invariant every id: Int {
+      standings.get(id) == standing_of(id, survey, trusted, drawn[..at])
+    }
+
+    standings[link.id] = :in_use
+  }
 
   standings
 }
