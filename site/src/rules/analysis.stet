@@ -7,18 +7,19 @@ import ./implied { essential_links, is_needed, ranks_all }
 import ./ordering { Order, compare, orders_are_exact }
 import ./pasts {
   Past, bears_out, bears_out_all, bears_out_each, came_before, came_in, came_together, covers,
-  is_contradiction, is_sound,
+  has_evidence, is_contradiction, is_sound,
 }
-import ./phases { last_free_phase, phases_of }
+import ./phases { has_room, last_free_phase, phases_of, rests_on_another }
 import ./statements {
   Statement, all_true, can_hold, can_hold_without, find_clash, in_reading_order, is_minimal_clash,
 }
 import ./survey { Finding, Survey }
-import ./years { Span, Year }
+import ./years { Span, Year, span_around }
 
 part proofs/analysis
 part proofs/disputes
 part proofs/standings
+part proofs/places
 
 // What has become of an observation.
 pub table Standing | label: Str {
@@ -121,6 +122,31 @@ spec fn Analysis.fits_drawn_links(self, past: Past, skipped: Int?) -> Bool {
   }
 }
 
+// Wherever in its range of phases a work is put, it's below all the works that are later.
+pub spec fn Analysis.has_places_in_order(self) -> Bool {
+  every work, place in @places {
+    1 <= place.first <= place.last and every other, other_place in @places {
+      (if @is_surely_before(work, other) { place.last < other_place.first })
+        and if @are_surely_together(work, other) { place == other_place }
+    }
+  }
+}
+
+// Each range of phases goes down to just above an earlier work, or else to the first phase. It goes
+// up to just below a later work, or else to the newest phase.
+pub spec fn Analysis.has_tight_places(self) -> Bool {
+  every work, place in @places {
+    (place.first == 1 or any other, below in @places {
+      below.first == place.first - 1 and @is_surely_before(other, work)
+    })
+      and (any _, above in @places { place.last <= above.first })
+      and ((every _, other in @places { other.first <= place.last })
+        or any other, above in @places {
+          above.first == place.last + 1 and @is_surely_before(work, other)
+        })
+  }
+}
+
 pub fn analyze(survey: Survey) -> Analysis {
   claim identical(result.survey, survey)
   claim result.contradictions.is_empty() == is_sound(survey)
@@ -128,6 +154,9 @@ pub fn analyze(survey: Survey) -> Analysis {
   claim result.takes_no_side()
   claim result.has_true_standings()
   claim result.hides_only_implied_links() and result.hides_every_implied_link()
+  claim every work: Int { result.places.has(work) == has_evidence(survey, work) }
+  claim result.has_places_in_order()
+  claim if is_sound(survey) { result.has_tight_places() }
 
   positions = positions_of(survey)
   evidence = evidence_of(survey, positions)
@@ -138,6 +167,7 @@ pub fn analyze(survey: Survey) -> Analysis {
     else panic("what's trusted is consistent")
 
   drawn = drawn_links(known, sifted.trusted)
+  arranged = arrangement(known, evidence)
   contradictions = ids_of(sifted.contradictions)
   proof trusted_are_undisputed(survey, positions, blank, evidence, sifted, contradictions)
   proof follows_from_facts(known, sifted.trusted)
@@ -148,7 +178,7 @@ pub fn analyze(survey: Survey) -> Analysis {
     survey: proof_only(survey),
     contradictions,
     standings: standings_of(survey, sifted.trusted, drawn),
-    places: places_of(survey, arrangement(known, evidence)),
+    places: places_of(survey, positions, arranged),
     trusted: sifted.trusted,
     positions,
     known,
@@ -157,6 +187,7 @@ pub fn analyze(survey: Survey) -> Analysis {
   proof no_side_is_taken(found, blank, evidence)
   proof standings_are_true(found, drawn)
   proof hiding_is_exact(found, drawn)
+  proof places_are_right(found, evidence, arranged)
   found
 }
 
@@ -261,24 +292,42 @@ fn standings_of(survey: Survey, trusted: [Statement], drawn: [Statement]) -> Map
 // What's known, with as much of the disputed evidence as fits, in the order that it was entered.
 // Only the phases use this, so that a mistaken link doesn't make the diagram collapse.
 fn arrangement(known: Chronology, evidence: [Statement]) -> Chronology {
+  claim extends(result, known, evidence)
+
   var arranged = known
   for statement in evidence {
+    invariant extends(arranged, known, evidence)
+
     if arranged.admits(statement.fact) { arranged = arranged.given(statement.fact) }
   }
 
   arranged
 }
 
-fn places_of(survey: Survey, arranged: Chronology) -> Map<Int, Place> {
+fn places_of(survey: Survey, positions: Map<Int, Size>, arranged: Chronology) -> Map<Int, Place> {
+  proved require are_positions(positions, survey) and arranged.size() == positions.size
+  claim every work: Int { result.has(work) == has_evidence(survey, work) }
+  claim keep_order(result, positions, arranged)
+  claim if leaves_lone_works(arranged, survey, positions) { are_tight(result, positions, arranged) }
+
   phases = phases_of(arranged)
   var places = Map<Int, Place>()
-  for position, number in survey.works.keys() {
+  for number, position in positions {
+    invariant every work: Int {
+      places.has(work) == (has_evidence(survey, work) and not _rest.has(work))
+    }
+
+    invariant every work, place in places {
+      positions.get(work) is some(at) and is_place_of(place, arranged, phases, at)
+    }
+
     if survey.observations.any((_, it) => it.finding.mentions(number) and not it.is_set_aside) {
       last = last_free_phase(arranged, phases, position)
       places[number] = Place { first: phases[position] + 1, last: last + 1 }
     }
   }
 
+  proof places_follow_phases(places, survey, positions, arranged, phases)
   places
 }
 
@@ -312,7 +361,11 @@ pub fn Analysis.order(self, work: Int, other: Int) -> Order {
   // They're unordered exactly when either could have come first.
   claim (result == :unordered) == (@may_be_before(work, other) and @may_be_before(other, work))
 
+  // Nothing puts a work in order but evidence about it.
+  claim if work != other and not has_evidence(@survey, work) { result == :unordered }
+
   proof order_is_exact(self, work, other)
+  proof lone_works_are_unordered(self)
   compare(@known, @positions[work], @positions[other])
 }
 
@@ -355,24 +408,35 @@ fn Analysis.evidence_against(self, opposite: Fact) -> List<Int> {
   in_reading_order(find_clash(supposed, @trusted) else [])
 }
 
-pub fn Analysis.phase_count(self) -> Int { @places.values().map(it => it.first).max() else 0 }
+pub fn Analysis.phase_count(self) -> Int {
+  claim every _, place in @places { place.first <= result }
+  claim if @places.is_empty() {
+    result == 0
+  } else {
+    any _, place in @places { place.first == result }
+  }
+
+  @places.values().map(it => it.first).max() else 0
+}
 
 // With no phase, returns the works that have no place yet.
 pub fn Analysis.works_in(self, phase: Int?) -> List<Int> {
+  claim every work: Int {
+    result.has(work) == (@has(work) and @places.get(work)?.first == phase)
+  }
+
   @positions.keys().filter(work => @places.get(work)?.first == phase)
 }
 
 // The narrowest span that has all the possible years of all of a phase's works.
 pub fn Analysis.phase_years(self, phase: Int) -> Span {
-  spans = @works_in(phase).map(work => @years(work))
-  Span {
-    from: if spans.any(it => it.from is none) {
-      none
-    } else {
-      spans.filter_map(it => it.from).min()
-    },
-    to: if spans.any(it => it.to is none) { none } else { spans.filter_map(it => it.to).max() },
+  claim every work, place in @places {
+    every year: Int {
+      if @has(work) and place.first == phase and @years(work).has(year) { result.has(year) }
+    }
   }
+
+  span_around(@works_in(phase).map(work => @years(work)))
 }
 
 pub fn Analysis.count(self, standing: Standing) -> Size {

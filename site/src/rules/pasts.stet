@@ -66,3 +66,13 @@ pub spec fn bears_out_all(past: Past, survey: Survey) -> Bool {
     observation.is_set_aside or bears_out(past, observation.finding)
   }
 }
+
+// Whether any observation that isn't set aside is about this work.
+pub spec fn has_evidence(survey: Survey, work: Int) -> Bool {
+  any _, observation in survey.observations {
+    not observation.is_set_aside and match observation.finding {
+      :link(link) => link.subject == work or link.object == work
+      :dating(dating) => dating.work == work
+    }
+  }
+}

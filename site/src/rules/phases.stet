@@ -19,6 +19,8 @@ pub fn phases_of(known: Chronology) -> List<Int> {
   // No work is put later than it has to be, and so no phase is empty.
   claim every work in 0..known.size() { rests_on_another(known, result, work, result[work]) }
 
+  claim every phase in result { phase >= 0 }
+
   // In this order each work comes after all that are earlier, so one pass settles them. The loop
   // below confirms it, which spares the proof from relying on the order.
   var phases = List.filled(known.size(), 0)
@@ -51,7 +53,7 @@ fn first_free_phase(known: Chronology, phases: [Int], work: Size) -> Int {
   first
 }
 
-spec fn rests_on_another(known: Chronology, phases: [Int], work: Size, phase: Int) -> Bool {
+pub spec fn rests_on_another(known: Chronology, phases: [Int], work: Size, phase: Int) -> Bool {
   require phases.size == known.size() and work < known.size()
 
   phase == 0 or any other, below in phases {

@@ -32,6 +32,29 @@ pub fn Span.within(self, other: Span) -> Span {
   Span { from: later_start(@from, other.from), to: earlier_end(@to, other.to) }
 }
 
+// The narrowest span that has all the years of all of these. It's open if there are none.
+pub fn span_around(spans: [Span]) -> Span {
+  claim never panics
+  claim every span in spans {
+    every year: Int {
+      if span.has(year) { result.has(year) }
+    }
+  }
+
+  claim spans.is_empty()
+    or ((any span in spans { span.from == result.from })
+      and any span in spans { span.to == result.to })
+
+  Span {
+    from: if spans.any(it => it.from is none) {
+      none
+    } else {
+      spans.filter_map(it => it.from).min()
+    },
+    to: if spans.any(it => it.to is none) { none } else { spans.filter_map(it => it.to).max() },
+  }
+}
+
 fn later_start(a: Year?, b: Year?) -> Year? {
   first = a else return b
   second = b else return a

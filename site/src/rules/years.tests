@@ -17,3 +17,8 @@ test "a work is in doubt from its first year until its last is over" {
     == [:not_yet, :perhaps, :perhaps, :certainly]
   expect Span {}.presence_after(1900) == :perhaps
 }
+
+expect span_around([Span { from: 1890, to: 1900 }, Span { from: 1861, to: 1863 }]).label()
+  == "1861–1900"
+
+expect span_around([Span { from: 1890 }, Span { from: 1861, to: 1863 }]).label() == "1861 or later"
