@@ -1,6 +1,6 @@
 // Applies the rules to a survey. The rules know a work by its position, and the rest of the page
 // knows it by its number, so this is the one place that translates between the two.
-import ./chronology { Chronology, deduce, spans_are_exact }
+import ./chronology { Chronology, admits_just_the_possible, deduce, spans_are_exact }
 import ./contradictions { Sifted, can_join, sift }
 import ./facts { Fact, History, Time }
 import ./implied { essential_links, is_needed, ranks_all }
@@ -20,6 +20,7 @@ part proofs/analysis
 part proofs/disputes
 part proofs/standings
 part proofs/places
+part proofs/reasons
 
 // What has become of an observation.
 pub table Standing | label: Str {
@@ -387,24 +388,72 @@ pub spec fn Analysis.may_be_before(self, work: Int, other: Int) -> Bool {
 
 // The ids of some observations that are enough to put the two works in their order.
 pub fn Analysis.why_ordered(self, work: Int, other: Int) -> List<Int> {
+  require @has(work) and @has(other)
+  claim every id in result { @counts(id) }
+  claim every past: Past {
+    if bears_out_each(past, @survey, result, none) {
+      match @order(work, other) {
+        :earlier => came_before(past, work, other)
+        :later => came_before(past, other, work)
+        :together => came_together(past, work, other)
+        :unordered => result.is_empty()
+      }
+    }
+  } by {
+    reasons_carry_over(self, result, past)
+  }
+
   (a, b) = (@positions[work], @positions[other])
-  @evidence_against(if @order(work, other) == :earlier { :earlier(b, a) } else { :earlier(a, b) })
+  reasons =
+    @evidence_against(if @order(work, other) == :earlier { :earlier(b, a) } else { :earlier(a, b) })
+  proof reasons_settle_the_order(self, reasons, a, b)
+  reasons
 }
 
-// The same for the first of a work's years.
+// The same for the first of a work's years. There are none for the year 1000, since the year before
+// it can't be written down.
 pub fn Analysis.why_no_earlier(self, work: Int) -> List<Int> {
+  require @has(work)
+  claim every id in result { @counts(id) }
+  claim every past: Past {
+    if bears_out_each(past, @survey, result, none) and @years(work).from is some(first) {
+      first == 1000 or past[work].year >= first
+    }
+  } by {
+    reasons_carry_over(self, result, past)
+  }
+
   year_before = Year.of((@years(work).from else return []) - 1) else return []
   @evidence_against(:dated(@positions[work], Span { to: year_before }))
 }
 
 pub fn Analysis.why_no_later(self, work: Int) -> List<Int> {
+  require @has(work)
+  claim every id in result { @counts(id) }
+  claim every past: Past {
+    if bears_out_each(past, @survey, result, none) and @years(work).to is some(last) {
+      last == 9999 or past[work].year <= last
+    }
+  } by {
+    reasons_carry_over(self, result, past)
+  }
+
   year_after = Year.of((@years(work).to else return []) + 1) else return []
   @evidence_against(:dated(@positions[work], Span { from: year_after }))
 }
 
 // The reason for a conclusion is whatever would clash with its opposite.
 fn Analysis.evidence_against(self, opposite: Fact) -> List<Int> {
+  proved require opposite.is_among(@known.size())
+  claim every id in result { has_id(@trusted, id) }
+  claim if @known.admits(opposite) { result.is_empty() } else { @rules_out(result, opposite) }
+
+  proof admits_just_the_possible(@known, opposite)
   supposed = deduce(@known.size(), [opposite]) else return []
+  prove every history: History {
+    supposed.allows(history) == (history.size == @known.size() and opposite.is_true_of(history))
+  }
+
   in_reading_order(find_clash(supposed, @trusted) else [])
 }
 
