@@ -36,12 +36,22 @@ data Stop { item: Size, offset: F64 = 0.0 }
 data Plan { items: List<Item> = [], ties: List<Tie> = [], stops: Map<Int, Stop> = Map() }
 
 pub fn lay_out(survey: Survey, found: Analysis, shows_implied: Bool) -> Layout {
+  // A link is left out only if it's set aside, or is implied and those aren't wanted.
+  claim every id: Int {
+    result.wires.any(wire => wire.id == id) == is_shown(id, survey, found, shows_implied)
+  }
+
   var plan = Plan {}
   for phase in 1..=found.phase_count() { plan.add_row(phase, found.works_in(phase), found) }
   for at, works in waiting_rows(found) { plan.add_row(found.phase_count() + 1 + at, works, found) }
 
   var paths = List<(Int, List<Stop>)>()
   for id, observation in survey.observations {
+    invariant every other: Int {
+      paths.any(path => path.0 == other)
+        == (is_shown(other, survey, found, shows_implied) and not _rest.has(other))
+    }
+
     standing = found.standings[id]
     if standing == :set_aside or (standing == :implied and not shows_implied) { continue }
     if observation.finding is :link(link) { paths.push((id, plan.add_path(link))) }
@@ -56,6 +66,14 @@ pub fn lay_out(survey: Survey, found: Analysis, shows_implied: Bool) -> Layout {
       id,
       points: stops.map(it => it.point(middles)),
     })),
+  }
+}
+
+spec fn is_shown(id: Int, survey: Survey, found: Analysis, shows_implied: Bool) -> Bool {
+  survey.observations.get(id)?.finding is some(:link(_)) and match found.standings.get(id) {
+    some(:in_use) | some(:disputed) => true
+    some(:implied) => shows_implied
+    some(:set_aside) | none => false
   }
 }
 

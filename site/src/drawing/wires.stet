@@ -16,6 +16,8 @@ pub data Route { id: Int, points: List<Point> }
 pub data Wire { key id: Int, start: Point, end: Point, path: Text, heading: F64 }
 
 pub fn trace_all(routes: [Route]) -> List<Wire> {
+  claim result.size == routes.size and every at, wire in result { wire.id == routes[at].id }
+
   routes.map(route => if route.is_level() {
     level_wire(route, routes)
   } else {
