@@ -149,6 +149,9 @@ pub spec fn Analysis.has_tight_places(self) -> Bool {
 }
 
 pub fn analyze(survey: Survey) -> Analysis {
+  // It runs whenever the page opens, so one bad survey would otherwise lock its owner out.
+  claim terminates
+  claim never panics except ["deep recursion"]
   claim identical(result.survey, survey)
   claim result.contradictions.is_empty() == is_sound(survey)
   claim every ids in result.contradictions { is_contradiction(survey, ids) }

@@ -23,7 +23,10 @@ pub fn sift(blank: Chronology, evidence: [Statement]) -> Sifted {
   var sifted = Sifted { trusted: evidence }
   while find_clash(blank, sifted.trusted) is some(clash) {
     invariant sifted.accounts_for(blank, evidence)
+    decreases sifted.trusted.size
 
+    proof chronology.has_a_history(blank)
+    prove any statement in sifted.trusted { clash.has(statement) }
     sifted.hold_back(clash)
   }
 
@@ -43,7 +46,10 @@ pub fn sift(blank: Chronology, evidence: [Statement]) -> Sifted {
     spec before = sifted.trusted
     while find_clash(blank, copy sifted.trusted + [suspect]) is some(clash) {
       invariant is_part_of(sifted.trusted, before)
+      decreases sifted.trusted.size
 
+      proof chronology.admits_just_the_possible(blank, suspect.fact)
+      prove any statement in sifted.trusted { clash.has(statement) }
       sifted.hold_back(clash)
     }
 
