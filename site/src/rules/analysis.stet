@@ -165,7 +165,6 @@ pub fn analyze(survey: Survey) -> Analysis {
   positions = positions_of(survey)
   evidence = evidence_of(survey, positions)
   blank = Chronology(positions.size)
-  prove is_blank(blank, positions.size)
   sifted = sift(blank, evidence)
   known = deduce(positions.size, sifted.trusted.map(it => it.fact))
     else panic("what's trusted is consistent")
@@ -174,7 +173,6 @@ pub fn analyze(survey: Survey) -> Analysis {
   arranged = arrangement(known, evidence)
   contradictions = ids_of(sifted.contradictions)
   proof trusted_are_undisputed(survey, positions, blank, evidence, sifted, contradictions)
-  proof follows_from_facts(known, sifted.trusted)
   proof contradictions_are_real(survey, positions, blank, evidence, sifted, contradictions)
   proof soundness_carries_over(survey, positions, blank, evidence)
 
@@ -226,9 +224,6 @@ fn evidence_of(survey: Survey, positions: Map<Int, Size>) -> List<Statement> {
   var evidence = List<Statement>()
   for id, observation in survey.observations {
     invariant every statement in evidence { is_evidence(statement, survey, positions) }
-    invariant every other, done in survey.observations {
-      _rest.has(other) or done.is_set_aside or has_id(evidence, other)
-    }
 
     if observation.is_set_aside { continue }
     evidence.push(Statement { id, fact: fact_of(observation.finding, positions) })
@@ -253,7 +248,6 @@ fn drawn_links(known: Chronology, trusted: [Statement]) -> List<Statement> {
   claim are_essential(result, trusted, known.size())
 
   links = trusted.filter(it => it.fact is not :dated(_, _))
-  prove ranks_all(known, links)
   essential_links(known, links)
 }
 
@@ -300,8 +294,6 @@ fn arrangement(known: Chronology, evidence: [Statement]) -> Chronology {
 
   var arranged = known
   for statement in evidence {
-    invariant extends(arranged, known, evidence)
-
     if arranged.admits(statement.fact) { arranged = arranged.given(statement.fact) }
   }
 

@@ -122,7 +122,6 @@ pub fn deduce(count: Size, facts: [Fact]) -> Chronology? {
 
   var known = Chronology(count)
   for at, fact in facts {
-    invariant known.size() == count
     invariant every history: History { known.allows(history) == fits(history, count, facts[..at]) }
     invariant every taken in facts[..at] { known.has_joined(taken) }
 
@@ -151,7 +150,6 @@ pub proof fn spans_are_exact(known: Chronology, work: Size, year: Int) {
     == any history: History { known.allows(history) and history[work].year == year }
 
   allows_history_near(known, year)
-  prove if known.spans[work].has(year) { history_near(known, year)[work].year == year }
 }
 
 fn Chronology.linked(take self, a: Size, b: Size) -> Chronology {

@@ -109,14 +109,6 @@ spec fn name_each(ids: [List<Int>], clashes: [List<Statement>]) -> Bool {
   }
 }
 
-proof fn follows_from_facts(known: Chronology, statements: [Statement]) {
-  require every history: History {
-    known.allows(history) == facts.fits(history, known.size(), statements.map(it => it.fact))
-  }
-
-  claim follows_from(known, statements)
-}
-
 proof fn trusted_are_undisputed(
   survey: Survey,
   positions: Map<Int, Size>,
@@ -129,26 +121,6 @@ proof fn trusted_are_undisputed(
     and name_each(contradictions, sifted.contradictions)
   require sifted.accounts_for(blank, evidence)
   claim are_undisputed(sifted.trusted, survey, positions, contradictions)
-
-  prove every a in evidence {
-    every b in evidence { a.id != b.id or a == b }
-  }
-
-  prove every statement in evidence {
-    sifted.trusted.has(statement) != is_in_any(contradictions, statement.id)
-  }
-}
-
-proof fn mean_the_same(
-  survey: Survey,
-  positions: Map<Int, Size>,
-  past: Past,
-  history: History,
-  statement: Statement,
-) {
-  require are_alike(past, history, positions) and is_evidence(statement, survey, positions)
-  claim statement.fact.is_true_of(history)
-    == bears_out(past, survey.observations[statement.id].finding)
 }
 
 proof fn are_allowed_alike(found: Analysis, past: Past, history: History) {
@@ -158,11 +130,7 @@ proof fn are_allowed_alike(found: Analysis, past: Past, history: History) {
   prove every statement in found.trusted {
     statement.fact.is_true_of(history)
       == bears_out(past, found.survey.observations[statement.id].finding)
-  } by {
-    mean_the_same(found.survey, found.positions, past, history, statement)
   }
-
-  prove covers(past, found.survey)
 }
 
 // Each past that's allowed is a history that's allowed, and the other way round.
@@ -232,7 +200,6 @@ proof fn statements_carry_over(survey: Survey, positions: Map<Int, Size>, statem
     }
   } by {
     past_has_a_history(survey, positions, past)
-    prove agree(past, as_history(past, survey), survey, statements)
   }
 
   claim every history: History {
@@ -243,6 +210,5 @@ proof fn statements_carry_over(survey: Survey, positions: Map<Int, Size>, statem
     }
   } by {
     history_has_a_past(survey, positions, history)
-    prove agree(as_past(history, positions), history, survey, statements)
   }
 }

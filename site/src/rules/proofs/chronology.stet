@@ -17,6 +17,7 @@ proof fn depth_rises(known: Chronology) {
       }
     }
   } by {
+    // All that leads to `a` leads to `b` too.
     precedence.depth_grows(known.order, a, b)
   }
 }
@@ -24,6 +25,7 @@ proof fn depth_rises(known: Chronology) {
 proof fn allows_history_near(known: Chronology, year: Int) {
   claim known.allows(history_near(known, year))
 
+  // The years never fall along a link, and the depths settle any tie.
   depth_rises(known)
 }
 

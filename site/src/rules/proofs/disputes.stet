@@ -22,13 +22,6 @@ proof fn soundness_carries_over(
   claim is_sound(survey) == can_hold(blank, evidence)
 
   statements_carry_over(survey, positions, evidence)
-  prove every past: Past {
-    every history: History {
-      if agree(past, history, survey, evidence) {
-        bears_out_all(past, survey) == all_true(evidence, history)
-      }
-    }
-  }
 }
 
 proof fn contradictions_are_real(
@@ -102,22 +95,4 @@ proof fn no_side_is_taken(found: Analysis, blank: Chronology, evidence: [Stateme
   prove every statement in evidence { blank.admits(statement.fact) }
 
   pasts_are_histories(found)
-  prove every statement in evidence {
-    any past: Past {
-      found.allows(past) and bears_out(past, found.survey.observations[statement.id].finding)
-    }
-  } by {
-    prove any history: History {
-      found.known.allows(history) and statement.fact.is_true_of(history)
-    }
-
-    prove every past: Past {
-      every history: History {
-        if are_alike(past, history, found.positions) {
-          statement.fact.is_true_of(history)
-            == bears_out(past, found.survey.observations[statement.id].finding)
-        }
-      }
-    }
-  }
 }

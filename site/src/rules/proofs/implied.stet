@@ -111,11 +111,11 @@ proof fn new_link_can_be_cut(
 
   by_depth = history_of(known, List.filled(known.size(), false))
   prove shown.allows(by_depth) and link.fact.is_true_of(by_depth)
-  admits_just_the_possible(shown, link.fact)
   if link.fact is :earlier(a, b) | :together(a, b) {
     if shown.admits(:earlier(b, a)) {
       cut_between(shown, drawn, link, b, a)
     } else {
+      // Only a "built with" link can be false this way round.
       cut_between(shown, drawn, link, a, b)
     }
   }
@@ -166,9 +166,6 @@ proof fn cut_can_be_mended(
   require cuts_only(fresh, known.size(), drawn + [link], drawn.size)
   claim can_be_cut(known.size(), drawn + [link], at)
 
-  prove goes_against(fresh, (drawn + [link])[drawn.size].fact)
-  prove every it in drawn { not goes_against(fresh, it.fact) }
-
   if drawn[at].fact is :earlier(a, b) | :together(a, b) {
     // Only the depths that the old link spans matter to it. If the new link is still cut, then
     // being no shorter, it spans just the same ones.
@@ -178,10 +175,9 @@ proof fn cut_can_be_mended(
     if goes_against(narrow, link.fact) {
       mended = mend(known, narrow, fresh, a, b)
       prove not goes_against(mended, link.fact)
-      prove cuts_only(mended, known.size(), drawn, at)
+
+      // Neither of the two cuts goes against any other link, and so the mended one doesn't.
       prove cuts_only(mended, known.size(), drawn + [link], at)
-    } else {
-      prove cuts_only(narrow, known.size(), drawn + [link], at)
     }
   }
 }

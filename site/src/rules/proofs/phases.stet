@@ -35,10 +35,5 @@ proof fn more_are_earlier(known: Chronology, a: Size, b: Size, count: Size) {
   require compare(known, a, b) == :earlier
   claim earlier_among(known, a, count) + Int(a < count) <= earlier_among(known, b, count)
 
-  if count > 0 {
-    more_are_earlier(known, a, b, count - 1)
-    ordering.orders_are_exact(known, count - 1, a)
-    ordering.orders_are_exact(known, a, b)
-    ordering.orders_are_exact(known, count - 1, b)
-  }
+  if count > 0 { more_are_earlier(known, a, b, count - 1) }
 }

@@ -47,7 +47,6 @@ proof fn reasons_settle_the_order(found: Analysis, ids: [Int], a: Size, b: Size)
   }
 
   chronology.has_a_history(found.known)
-  orders_are_exact(found.known, a, b)
   prove every history: History {
     if found.known.allows(history) { found.fits_reasons(history, ids) }
   }
@@ -80,25 +79,11 @@ proof fn tie_can_be_broken(
   require a < tied.size and b < tied.size and tied[a] == tied[b] and apart[a] != apart[b]
   claim not found.rules_out(ids, :earlier(a, b))
 
-  prove every early in tied {
-    every late in tied {
-      if early.is_before(late) { rank(tied, early) < rank(tied, late) }
-    }
-  } by {
-    rank_rises(tied, early, late)
-  }
-
   broken = with_ties_broken(tied, apart, a)
   prove found.fits_reasons(broken, ids) and Fact.earlier(a, b).is_true_of(broken)
 }
 
 fn rank(history: [Time], time: Time) -> Size { history.count(other => other.is_before(time)) }
-
-proof fn rank_rises(history: [Time], early: Time, late: Time) {
-  require early.is_before(late)
-  claim rank(history, early) <= rank(history, late)
-  claim if history.has(early) { rank(history, early) < rank(history, late) }
-}
 
 // Of works that are at the same time, those that `apart` puts with `first` go ahead of the rest.
 fn with_ties_broken(tied: [Time], apart: [Time], first: Size) -> History {
