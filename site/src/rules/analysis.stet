@@ -16,6 +16,7 @@ import ./statements {
 import ./survey { Finding, Survey }
 import ./years { Span, Year, span_around }
 
+part promises
 part proofs/analysis
 part proofs/disputes
 part proofs/standings
@@ -50,114 +51,21 @@ pub type Analysis {
   claim are_undisputed(@trusted, @survey, @positions, @contradictions)
   claim follows_from(@known, @trusted)
 
-// An observation counts unless it's set aside or in a contradiction.
-pub spec fn Analysis.counts(self, id: Int) -> Bool {
-  @survey.observations.get(id) is some(observation)
-    and not observation.is_set_aside
-    and not is_in_any(@contradictions, id)
-}
-
-spec fn is_in_any(contradictions: [List<Int>], id: Int) -> Bool {
-  any clash in contradictions { clash.has(id) }
-}
-
-// Whether things could have happened this way, going by the observations that count.
-pub spec fn Analysis.allows(self, past: Past) -> Bool {
-  covers(past, @survey) and every id, observation in @survey.observations {
-    if @counts(id) { bears_out(past, observation.finding) }
-  }
-}
-
-// Nothing that's concluded rules out any one observation, even if that's in a contradiction.
-pub spec fn Analysis.takes_no_side(self) -> Bool {
-  every _, observation in @survey.observations {
-    observation.is_set_aside
-      or any past: Past { @allows(past) and bears_out(past, observation.finding) }
-  }
-}
-
-pub spec fn Analysis.has_true_standings(self) -> Bool {
-  (every id, _ in @standings { @survey.observations.has(id) })
-    and every id, observation in @survey.observations {
-      @standings.get(id) is some(standing) and match standing {
-        :in_use => @counts(id)
-        :implied => @counts(id) and observation.finding is :link(_)
-        :disputed => is_in_any(@contradictions, id) and not observation.is_set_aside
-        :set_aside => observation.is_set_aside
-      }
-    }
-}
-
-// Wherever the links that are drawn are true, so are those that are hidden.
-pub spec fn Analysis.hides_only_implied_links(self) -> Bool {
-  every past: Past {
-    every id, observation in @survey.observations {
-      if @standings.get(id) == :implied and @fits_drawn_links(past, none) {
-        bears_out(past, observation.finding)
-      }
-    }
-  }
-}
-
-// Each link that's drawn could be false while all of the others are true.
-pub spec fn Analysis.hides_every_implied_link(self) -> Bool {
-  every id, observation in @survey.observations {
-    if @draws(id) {
-      any past: Past {
-        @fits_drawn_links(past, id) and not bears_out(past, observation.finding)
-      }
-    }
-  }
-}
-
-// Disputed links are drawn too, but in another color, and nothing is hidden on their account.
-spec fn Analysis.draws(self, id: Int) -> Bool {
-  @standings.get(id) == :in_use
-    and @survey.observations.get(id) is some(it)
-    and it.finding is :link(_)
-}
-
-spec fn Analysis.fits_drawn_links(self, past: Past, skipped: Int?) -> Bool {
-  covers(past, @survey) and every id, observation in @survey.observations {
-    if @draws(id) and id != skipped { bears_out(past, observation.finding) }
-  }
-}
-
-// Wherever in its range of phases a work is put, it's below all the works that are later.
-pub spec fn Analysis.has_places_in_order(self) -> Bool {
-  every work, place in @places {
-    1 <= place.first <= place.last and every other, other_place in @places {
-      (if @is_surely_before(work, other) { place.last < other_place.first })
-        and if @are_surely_together(work, other) { place == other_place }
-    }
-  }
-}
-
-// Each range of phases goes down to just above an earlier work, or else to the first phase. It goes
-// up to just below a later work, or else to the newest phase.
-pub spec fn Analysis.has_tight_places(self) -> Bool {
-  every work, place in @places {
-    (place.first == 1 or any other, below in @places {
-      below.first == place.first - 1 and @is_surely_before(other, work)
-    })
-      and (any _, above in @places { place.last <= above.first })
-      and ((every _, other in @places { other.first <= place.last })
-        or any other, above in @places {
-          above.first == place.last + 1 and @is_surely_before(work, other)
-        })
-  }
-}
-
 pub fn analyze(survey: Survey) -> Analysis {
   // It runs whenever the page opens, so one bad survey would otherwise lock its owner out.
   claim terminates
   claim never panics except ["deep recursion"]
+
+  // So the claims of `years`, `order` and the rest are about this survey.
   claim identical(result.survey, survey)
+
   claim result.contradictions.is_empty() == is_sound(survey)
   claim every ids in result.contradictions { is_contradiction(survey, ids) }
   claim result.takes_no_side()
+
   claim result.has_true_standings()
   claim result.hides_only_implied_links() and result.hides_every_implied_link()
+
   claim every work: Int { result.places.has(work) == has_evidence(survey, work) }
   claim result.has_places_in_order()
   claim if is_sound(survey) { result.has_tight_places() }
@@ -363,22 +271,6 @@ pub fn Analysis.order(self, work: Int, other: Int) -> Order {
   proof order_is_exact(self, work, other)
   proof lone_works_are_unordered(self)
   compare(@known, @positions[work], @positions[other])
-}
-
-pub spec fn Analysis.is_surely_before(self, work: Int, other: Int) -> Bool {
-  every past: Past {
-    if @allows(past) { came_before(past, work, other) }
-  }
-}
-
-pub spec fn Analysis.are_surely_together(self, work: Int, other: Int) -> Bool {
-  every past: Past {
-    if @allows(past) { came_together(past, work, other) }
-  }
-}
-
-pub spec fn Analysis.may_be_before(self, work: Int, other: Int) -> Bool {
-  any past: Past { @allows(past) and came_before(past, work, other) }
 }
 
 // The ids of some observations that are enough to put the two works in their order.
