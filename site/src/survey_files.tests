@@ -1,5 +1,5 @@
-import test_tabs { BrowserTab, css, open_tab }
-import ./views/helpers { add_box, add_date, add_link }
+import test_tabs { BrowserTab, css, open_tab, role }
+import ./views/helpers { add_box, add_date, add_link, box }
 
 with test_tabs
 
@@ -72,4 +72,26 @@ test "a file with the largest numbers can still be added to" {
   add_date(tab, "no later than", "1950")
   tab.reload()
   expect tab.texts(css(".box .name, .box .years"))[24..] == ["Cope", "1891–1950"]
+}
+
+test "a file's works may have any numbers, in any order, and marks that are off the drawing" {
+  tab = open_tab("/")
+  open_text(
+    tab,
+    [
+      `{"title":"By hand","last_work":9,"last_observation":7,"works":[`,
+      `[9,{"name":"Tie","spot":{"x":9223372036854775807,"y":-9223372036854775807}}],`,
+      `[0,{"name":"Wall"}],[-4,{"name":"Patch"}],[1,{"name":"Cope"}]],"observations":[`,
+      `[7,{"finding":{"link":{"subject":9,"contact":"cuts","object":-4}}}],`,
+      `[-1,{"finding":{"link":{"subject":-4,"contact":"overlies","object":0}}}],`,
+      `[0,{"finding":{"dating":{"work":-4,"years":{"from":1880,"to":1890}}}}]]}`,
+    ].join(""),
+  )
+  expect tab.texts(css(".box .years"))
+    == ["1880 or later", "1890 or earlier", "1880–1890", "Undated"]
+  tab.click(box(0))
+  expect tab.texts(css(".mark text")) == ["later", "later", "unordered"]
+  tab.click(role(:tab, "Viaduct"))
+  tab.press_in("Mark of Tie", "arrowright")
+  expect tab.attribute(css(".pin"), "transform") == "translate(960 20)"
 }
