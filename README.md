@@ -12,7 +12,7 @@ A web page that turns scattered observations of an old viaduct, and a few dated 
 It opens with an invented viaduct, which has one contradiction to settle.
 
 - **Add a box** for each patch, mortar or tie. **Drag one box onto another** to say that it overlies it, cuts through it or was built with it. On a touch screen, tap the box first. "Add a link" does the same from the keyboard.
-- **Choose a box** to date it. Every other box is then marked earlier, later, together or unordered, and you can ask why of any date or order.
+- **Choose a box** to date it. Every other box is then marked earlier, later, together or unordered, and you can ask why of any order, and of any date but a limit of exactly 1000 or 9999.
 - **Sequence** is the diagram, with the oldest work at the bottom. **Dates** has the years open to each work. **Viaduct** lets you mark where each one is, and shows what stood in any year. **Evidence** lists the observations.
 - **Contradictions** are listed beside all of these. Correct an observation, set it aside or remove it.
 
@@ -28,32 +28,47 @@ The brief leaves these open, so they're decisions that its owner may want to rev
 - A link is hidden only if other **links** imply it, and never because of dates.
 - **The page takes no side in a contradiction.** No date or order rests on any observation in it until it's settled. Those observations do still hold their boxes in their phases, as far as they can, so that one mistake doesn't make the diagram collapse. Where contradictions overlap, settling one may reveal another.
 - A work goes in the first phase that the evidence allows, so **a higher phase doesn't always mean later**. A work with no evidence has no phase.
-- No two boxes may have the same name.
+- The viaduct and each box need a name, and no two boxes may have the same one, in whatever case. A file that breaks this isn't opened. A survey that's already in the browser still is, so that it can be mended.
 
 ## What's proved
 
-The rules are in site/src/rules. Their claims are about *histories*, which are all the ways that the works might really have been dated and ordered. facts.stet says when a fact is true of one. The proofs hold for any number of works, and don't say that a calculation finishes, or how soon.
+The rules are in site/src/rules. Their claims are about *pasts*, which are all the ways that the works might really have been dated and ordered. pasts.stet says when an observation is true of one, and promises.stet has the other words that the claims use. An observation *counts* unless it's set aside or in a contradiction, and a past is *possible* if all those that count are true of it.
+
+These hold for every survey, however large and however it's numbered, and are proved of the functions that the page calls.
 
 | Rule | Where |
 |-|-|
-| **Hiding a link loses nothing.** The links that are kept allow exactly the same histories as all the links do. | `essential_links` |
-| **Ranges narrow only as the evidence requires, and as far.** A year is in a work's range exactly when some history that fits the facts puts the work in that year. | `deduce`, `spans_are_exact` |
-| **Unordered means unordered.** Two works are unordered exactly when either could have come first. One is earlier exactly when it's earlier in every history that fits. | `deduce`, `orders_are_exact` |
-| **Contradictions are real.** At least one is found exactly when no history fits the evidence. Each one's observations can't all be true, and without any one of them the rest could be. Every other observation is trusted, and those agree. | `sift`, `find_clash` |
-| **Phases keep the order that they're given.** An earlier work is in an earlier phase, works built together share one, and none is later than it has to be. | `phases_of` |
-| Every observation is about works that exist. Removing a work removes just the observations that mention it. | `Survey` |
-| A work is "certainly there" or "not yet there" in a year only if that's so for its whole range. | `presence_after` |
+| **Hiding a link loses nothing.** Each hidden link follows from those that are drawn and undisputed, and none of those follows from the rest. The layout has a wire for every link that isn't hidden or set aside. | `analyze`, `lay_out` |
+| **Ranges narrow only as the evidence requires, and as far.** A year is in a work's range exactly when some possible past puts the work in that year. | `Analysis.years` |
+| **Unordered means unordered.** Two works are unordered exactly when either could have come first. One is earlier exactly when it's earlier in every possible past. A work with no evidence is unordered with every other. | `Analysis.order` |
+| **Contradictions are real.** At least one is found exactly when the observations that aren't set aside can't all be true. Each one's observations can't all be true, and without any one of them the rest could be. | `analyze` |
+| **No side is taken.** Each disputed observation, taken alone, is true of some possible past. | `analyze` |
+| **The reasons are enough.** The observations given for an order or a date all count, and force it by themselves, unless it's a limit of 1000 or 9999. | `why_ordered`, `why_no_earlier`, `why_no_later` |
+| **Phases keep the order.** A work has a phase exactly when it has evidence. Anywhere up to the phase that it "fits as well", it's below every later work, and works built together share their phases. While nothing is disputed, no work is higher than it has to be, and "fits as well" goes as far as it can. A phase's years take in those of all its works. | `analyze`, `phase_years` |
+| **A work is "certainly there" or "not yet there"** in a year exactly when that's so for its whole range. | `presence_after` |
+| **The analysis finishes, and doesn't panic,** given enough memory and stack. That doesn't say how soon, and doesn't cover the reasons or the layout. | `analyze` |
+| **A change to a survey does just what it says.** The other works and observations stay as they were, except that removing a work removes the observations that mention it. Every observation is about works that exist. A name or an observation is refused only if it's blank, makes no sense, is a repeat or is for something that's gone, and then nothing changes. | `Survey`'s methods |
+| **A file has to keep the forms' rules about names.** One that's opened has no blank or repeated name, and no change brings one in. A new work or observation always gets a number that's free, even if a file has set the count as high as it will go. | `read_file`, `Survey`, `free_number` |
+
+The proofs stop at the values that these functions return. They take Stet's libraries as given, including its JSON and what `unicode` calls blank or the same name.
+
+## What's checked as it runs
+
+A file, or the browser's saved survey, is checked each time that it's read: its observations have to be about works that exist, and its years in order and of four figures. Asking for the years or the order of a work that isn't in the survey stops that view.
 
 ## What's only tested
 
-- Turning a survey into facts, and the answers back into works, in analysis.stet. That's compared with a search of every history of three works, and with the example, worked out by hand.
-- On generated surveys: that every implied link is hidden, that no conclusion takes a side in a dispute, that the phases keep every known order during one, and that the reasons given for a conclusion are enough for it.
-- The layout, and all that the page shows and does, including its forms, dragging, undo, files and two tabs at once.
+- All that the page shows and does, including its forms, dragging, undo, files and two tabs at once. So it's only tested that a form records the link that was meant, and that a view shows the answer for the right work.
+- Where the boxes and wires go, the wording of dates and sentences, and the order in which reasons are listed.
+- That disputed observations still hold their boxes in their phases, and that a phase's years are no wider than its works'.
+- That any survey which the page makes can be downloaded and opened again.
+
+The analysis is also compared with a search of all 37,625 histories of five works, which shares nothing with the rules or their claims, and with the example, worked out by hand.
 
 Everything is worked out afresh at each change. By hand, that measured under 0.2 s with 100 works. With 300 it was 0.3 s, or 1.5 s with six contradictions.
 
 ## The code
 
-In site/src, rules/ and drawing/ have no vars or views. notebook.stet holds the open survey, and forms/ and views/ have the rest of the page.
+In site/src, rules/ and drawing/ have no vars or views, and rules/proofs/ has only lemmas and what they need. notebook.stet holds the open survey, and forms/ and views/ have the rest of the page.
 
 It uses Stet's look, data_table, panes, zoomable, undo, uploads, icons, dialog, toasts, tabs, menus, tooltips, shortcuts and combobox. The `graph` library was left, since the proofs need order and dates in one structure.

@@ -1,5 +1,6 @@
-// What evidence can say, and what it means. Every claim in this folder is put in these terms: a
-// conclusion is justified if it's true of every history that fits the facts.
+// What evidence can say, and what it means. The rules' claims are put in these terms: a
+// conclusion is justified if it's true of every history that fits the facts. pasts.stet says the
+// same of a whole survey.
 import ./years { Span }
 
 // A work is known here by its position, counting from 0.
