@@ -33,4 +33,14 @@ test "two records don't outvote a third" {
   expect sifted([in_year(0, 1900), in_year(0, 1900), in_year(0, 1950)]) == ([], [[0, 2], [1, 2]])
 }
 
+test "nor do they outvote one at the other end of a link" {
+  facts: List<Fact> = [in_year(0, 1950), :earlier(0, 1), in_year(1, 1900), in_year(1, 1900)]
+  expect sifted(facts) == ([], [[0, 1, 2], [0, 1, 3]])
+}
+
+test "a link of a loop isn't trusted just because it was seen twice" {
+  facts: List<Fact> = [:earlier(0, 1), :earlier(0, 1), :earlier(1, 2), :earlier(2, 0)]
+  expect sifted(facts) == ([], [[0, 2, 3], [1, 2, 3]])
+}
+
 expect sifted([:earlier(0, 0), :earlier(0, 1)]) == ([1], [[0]])

@@ -50,3 +50,13 @@ test "a loop and a clash of records are reported beside it" {
   ]
   expect tab.name_of(box(5)) == "Iron tie, 1861–1936"
 }
+
+test "a second record of a disputed date needs another look too, and dates nothing" {
+  tab = open_tab("/")
+  tab.click(box(12))
+  add_date(tab, "in the year", "1962")
+  expect tab.name_of(box(12)) == "Cement pointing, 1948 or later"
+  expect tab.is_visible("Recorded, but it contradicts other evidence.")
+  tab.click("2 contradictions need another look")
+  expect tab.count(css(".doubts .sentence", text: "Cement pointing is dated 1962")) == 2
+}
