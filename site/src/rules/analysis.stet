@@ -62,6 +62,7 @@ pub fn analyze(survey: Survey) -> Analysis {
   claim result.contradictions.is_empty() == is_sound(survey)
   claim every ids in result.contradictions { is_contradiction(survey, ids) }
   claim result.takes_no_side()
+  claim result.leaves_each_contradiction_open()
 
   claim result.has_true_standings()
   claim result.hides_only_implied_links() and result.hides_every_implied_link()

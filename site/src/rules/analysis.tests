@@ -94,6 +94,17 @@ test "no conclusion takes sides against a disputed observation" (entries: List<E
   }
 }
 
+test "any one observation of a contradiction could be the wrong one" (entries: List<Entry>) {
+  survey = survey_of(entries)
+  found = analyze(survey)
+  counted = found.standings.filter((_, it) => it is :in_use | :implied).keys()
+  for clash in found.contradictions {
+    for wrong in clash {
+      expect from_only(survey, clash.filter(id => id != wrong) + counted).contradictions.is_empty()
+    }
+  }
+}
+
 test "the phases keep every known order, even while evidence is disputed" (entries: List<Entry>) {
   found = analyze(survey_of(entries))
   for work, place in found.places {

@@ -44,6 +44,16 @@ pub spec fn Analysis.takes_no_side(self) -> Bool {
   }
 }
 
+// Whichever observation of a contradiction is the wrong one, nothing that's concluded rules out
+// the rest of them.
+pub spec fn Analysis.leaves_each_contradiction_open(self) -> Bool {
+  every ids in @contradictions {
+    every wrong in ids {
+      any past: Past { @allows(past) and bears_out_each(past, @survey, ids, wrong) }
+    }
+  }
+}
+
 pub spec fn Analysis.has_true_standings(self) -> Bool {
   (every id, _ in @standings { @survey.observations.has(id) })
     and every id, observation in @survey.observations {
