@@ -26,7 +26,8 @@ The brief leaves these open, so they're decisions that its owner may want to rev
 - **Dates are evidence of order too,** if two works' ranges have no year in common. Two works that are both dated 1891 are unordered.
 - Nothing is assumed, not even that a work is older than today, so a range can be open at either end. A year has four figures.
 - A link is hidden only if other **links** imply it, and never because of dates.
-- **The page takes no side in a contradiction.** No date or order rests on any observation in it until it's settled. Those observations do still hold their boxes in their phases, as far as they can, so that one mistake doesn't make the diagram collapse. Where contradictions overlap, settling one may reveal another.
+- **The page takes no side in a contradiction.** No date or order rests on any observation in it until it's settled. Nor does a second record or link that agrees with one side settle it, so that's listed too. Those observations do still hold their boxes in their phases, as far as they can, so that one mistake doesn't make the diagram collapse.
+- **Settling contradictions may reveal another.** If an observation clashes only with pieces of several listed contradictions together, it may stay in use until one of those is settled.
 - A work goes in the first phase that the evidence allows, so **a higher phase doesn't always mean later**. A work with no evidence has no phase.
 - The viaduct and each box need a name, and no two boxes may have the same one, in whatever case. A file that breaks this isn't opened. A survey that's already in the browser still is, so that it can be mended.
 
@@ -42,7 +43,7 @@ These hold for every survey, however large and however it's numbered, and are pr
 | **Ranges narrow only as the evidence requires, and as far.** A year is in a work's range exactly when some possible past puts the work in that year. | `Analysis.years` |
 | **Unordered means unordered.** Two works are unordered exactly when either could have come first. One is earlier exactly when it's earlier in every possible past. A work with no evidence is unordered with every other. | `Analysis.order` |
 | **Contradictions are real.** At least one is found exactly when the observations that aren't set aside can't all be true. Each one's observations can't all be true, and without any one of them the rest could be. | `analyze` |
-| **No side is taken.** Each disputed observation, taken alone, is true of some possible past. | `analyze` |
+| **No side is taken in a listed contradiction.** Whichever of its observations is the wrong one, all the rest are true of some possible past. So is each disputed observation, taken alone. | `analyze` |
 | **The reasons are enough.** The observations given for an order or a date all count, and force it by themselves, unless it's a limit of 1000 or 9999. | `why_ordered`, `why_no_earlier`, `why_no_later` |
 | **Phases keep the order.** A work has a phase exactly when it has evidence. Anywhere up to the phase that it "fits as well", it's below every later work, and works built together share their phases. While nothing is disputed, no work is higher than it has to be, and "fits as well" goes as far as it can. A phase's years take in those of all its works. | `analyze`, `phase_years` |
 | **A work is "certainly there" or "not yet there"** in a year exactly when that's so for its whole range. | `presence_after` |

@@ -1,7 +1,7 @@
 // Applies the rules to a survey. The rules know a work by its position, and the rest of the page
 // knows it by its number, so this is the one place that translates between the two.
 import ./chronology { Chronology, admits_just_the_possible, deduce, spans_are_exact }
-import ./contradictions { Sifted, can_join, sift }
+import ./contradictions { Sifted, can_join, leaves_open, sift }
 import ./facts { Fact, History, Time }
 import ./implied { essential_links, is_needed, ranks_all }
 import ./ordering { Order, compare, orders_are_exact }
@@ -85,6 +85,7 @@ pub fn analyze(survey: Survey) -> Analysis {
   proof contradictions_are_real(survey, positions, blank, evidence, sifted, contradictions)
   proof soundness_carries_over(survey, positions, blank, evidence)
 
+  spec clashes = sifted.contradictions
   found = Analysis {
     survey: proof_only(survey),
     contradictions,
@@ -96,6 +97,7 @@ pub fn analyze(survey: Survey) -> Analysis {
   }
 
   proof no_side_is_taken(found, blank, evidence)
+  proof contradictions_are_left_open(found, blank, clashes)
   proof standings_are_true(found, drawn)
   proof hiding_is_exact(found, drawn)
   proof places_are_right(found, evidence, arranged)

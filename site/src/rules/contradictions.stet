@@ -2,7 +2,10 @@
 // guesses which side of a contradiction is wrong, so all of its observations are held back.
 import ./chronology { Chronology }
 import ./facts { History }
-import ./statements { Statement, all_true, are_among, can_hold, find_clash, is_minimal_clash }
+import ./statements {
+  Statement, all_true, are_among, can_hold, can_hold_without, find_clash, given_all,
+  is_minimal_clash,
+}
 
 pub data Sifted { trusted: List<Statement>, contradictions: List<List<Statement>> = [] }
 
@@ -14,8 +17,9 @@ pub fn sift(blank: Chronology, evidence: [Statement]) -> Sifted {
   // Sound evidence is never called into question.
   claim result.contradictions.is_empty() == can_hold(blank, evidence)
 
-  // What's trusted takes no side: it leaves room for any one of the held-back statements to be
-  // true.
+  // What's trusted takes no side: it leaves room for any way of settling a contradiction, and so
+  // for any one of the held-back statements to be true.
+  claim every clash in result.contradictions { leaves_open(blank, result.trusted, clash) }
   claim every statement in evidence {
     if blank.admits(statement.fact) { can_join(blank, result.trusted, statement) }
   }
@@ -30,41 +34,95 @@ pub fn sift(blank: Chronology, evidence: [Statement]) -> Sifted {
     sifted.hold_back(clash)
   }
 
-  // If two records disagree with a third, the loop above leaves one of the two standing, and the
-  // page would have taken its side. So each suspect is also tried against all that's left.
-  spec agreed = sifted.trusted
-  suspects = evidence.filter(statement => not sifted.trusted.has(statement))
-  for at, suspect in suspects {
+  // If a second record agrees with one side of a contradiction, the loop above leaves it standing,
+  // and the page would have taken that side. So each contradiction is tried against all that's
+  // left.
+  var tried: Size = 0
+  while sifted.contradictions.get(tried) is some(listed) {
     invariant sifted.accounts_for(blank, evidence) and can_hold(blank, sifted.trusted)
-    invariant is_part_of(sifted.trusted, agreed)
-    invariant every tried in suspects[..at] {
-      if blank.admits(tried.fact) { can_join(blank, sifted.trusted, tried) }
+    invariant tried <= sifted.contradictions.size
+    invariant sifted.contradictions.is_empty() == can_hold(blank, evidence)
+    invariant every clash in sifted.contradictions[..tried] {
+      leaves_open(blank, sifted.trusted, clash)
     }
 
-    // A statement that contradicts itself would be found again forever.
-    if not blank.admits(suspect.fact) { continue }
-    spec before = sifted.trusted
-    while find_clash(blank, copy sifted.trusted + [suspect]) is some(clash) {
-      invariant is_part_of(sifted.trusted, before)
-      decreases sifted.trusted.size
+    decreases 2 * sifted.trusted.size + sifted.contradictions.size - tried
 
-      proof chronology.admits_just_the_possible(blank, suspect.fact)
-      prove any statement in sifted.trusted { clash.has(statement) }
+    if further_clash(blank, sifted.trusted, listed) is some(clash) {
       sifted.hold_back(clash)
-    }
-
-    prove can_join(blank, sifted.trusted, suspect)
-    prove every tried in suspects[..at] {
-      if blank.admits(tried.fact) { can_join(blank, sifted.trusted, tried) }
+    } else {
+      tried += 1
     }
   }
 
-  prove every statement in agreed { can_join(blank, sifted.trusted, statement) }
+  prove every clash in sifted.contradictions {
+    every at, statement in clash {
+      if blank.admits(statement.fact) { can_join(blank, sifted.trusted, statement) }
+    }
+  } by {
+    each_can_join(blank, sifted.trusted, clash, at)
+  }
+
   sifted
 }
 
-spec fn is_part_of(fewer: [Statement], all: [Statement]) -> Bool {
-  every statement in fewer { all.has(statement) }
+// A statement that's possible by itself isn't the whole of a clash, so another could be the wrong
+// one.
+proof fn each_can_join(blank: Chronology, trusted: [Statement], clash: [Statement], at: Size) {
+  require at < clash.size and clash[at].fact.is_among(blank.size())
+  require not can_hold(blank, clash) and leaves_open(blank, trusted, clash)
+  claim if blank.admits(clash[at].fact) { can_join(blank, trusted, clash[at]) }
+
+  chronology.admits_just_the_possible(blank, clash[at].fact)
+  if blank.admits(clash[at].fact) {
+    prove clash.size > 1
+    spec wrong = if at == 0 { 1 } else { 0 }
+    prove can_join_without(blank, trusted, clash, wrong)
+  }
+}
+
+// Returns a contradiction between what's trusted and all but one of the statements that are
+// `listed`, if there is one.
+fn further_clash(blank: Chronology, trusted: [Statement], listed: [Statement]) -> List<Statement>? {
+  require are_among(trusted, blank.size()) and are_among(listed, blank.size())
+  proved require can_hold(blank, trusted) and is_minimal_clash(blank, listed)
+  claim (result is none) == leaves_open(blank, trusted, listed)
+  claim if result is some(clash) {
+    is_minimal_clash(blank, clash)
+      and (every statement in clash { trusted.has(statement) or listed.has(statement) })
+      and any statement in trusted { clash.has(statement) }
+  }
+
+  // This is worked out once, which makes each try quick.
+  known = given_all(blank, trusted)
+  for wrong in 0..listed.size {
+    invariant every done in 0..wrong { can_hold_without(known, listed, done) }
+
+    rest = listed[..wrong] + listed[wrong + 1..]
+    prove can_hold_without(blank, listed, wrong) and can_hold(blank, rest)
+    if find_clash(known, rest) is not none { return find_clash(blank, trusted + rest) }
+  }
+
+  none
+}
+
+// Whichever statement of the clash is the wrong one, the rest could be true along with all that's
+// trusted.
+pub spec fn leaves_open(blank: Chronology, trusted: [Statement], clash: [Statement]) -> Bool {
+  every wrong in 0..clash.size { can_join_without(blank, trusted, clash, wrong) }
+}
+
+spec fn can_join_without(
+  blank: Chronology,
+  trusted: [Statement],
+  clash: [Statement],
+  wrong: Int,
+) -> Bool {
+  any history: History {
+    blank.allows(history)
+      and all_true(trusted, history)
+      and every at, statement in clash { at == wrong or statement.fact.is_true_of(history) }
+  }
 }
 
 pub spec fn can_join(blank: Chronology, trusted: [Statement], other: Statement) -> Bool {

@@ -70,6 +70,28 @@ fn longest_agreement(start: Chronology, statements: [Statement]) -> Size {
   statements.size
 }
 
+// Rules out exactly the histories in which one of the statements is false.
+pub fn given_all(start: Chronology, statements: [Statement]) -> Chronology {
+  require are_among(statements, start.size())
+  proved require can_hold(start, statements)
+  claim result.size() == start.size()
+  claim every history: History {
+    result.allows(history) == (start.allows(history) and all_true(statements, history))
+  }
+
+  var known = start
+  for at, statement in statements {
+    invariant every history: History {
+      known.allows(history) == (start.allows(history) and all_true(statements[..at], history))
+    }
+
+    proof chronology.admits_just_the_possible(known, statement.fact)
+    known = known.given(statement.fact)
+  }
+
+  known
+}
+
 // Returns the ids of a chain or a loop of statements, arranged so that each leads on to the next.
 pub fn in_reading_order(statements: [Statement]) -> List<Int> {
   claim every id: Int {

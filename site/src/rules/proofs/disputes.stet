@@ -96,3 +96,55 @@ proof fn no_side_is_taken(found: Analysis, blank: Chronology, evidence: [Stateme
 
   pasts_are_histories(found)
 }
+
+proof fn contradictions_are_left_open(
+  found: Analysis,
+  blank: Chronology,
+  clashes: [List<Statement>],
+) {
+  require is_blank(blank, found.positions.size) and name_each(found.contradictions, clashes)
+  require every clash in clashes {
+    leaves_open(blank, found.trusted, clash)
+      and every statement in clash { is_evidence(statement, found.survey, found.positions) }
+  }
+
+  claim every at, ids in found.contradictions {
+    every wrong in ids {
+      any past: Past {
+        found.allows(past) and bears_out_each(past, found.survey, ids, wrong)
+      }
+    }
+  } by {
+    clash_is_left_open(found, blank, clashes[at], ids)
+  }
+}
+
+proof fn clash_is_left_open(found: Analysis, blank: Chronology, clash: [Statement], ids: [Int]) {
+  require is_blank(blank, found.positions.size) and leaves_open(blank, found.trusted, clash)
+  require every statement in clash { is_evidence(statement, found.survey, found.positions) }
+  require every id: Int { ids.has(id) == has_id(clash, id) }
+  claim every wrong in ids {
+    any past: Past {
+      found.allows(past) and bears_out_each(past, found.survey, ids, wrong)
+    }
+  }
+
+  prove every at, wrong in clash {
+    every history: History {
+      if found.known.allows(history)
+          and (every other, statement in clash {
+            other == at or statement.fact.is_true_of(history)
+          }) {
+        any past: Past {
+          found.allows(past) and bears_out_each(past, found.survey, ids, wrong.id)
+        }
+      }
+    }
+  } by {
+    history_has_a_past(found.survey, found.positions, history)
+    spec past = as_past(history, found.positions)
+    are_allowed_alike(found, past, history)
+    prove agree(past, history, found.survey, clash)
+    prove bears_out_each(past, found.survey, ids, wrong.id)
+  }
+}
