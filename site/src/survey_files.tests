@@ -43,6 +43,14 @@ test "someone's own work is replaced only if they agree, and Undo brings it back
   expect tab.count(css(".box")) == 13
 }
 
+test "work that this tab hasn't heard of yet isn't replaced unasked" {
+  tab = open_tab("/")
+  theirs = json.encode(example_survey()).replace("Iron tie", "Cope")
+  tab.store(:unsent, "survey", theirs, is_heard: false)
+  tab.click("Start your own survey")
+  expect tab.stored(:unsent, "survey") == theirs
+}
+
 test "a file that isn't a sound survey changes nothing" {
   sound = json.encode(example_survey())
   tab = open_tab("/")

@@ -1,5 +1,5 @@
 import test_tabs { css, open_tab }
-import ../views/helpers { add_date, box }
+import ../views/helpers { add_box, add_date, box }
 
 with test_tabs
 
@@ -69,4 +69,16 @@ test "a range of years is recorded with its source" {
   tab.type("Source", "Mason's invoice")
   tab.click("Save")
   expect tab.texts(css(".span, .observations small")) == ["1880–1885", "Mason's invoice"]
+}
+
+test "a date doesn't land on a box that has taken its own box's number" {
+  (one, two) = (open_tab("/"), open_tab("/"))
+  add_box(two, "Cope")
+  one.click(box(13))
+  one.click("Add a date")
+  one.type("Year", "1900")
+  two.click("Undo")
+  add_box(two, "Drip")
+  one.click("Save")
+  expect two.name_of(box(13)) == "Drip, Undated"
 }

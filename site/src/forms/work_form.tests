@@ -78,3 +78,18 @@ test "a name is refused if it's in a save that this tab hasn't heard of yet" {
   tab.click("Save")
   expect tab.has_text(css("dialog"), "Another box has that name.")
 }
+
+test "a form doesn't overwrite notes that another tab wrote while it was open" {
+  (one, two) = (open_tab("/"), open_tab("/"))
+  one.click(box(5))
+  one.click("Edit this box")
+  one.type("Name", "Wrought tie")
+  two.click(box(5))
+  two.click("Edit this box")
+  two.type("Notes", "Stamped Carron.")
+  two.click("Save")
+  one.click("Save")
+  expect two.texts(css(".about")) == ["Ironwork. Stamped Carron."]
+  expect one.has_text(css("dialog"), "changed in another tab")
+    and one.value("Name") == "Wrought tie"
+}
