@@ -1,5 +1,7 @@
 import json
-import test_tabs { css, open_tab }
+import test_tabs { BrowserTab, css, open_tab, role }
+import ./rules/survey { Spot, Work, dating, link }
+import ./rules/years { Span }
 import ./views/helpers { add_box, box }
 
 with test_tabs
@@ -51,4 +53,123 @@ test "a damaged save is reported" {
   tab.store(:unsent, "survey", "not a survey")
   tab.reload()
   expect tab.has_text(css("aside"), "couldn't be read")
+}
+
+// Each of these begins on a survey whose box 13 is "Cope", and whose observation 23 dates it.
+type Mine =
+  | rename
+  | date
+  | link
+  | correct
+  | retitle
+  | replace
+  | remove_box
+  | remove_date
+  | set_aside
+  | unmark
+
+type Theirs = note | source | arches | more_evidence | other_box | other_viaduct | moved_mark
+
+table is_in_the_way(theirs: Theirs, mine: Mine) -> Bool {
+  :moved_mark    | _                                      => false
+  :other_viaduct | _                                      => true
+  _              | :replace                               => true
+  :arches        | :retitle                               => true
+  _              | :retitle                               => false
+  :other_box     | _                                      => true
+  :arches        | _                                      => false
+  _              | :remove_box                            => true
+  :note          | :rename or :unmark                     => true
+  :source        | :correct or :remove_date or :set_aside => true
+  _              | _                                      => false
+}
+
+const cope = Work { name: "Cope", spot: Spot { x: 50, y: 50 } }
+
+fn with_box(work: Work) -> Survey {
+  var made = example_survey()
+  made.observe(dating(made.add_work(work), Span { from: 1900 }))
+  made
+}
+
+fn after_theirs(theirs: Theirs) -> Survey {
+  var made = with_box(cope)
+  match theirs {
+    :note => made.change_work(13, Work { ..cope, note: "Granite" })
+    :source => made.correct(23, dating(13, Span { from: 1900 }), "Ledger")
+    :arches => made.describe(copy made.title, 9)
+    :more_evidence => made.observe(link(13, :cuts, 1))
+    :other_box => made = with_box(Work { ..cope, name: "Drip" })
+    :other_viaduct => made.describe("Leaderfoot", 5)
+    :moved_mark => made.move_mark(13, Spot { x: 60, y: 60 })
+  }
+
+  made
+}
+
+fn after_mine(take made: Survey, mine: Mine) -> Survey {
+  match mine {
+    :rename => made.change_work(13, Work { ..made.works[13], name: "Coping" })
+    :date => made.observe(dating(13, Span { from: 1950, to: 1950 }))
+    :link => made.observe(link(13, :overlies, 5))
+    :correct => made.correct(23, dating(13, Span { from: 1950 }), "")
+    :retitle => made.describe("Glenfinnan", 5)
+    :replace => made = example_survey()
+    :remove_box => made.remove_work(13)
+    :remove_date => made.remove_observation(23)
+    :set_aside => made.set_aside(23, true)
+    :unmark => made.move_mark(13, none)
+  }
+
+  made
+}
+
+// Takes all the steps but the last, and returns the button for that.
+fn begin(tab: BrowserTab, mine: Mine) -> Str {
+  (buttons, field, text): (List<Str>, Str, Str) = match mine {
+    :rename => (["Edit this box"], "Name", "Coping")
+    :date => (["Add a date"], "Year", "1950")
+    :link => (["Add a link"], "That box", "Iron tie")
+    :correct => (["Correct: Cope is dated 1900 or later"], "Year", "1950")
+    :retitle => (["Survey menu", "About this viaduct"], "Name", "Glenfinnan")
+    :replace => {
+      tab.click("Survey menu")
+      tab.click("Open the example")
+      return "Replace"
+    }
+    :remove_box => return "Remove this box"
+    :remove_date => return "Remove: Cope is dated 1900 or later"
+    :set_aside => return "Set aside: Cope is dated 1900 or later"
+    :unmark => {
+      tab.click(role(:tab, "Viaduct"))
+      return "Remove its mark"
+    }
+  }
+
+  for button in buttons { tab.click(button) }
+  tab.type(field, text)
+  if mine == :link { tab.press("tab") }
+  "Save"
+}
+
+test "a change is made beside another tab's, or else refused, and never spoils it" {
+  set_time_limit(2m)
+  (mine, theirs) = (each(Mine.all), each(Theirs.all))
+  tab = open_tab("/")
+  tab.store(:unsent, "survey", json.encode(with_box(cope)))
+  tab.click(box(13))
+  last_button = begin(tab, mine)
+
+  // A plain button is redrawn once the tab hears of a save, so only a dialog can outlast that.
+  is_heard = each(false, true) and tab.count(css("dialog")) > 0
+  tab.store(:unsent, "survey", json.encode(after_theirs(theirs)), is_heard: is_heard)
+  tab.click(last_button)
+
+  saved = json.decode<Survey>(tab.stored(:unsent, "survey") else "")
+  if is_in_the_way(theirs, mine) {
+    expect saved == after_theirs(theirs)
+    expect tab.count(css("dialog .alert, .toast")) == 1
+  } else {
+    expect saved == after_mine(after_theirs(theirs), mine)
+  }
 }
