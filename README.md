@@ -18,6 +18,8 @@ It opens with an invented viaduct, which has one contradiction to settle.
 
 The browser keeps one survey. The Survey menu downloads it, opens another or starts afresh. Undo goes back 200 changes, until the page is reloaded or another tab changes the survey.
 
+Several tabs can be open at once. If another has changed what a form or a button was about, or the viaduct's name, the change is refused with a message. The form keeps what was typed, but has to be opened again.
+
 ## How it reads the evidence
 
 The brief leaves these open, so they're decisions that its owner may want to review.
@@ -55,7 +57,7 @@ The proofs stop at the values that these functions return. They take Stet's libr
 
 ## What's checked as it runs
 
-A file, or the browser's saved survey, is checked each time that it's read: its observations have to be about works that exist, and its years in order and of four figures. Asking for the years or the order of a work that isn't in the survey stops that view.
+A file, or the browser's saved survey, is checked each time that it's read: its observations have to be about works that exist, and its years in order and of four figures. Every change but Undo and Redo is compared with the survey that the person was looking at, and is refused if it would lose words that they haven't seen, or say something of a box that now has another name. That check is proved to be enough for this, and never to refuse a change to a survey that nobody else has touched (`change_as_seen`). It's only tested that each form and button passes it the right survey. Asking for the years or the order of a work that isn't in the survey stops that view.
 
 ## What's only tested
 

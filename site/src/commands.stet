@@ -32,8 +32,8 @@ pub fn perform(chosen: Action) {
 fn remove_work() {
   number = selection.work else return
   count = notebook.survey.observations.count((_, it) => it.finding.mentions(number))
-  toasts.show(
-    "Removed {notebook.survey.name_of(number)} and {count.with_noun("observation", "observations")}. You can undo that."
-  )
-  notebook.change(survey => survey.remove_work(number))
+  removed = "{notebook.survey.name_of(number)} and {count.with_noun("observation", "observations")}"
+  if notebook.change_shown(survey => survey.remove_work(number)) {
+    toasts.show("Removed {removed}. You can undo that.")
+  }
 }

@@ -1,9 +1,11 @@
 // The survey that's open, which is saved in the browser, and what follows from it.
 import storage
 import extra/undo
+import widgets/toasts
 import ./drawing/time_scale { scale_for }
 import ./example { example_survey }
 import ./rules/analysis { analyze }
+import ./rules/edits { Outdated, change_as_seen }
 import ./rules/survey { Survey }
 
 var history = undo.History<Survey>.new(max_steps: 200)
@@ -19,13 +21,33 @@ pub live is_unreadable = @store.is_unreadable
 pub live can_undo = @history.can_undo()
 pub live can_redo = @history.can_redo()
 
-// Every change comes through here, so each is saved and can be undone.
-pub fn change<R: Owned, E>(make_change: pure fn(edit Survey) -> R fails E) -> R fails E {
+pub const outdated =
+  "This has been changed in another tab, so nothing was done. Look at it, and start again."
+
+// Every change comes through here, so each is saved and can be undone. `seen` is the survey as it
+// was when the person began on the change.
+pub fn change<R: Owned, E>(seen: Survey, make_change: pure fn(edit Survey) -> R fails E) -> R
+    fails E | Outdated {
   @store.read_again()
   before = copy @survey
-  answer = @store.change(make_change)
+  answer = @store.change(newest => change_as_seen(edit newest, seen, make_change))
   if @survey != before { @history.record(before) }
   answer
+}
+
+// For a change that has no form. Returns false, and says why, if it's refused.
+pub fn try_change(seen: Survey, make_change: pure fn(edit Survey)) -> ignorable Bool {
+  change(seen, make_change) catch Outdated(_) {
+    toasts.show(outdated, kind: :error)
+    return false
+  }
+
+  true
+}
+
+// For a button, which is always about the survey that's showing.
+pub fn change_shown(make_change: pure fn(edit Survey)) -> ignorable Bool {
+  try_change(copy @survey, make_change)
 }
 
 pub fn step_back() {

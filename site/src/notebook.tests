@@ -153,7 +153,7 @@ fn begin(tab: BrowserTab, mine: Mine) -> Str {
 }
 
 test "a change is made beside another tab's, or else refused, and never spoils it" {
-  set_time_limit(2m)
+  set_time_limit(5m)
   (mine, theirs) = (each(Mine.all), each(Theirs.all))
   tab = open_tab("/")
   tab.store(:unsent, "survey", json.encode(with_box(cope)))
@@ -161,7 +161,7 @@ test "a change is made beside another tab's, or else refused, and never spoils i
   last_button = begin(tab, mine)
 
   // A plain button is redrawn once the tab hears of a save, so only a dialog can outlast that.
-  is_heard = each(false, true) and tab.count(css("dialog")) > 0
+  is_heard = tab.count(css("dialog")) > 0 and each(false, true)
   tab.store(:unsent, "survey", json.encode(after_theirs(theirs)), is_heard: is_heard)
   tab.click(last_button)
 

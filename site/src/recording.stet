@@ -1,16 +1,20 @@
 // Enters observations, and tells the person when one doesn't simply go into use.
 import widgets/toasts
 import ./notebook
-import ./rules/survey { Finding, Refusal }
+import ./rules/edits { Outdated }
+import ./rules/survey { Finding, Refusal, Survey }
 
 // With an `id`, it corrects that observation. Returns the reason if the survey refuses it.
-pub fn record(finding: Finding, source: Str = "", id: Int? = none) -> Text? {
-  saved = notebook.change(survey => {
+pub fn record(seen: Survey, finding: Finding, source: Str = "", id: Int? = none) -> Text? {
+  saved = notebook.change(seen, survey => {
     corrected = id else return survey.observe(finding, source: source)
     survey.correct(corrected, finding, source)
     corrected
-  }) catch refusal {
-    return explain(refusal)
+  }) catch problem {
+    return match problem {
+      Refusal(refusal) => explain(refusal)
+      Outdated(_) => notebook.outdated
+    }
   }
 
   match notebook.found.standings[saved] {

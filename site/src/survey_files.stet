@@ -38,16 +38,16 @@ pub action open_file(file: File) {
 
 // Returns false if the person would rather keep what they have.
 fn replace_with(next: Survey) -> Bool {
-  has_own_work = not notebook.survey.works.is_empty() and notebook.survey != example_survey()
+  seen = copy notebook.survey
+  has_own_work = not seen.works.is_empty() and seen != example_survey()
   if has_own_work {
     detail = "This browser keeps one survey. Undo can bring this one back until the page is closed or reloaded, so download it first to keep it for good."
-    question = "Replace {notebook.survey.title}?"
+    question = "Replace {seen.title}?"
     if not await dialog.confirm(question, detail: detail, accept: "Replace", is_destructive: true) {
       return false
     }
   }
 
   selection.choose(none)
-  notebook.change(survey => survey = copy next)
-  true
+  notebook.try_change(seen, survey => survey = copy next)
 }

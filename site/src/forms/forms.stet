@@ -2,7 +2,8 @@
 import widgets/dialog
 import ../notebook
 import ../recording
-import ../rules/survey { Finding, NameRefusal }
+import ../rules/edits { Outdated }
+import ../rules/survey { Finding, NameRefusal, Survey }
 import ../rules/years { Span }
 import ./dating_form { DatingForm }
 import ./link_form { LinkForm }
@@ -19,7 +20,10 @@ pub type Form =
 
 var current: Form? = none
 
-pub fn open(form: Form) { @current = form }
+// The survey as it was when the form was opened.
+pub var seen = Survey("")
+
+pub fn open(form: Form) { (@current, @seen) = (form, notebook.survey) }
 
 pub fn close() { @current = none }
 
@@ -66,7 +70,20 @@ pub view Frame(title: Str, problem: Str, on.save, children: view()) {
   </dialog.AlertDialog>
 }
 
-pub table explain(refusal: NameRefusal) -> Str {
+// Closes the form once it's stored, or else returns the reason that it wasn't.
+pub fn submit(store: fn() fails NameRefusal | Outdated) -> Text {
+  store() catch problem {
+    return match problem {
+      NameRefusal(refusal) => explain(refusal)
+      Outdated(_) => notebook.outdated
+    }
+  }
+
+  close()
+  ""
+}
+
+table explain(refusal: NameRefusal) -> Str {
   :blank        => "Give it a name."
   :taken        => "Another box has that name. Add where this one is, to tell them apart."
   :work_is_gone => "This box has been removed in another tab."
@@ -82,7 +99,7 @@ pub view ObservationFrame(noun: Str, id: Int?, entry: Entry, hint: Str, children
   fn save() {
     @problem = match entry {
       :ready(finding) =>
-        recording.record(finding, source: @source.trim(), id: id) else return close()
+        recording.record(@seen, finding, source: @source.trim(), id: id) else return close()
       :mistake(mistake) => mistake
     }
   }

@@ -66,3 +66,14 @@ test "the other box can be picked with no typing" {
   tab.click("Save")
   expect tab.texts(css(".span")) == ["1891–1908"]
 }
+
+test "a box that another tab adds while the form is open can be picked" {
+  (one, two) = (open_tab("/"), open_tab("/"))
+  one.click(box(5))
+  one.click("Add a link")
+  add_box(two, "Cope")
+  one.type("That box", "Cope")
+  one.press("tab")
+  one.click("Save")
+  expect two.name_of(box(13)) == "Cope, 1891 or earlier"
+}

@@ -1,7 +1,7 @@
 import unicode
 import ../notebook
 import ../rules/survey { ArchCount }
-import ./forms { Frame, explain }
+import ./forms { Frame, submit }
 
 pub view SurveyForm() {
   var typed_title = copy notebook.survey.title
@@ -11,12 +11,7 @@ pub view SurveyForm() {
   fn save() {
     title: Text = unicode.trim(@typed_title)
     arches = @typed_arches
-    notebook.change(survey => survey.describe(title, arches)) catch refusal {
-      @problem = explain(refusal)
-      return
-    }
-
-    forms.close()
+    @problem = submit(() => notebook.change(forms.seen, survey => survey.describe(title, arches)))
   }
 
   <Frame title="About this viaduct" problem={@problem} on.save={save()}>

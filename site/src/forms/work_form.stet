@@ -2,7 +2,7 @@ import unicode
 import ../notebook
 import ../rules/survey { Material, Work }
 import ../selection
-import ./forms { Frame, explain }
+import ./forms { Frame, submit }
 
 // With no number, it adds a work.
 pub view WorkForm(number: Int?) {
@@ -11,12 +11,7 @@ pub view WorkForm(number: Int?) {
 
   fn save() {
     work = Work { ..@draft, name: unicode.trim(@draft.name), note: unicode.trim(@draft.note) }
-    store(work, number) catch refusal {
-      @problem = explain(refusal)
-      return
-    }
-
-    forms.close()
+    @problem = submit(() => store(work, number))
   }
 
   <Frame
@@ -56,8 +51,8 @@ fn first_draft(number: Int?) -> Work {
 
 fn store(work: Work, number: Int?) {
   if number is some(changed) {
-    notebook.change(survey => survey.change_work(changed, work))
+    notebook.change(forms.seen, survey => survey.change_work(changed, work))
   } else {
-    selection.choose(notebook.change(survey => survey.add_work(work)))
+    selection.choose(notebook.change(forms.seen, survey => survey.add_work(work)))
   }
 }

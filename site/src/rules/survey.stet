@@ -76,8 +76,8 @@ pub fn Survey.new(title: Str) -> Survey {
   Survey { title, works: Map(), observations: Map(), last_work: 0, last_observation: 0 }
 }
 
-// Numbers count up, so that a form that's open on a removed work can't land on a new one. A file
-// can set the count as high as it will go, and only then is an old number given out again.
+// Numbers count up, so that a form that's open on a removed work finds it gone. A file can set the
+// count as high as it will go, and only then is an old number given out again.
 fn free_number<V>(used: Map<Int, V>, last: Int) -> Int {
   proved require every number, _ in used { number <= last }
   claim never panics

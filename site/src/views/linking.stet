@@ -84,7 +84,11 @@ pub view LinkMenu() {
 }
 
 view Choice(finding: Finding) {
-  <menus.MenuItem on.click={if recording.record(finding) is some(refusal) { toasts.show(refusal) }}>
+  <menus.MenuItem
+    on.click={
+      if recording.record(copy notebook.survey, finding) is some(refusal) { toasts.show(refusal) }
+    }
+  >
     {notebook.survey.sentence(finding)}
   </menus.MenuItem>
 }

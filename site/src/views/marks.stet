@@ -18,7 +18,7 @@ pub fn add_mark(number: Int) {
 }
 
 pub fn move_mark(number: Int, spot: Spot?) {
-  notebook.change(survey => survey.move_mark(number, spot))
+  notebook.change_shown(survey => survey.move_mark(number, spot))
 }
 
 fn moved(spot: Spot, right: Int, down: Int) -> Spot {

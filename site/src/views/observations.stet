@@ -88,14 +88,14 @@ pub view ObservationButtons(id: Int) {
       icon={if is_aside { icons.archive_restore } else { icons.archive }}
       tip={toggle}
       label="{toggle}: {sentence}"
-      on.click={notebook.change(survey => survey.set_aside(id, not is_aside))}
+      on.click={notebook.change_shown(survey => survey.set_aside(id, not is_aside))}
     />
     <IconButton
       class="small"
       icon={icons.trash_2}
       tip="Remove"
       label="Remove: {sentence}"
-      on.click={notebook.change(survey => survey.remove_observation(id))}
+      on.click={notebook.change_shown(survey => survey.remove_observation(id))}
     />
   </div>
 }

@@ -1,0 +1,85 @@
+// Another tab may change the survey while someone is filling in a form. Its Undo, or a new survey,
+// may even give a number to a different work. So a change has to say which survey it was meant for.
+import ./survey { Finding, Observation, Survey, Work }
+
+pub type Outdated {}
+
+// Makes a change that was decided on while looking at `seen`, unless it touches something that's no
+// longer as it was there.
+pub fn change_as_seen<R: Owned, E>(
+  edit survey: Survey,
+  seen: Survey,
+  make_change: pure fn(edit Survey) -> R fails E,
+) -> R fails E | Outdated {
+  claim if fails { identical(survey, old survey) }
+
+  // No words that the person hasn't seen are lost.
+  claim every number, work in old survey.works {
+    survey.works.get(number) == work
+      or (seen.works.get(number) is some(it) and it.name == work.name and it.note == work.note)
+  }
+
+  claim every id, observation in old survey.observations {
+    survey.observations.get(id) == observation
+      or (seen.observations.get(id) is some(it)
+        and it.finding == observation.finding
+        and it.source == observation.source)
+  }
+
+  // Nothing is said of a work whose number the person knew by another name.
+  claim every id, observation in survey.observations {
+    every number, work in old survey.works {
+      if (old survey).observations.get(id) != observation and observation.finding.mentions(number) {
+        not seen.works.has(number) or seen.works[number].name == work.name
+      }
+    }
+  }
+
+  var changed = copy survey
+  answer = make_change(edit changed)
+  if not touches_only_what_was_seen(seen, survey, changed) { fail Outdated {} }
+  survey = changed
+  answer
+}
+
+fn touches_only_what_was_seen(seen: Survey, before: Survey, after: Survey) -> Bool {
+  // So someone who has one tab is never refused.
+  claim if identical(seen, before) { result }
+
+  keeps_description = after.title == before.title and after.arches == before.arches
+  seen.title == before.title
+    and (keeps_description or seen.arches == before.arches)
+    and before.works.all(
+      (number, it) => after.works.get(number) == it or has_work(seen, number, it)
+    )
+    and before.observations.all(
+      (id, it) => after.observations.get(id) == it
+        or (has_observation(seen, id, it) and is_about_same_works(it.finding, seen, before))
+    )
+    and after.observations.all(
+      (id, it) => before.observations.get(id) == it or is_about_same_works(it.finding, seen, before)
+    )
+}
+
+// A form leaves alone where a mark is and what's set aside, so those may differ.
+fn has_work(seen: Survey, number: Int, work: Work) -> Bool {
+  seen.works.get(number) is some(it) and Work { ..it, spot: work.spot } == work
+}
+
+fn has_observation(seen: Survey, id: Int, observation: Observation) -> Bool {
+  seen.observations.get(id) is some(it)
+    and Observation { ..it, is_set_aside: observation.is_set_aside } == observation
+}
+
+// A work that's new since `seen` is allowed, since an open form offers those too.
+fn is_about_same_works(finding: Finding, seen: Survey, now: Survey) -> Bool {
+  works: List<Int> = match finding {
+    :link(link) => [link.subject, link.object]
+    :dating(dating) => [dating.work]
+  }
+
+  works.all(number => match (seen.works.get(number), now.works.get(number)) {
+    (some(then), some(it)) => then.name == it.name
+    else => true
+  })
+}
