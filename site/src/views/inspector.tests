@@ -1,5 +1,5 @@
 import test_tabs { css, open_tab }
-import ./helpers { box }
+import ./helpers { add_box, add_date, add_link, box }
 
 with test_tabs
 
@@ -55,4 +55,17 @@ test "works in different phases are still reported as unordered" {
   expect tab.texts(css(".verdict strong"))
     == ["Lime repointing and Blue brick patch are unordered."]
   expect tab.count(css(".wire.reason")) == 0
+}
+
+test "the first and last years that can be written have reasons too" {
+  tab = open_tab("/")
+  add_box(tab, "Footing")
+  add_date(tab, "no earlier than", "1000")
+  add_date(tab, "no later than", "9999")
+  add_box(tab, "Mortar")
+  add_link(tab, "was built with", "Footing")
+  expect tab.texts(css(".when summary")) == ["Why not before 1000?", "Why not after 9999?"]
+  tab.click("Why not after 9999?")
+  expect tab.texts(css("details[open] .sentence")).sorted()
+    == ["Footing is dated 9999 or earlier", "Mortar was built with Footing"]
 }
