@@ -307,7 +307,7 @@ pub fn Analysis.why_no_earlier(self, work: Int) -> List<Int> {
   claim every id in result { @counts(id) }
   claim every past: Past {
     if bears_out_each(past, @survey, result, none) and @years(work).from is some(first) {
-      first == 1000 or past[work].year >= first
+      past[work].year >= first
     }
   } by {
     reasons_carry_over(self, result, past)
@@ -322,7 +322,7 @@ pub fn Analysis.why_no_later(self, work: Int) -> List<Int> {
   claim every id in result { @counts(id) }
   claim every past: Past {
     if bears_out_each(past, @survey, result, none) and @years(work).to is some(last) {
-      last == 9999 or past[work].year <= last
+      past[work].year <= last
     }
   } by {
     reasons_carry_over(self, result, past)
