@@ -12,7 +12,7 @@ A web page that turns scattered observations of an old viaduct, and a few dated 
 It opens with an invented viaduct, which has one contradiction to settle.
 
 - **Add a box** for each patch, mortar or tie. **Drag one box onto another** to say that it overlies it, cuts through it or was built with it. On a touch screen, tap the box first. "Add a link" does the same from the keyboard.
-- **Choose a box** to date it. Every other box is then marked earlier, later, together or unordered, and you can ask why of any order, and of any date but a limit of exactly 1000 or 9999.
+- **Choose a box** to date it. Every other box is then marked earlier, later, together or unordered, and you can ask why of any order or date.
 - **Sequence** is the diagram, with the oldest work at the bottom. **Dates** has the years open to each work. **Viaduct** lets you mark where each one is, and shows what stood in any year. **Evidence** lists the observations.
 - **Contradictions** are listed beside all of these. Correct an observation, set it aside or remove it.
 
@@ -46,7 +46,7 @@ These hold for every survey, however large and however it's numbered, and are pr
 | **Unordered means unordered.** Two works are unordered exactly when either could have come first. One is earlier exactly when it's earlier in every possible past. A work with no evidence is unordered with every other. | `Analysis.order` |
 | **Contradictions are real.** At least one is found exactly when the observations that aren't set aside can't all be true. Each one's observations can't all be true, and without any one of them the rest could be. | `analyze` |
 | **No side is taken in a listed contradiction.** Whichever of its observations is the wrong one, all the rest are true of some possible past. So is each disputed observation, taken alone. | `analyze` |
-| **The reasons are enough.** The observations given for an order or a date all count, and force it by themselves, unless it's a limit of 1000 or 9999. | `why_ordered`, `why_no_earlier`, `why_no_later` |
+| **The reasons are enough.** The observations given for an order or a date all count, and force it by themselves. | `why_ordered`, `why_no_earlier`, `why_no_later` |
 | **Phases keep the order.** A work has a phase exactly when it has evidence. Anywhere up to the phase that it "fits as well", it's below every later work, and works built together share their phases. While nothing is disputed, no work is higher than it has to be, and "fits as well" goes as far as it can. A phase's years take in those of all its works. | `analyze`, `phase_years` |
 | **A work is "certainly there" or "not yet there"** in a year exactly when that's so for its whole range. | `presence_after` |
 | **The analysis finishes, and doesn't panic,** given enough memory and stack. That doesn't say how soon, and doesn't cover the reasons or the layout. | `analyze` |

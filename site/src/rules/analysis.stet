@@ -14,7 +14,7 @@ import ./statements {
   Statement, all_true, can_hold, can_hold_without, find_clash, in_reading_order, is_minimal_clash,
 }
 import ./survey { Finding, Survey }
-import ./years { Span, Year, span_around }
+import ./years { Span, span_around }
 
 part promises
 part proofs/analysis
@@ -50,6 +50,7 @@ pub type Analysis {
   claim are_positions(@positions, @survey) and @known.size() == @positions.size
   claim are_undisputed(@trusted, @survey, @positions, @contradictions)
   claim follows_from(@known, @trusted)
+  claim @known.has_limits_from(@trusted.map(it => it.fact))
 
 pub fn analyze(survey: Survey) -> Analysis {
   // It runs whenever the page opens, so one bad survey would otherwise lock its owner out.
@@ -300,8 +301,8 @@ pub fn Analysis.why_ordered(self, work: Int, other: Int) -> List<Int> {
   reasons
 }
 
-// The same for the first of a work's years. There are none for the year 1000, since the year before
-// it can't be written down.
+// The same for the first of a work's years. They're a record of that year, and the links that carry
+// it to the work.
 pub fn Analysis.why_no_earlier(self, work: Int) -> List<Int> {
   require @has(work)
   claim every id in result { @counts(id) }
@@ -313,8 +314,15 @@ pub fn Analysis.why_no_earlier(self, work: Int) -> List<Int> {
     reasons_carry_over(self, result, past)
   }
 
-  year_before = Year.of((@years(work).from else return []) - 1) else return []
-  @evidence_against(:dated(@positions[work], Span { to: year_before }))
+  (at, limit) = (@positions[work], @years(work).from else return [])
+  for record in @trusted {
+    :dated(source, span) = record.fact else continue
+    if span.from == limit and not @known.admits(:earlier(at, source)) {
+      return @along_with(record, @evidence_against(:earlier(at, source)))
+    }
+  }
+
+  never
 }
 
 pub fn Analysis.why_no_later(self, work: Int) -> List<Int> {
@@ -328,8 +336,23 @@ pub fn Analysis.why_no_later(self, work: Int) -> List<Int> {
     reasons_carry_over(self, result, past)
   }
 
-  year_after = Year.of((@years(work).to else return []) + 1) else return []
-  @evidence_against(:dated(@positions[work], Span { from: year_after }))
+  (at, limit) = (@positions[work], @years(work).to else return [])
+  for record in @trusted {
+    :dated(source, span) = record.fact else continue
+    if span.to == limit and not @known.admits(:earlier(source, at)) {
+      return @along_with(record, @evidence_against(:earlier(source, at)))
+    }
+  }
+
+  never
+}
+
+fn Analysis.along_with(self, record: Statement, links: [Int]) -> List<Int> {
+  claim every id: Int {
+    result.has(id) == (has_id(@trusted, id) and (id == record.id or links.has(id)))
+  }
+
+  in_reading_order(@trusted.filter(it => it.id == record.id or links.has(it.id)))
 }
 
 // The reason for a conclusion is whatever would clash with its opposite.

@@ -71,6 +71,24 @@ spec fn Chronology.has_joined(self, fact: Fact) -> Bool {
   }
 }
 
+// Each end of a span is that of a record, which is of the same work or comes down a chain of links.
+pub spec fn Chronology.has_limits_from(self, facts: [Fact]) -> Bool {
+  every work, known in @spans {
+    (known.from is none or any fact in facts {
+      fact is :dated(source, span)
+        and source < @size()
+        and span.from == known.from
+        and @order.leads(source, work)
+    })
+      and (known.to is none or any fact in facts {
+        fact is :dated(source, span)
+          and source < @size()
+          and span.to == known.to
+          and @order.leads(work, source)
+      })
+  }
+}
+
 // Whether the fact could be true too. `admits_just_the_possible` proves that.
 pub fn Chronology.admits(self, fact: Fact) -> Bool {
   require fact.is_among(@size())
@@ -120,13 +138,17 @@ pub fn deduce(count: Size, facts: [Fact]) -> Chronology? {
     every fact in facts { fact is :dated(_, _) or known.ranks(fact) }
   }
 
+  claim if result is some(known) { known.has_limits_from(facts) }
+
   var known = Chronology(count)
   for at, fact in facts {
     invariant every history: History { known.allows(history) == fits(history, count, facts[..at]) }
     invariant every taken in facts[..at] { known.has_joined(taken) }
+    invariant known.has_limits_from(facts)
 
     proof admits_just_the_possible(known, fact)
     if not known.admits(fact) { return none }
+    proof limits_stay_sourced(known, facts, fact)
     known = known.given(fact)
   }
 

@@ -44,3 +44,46 @@ fn nearest(span: Span, year: Int) -> Int {
   if span.from is some(first) and year < first { return first }
   if span.to is some(last) and last < year { last } else { year }
 }
+
+proof fn limits_stay_sourced(known: Chronology, facts: [Fact], fact: Fact) {
+  require fact.is_among(known.size()) and known.admits(fact)
+  require known.has_limits_from(facts) and facts.has(fact)
+  claim known.given(fact).has_limits_from(facts)
+
+  match fact {
+    :earlier(a, b) => link_passes_limits(known, facts, a, b)
+    :together(a, b) => {
+      link_passes_limits(known, facts, a, b)
+      link_passes_limits(known.linked(a, b), facts, b, a)
+    }
+    :dated(work, span) => record_sets_limits(known, facts, work, span)
+  }
+}
+
+proof fn link_passes_limits(known: Chronology, facts: [Fact], a: Size, b: Size) {
+  require a < known.size() and b < known.size() and not known.spans[b].ends_before(known.spans[a])
+  require known.has_limits_from(facts)
+  claim known.linked(a, b).has_limits_from(facts)
+
+  spec next = known.linked(a, b)
+  prove every work, span in next.spans {
+    (span.from == known.spans[work].from
+        or (span.from == known.spans[a].from and known.order.leads(b, work)))
+      and (span.to == known.spans[work].to
+        or (span.to == known.spans[b].to and known.order.leads(work, a)))
+  }
+}
+
+proof fn record_sets_limits(known: Chronology, facts: [Fact], source: Size, record: Span) {
+  require source < known.size() and known.spans[source].overlaps(record)
+  require known.has_limits_from(facts) and facts.has(:dated(source, record))
+  claim known.dated(source, record).has_limits_from(facts)
+
+  spec next = known.dated(source, record)
+  prove every work, span in next.spans {
+    (span.from == known.spans[work].from
+        or (span.from == record.from and known.order.leads(source, work)))
+      and (span.to == known.spans[work].to
+        or (span.to == record.to and known.order.leads(work, source)))
+  }
+}
