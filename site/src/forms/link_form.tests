@@ -77,3 +77,16 @@ test "a box that another tab adds while the form is open can be picked" {
   one.click("Save")
   expect two.name_of(box(13)) == "Cope, 1891 or earlier"
 }
+
+test "a link that's set aside can't be entered again, which would leave two once it's put back" {
+  tab = open_tab("/")
+  tab.click(box(4))
+  tab.click("Set aside: Lime repointing overlies Pier ashlar")
+  add_link(tab, "overlies", "Pier ashlar")
+  expect tab.texts(css("dialog .alert"))
+    == ["That has already been recorded, and set aside. Put it back to use it."]
+  tab.click("Cancel")
+  tab.click("Put back: Lime repointing overlies Pier ashlar")
+  expect tab.count(css(".observations .sentence", text: "Lime repointing overlies Pier ashlar"))
+    == 1
+}
