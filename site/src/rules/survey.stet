@@ -69,6 +69,10 @@ pub type Survey {
   claim every method {
     if (old self).is_well_named() { @is_well_named() }
   }
+  // The same goes for an observation that's there twice.
+  claim every method {
+    if (old self).has_no_repeats() { @has_no_repeats() }
+  }
 
 pub Survey is Json { is_saved = true }
 
@@ -300,6 +304,15 @@ fn Survey.has_good_names(self) -> Bool {
 // Observations are shown as sentences, which would be ambiguous if two works had one name.
 pub spec fn Survey.is_well_named(self) -> Bool {
   not is_blank(@title) and every number, work in @works { is_free_name(@works, work.name, number) }
+}
+
+// One sighting mustn't pass for two. A second source may say the same thing.
+spec fn Survey.has_no_repeats(self) -> Bool {
+  every id, a in @observations {
+    every other_id, b in @observations {
+      id == other_id or a.finding != b.finding or a.source != b.source
+    }
+  }
 }
 
 spec fn is_free_name(works: Map<Int, Work>, name: Str, owner: Int?) -> Bool {
