@@ -50,7 +50,7 @@ These hold for every survey, however large and however it's numbered, and are pr
 | **Phases keep the order.** A work has a phase exactly when it has evidence. Anywhere up to the phase that it "fits as well", it's below every later work, and works built together share their phases. While nothing is disputed, no work is higher than it has to be, and "fits as well" goes as far as it can. A phase's years take in those of all its works. | `analyze`, `phase_years` |
 | **A work is "certainly there" or "not yet there"** in a year exactly when that's so for its whole range. | `presence_after` |
 | **The analysis finishes, and doesn't panic,** given enough memory and stack. That doesn't say how soon, and doesn't cover the reasons or the layout. | `analyze` |
-| **A change to a survey does just what it says.** The other works and observations stay as they were, except that removing a work removes the observations that mention it. Every observation is about works that exist. A name or an observation is refused only if it's blank, makes no sense, is a repeat or is for something that's gone, and then nothing changes. | `Survey`'s methods |
+| **A change to a survey does just what it says.** The other works and observations stay as they were, except that removing a work removes the observations that mention it. Every observation is about works that exist. A name or an observation is refused only if it's blank, makes no sense, is a repeat or is for something that's gone, and then nothing changes. No change brings in a repeat, which is the same finding from the same source, whether or not it's set aside. | `Survey`'s methods |
 | **A file has to keep the forms' rules about names.** One that's opened has no blank or repeated name, and no change brings one in. A new work or observation always gets a number that's free, even if a file has set the count as high as it will go. | `read_file`, `Survey`, `free_number` |
 
 The proofs stop at the values that these functions return. They take Stet's libraries as given, including its JSON and what `unicode` calls blank or the same name.

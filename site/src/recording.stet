@@ -28,6 +28,7 @@ pub fn record(seen: Survey, finding: Finding, source: Str = "", id: Int? = none)
 }
 
 table explain(refusal: Refusal) -> Str {
-  :already_recorded => "That has already been recorded."
-  :makes_no_sense   => "Part of this has been removed in another tab."
+  :already_recorded  => "That has already been recorded."
+  :already_set_aside => "That has already been recorded, and set aside. Put it back to use it."
+  :makes_no_sense    => "Part of this has been removed in another tab."
 }

@@ -12,28 +12,8 @@ pub fn change_as_seen<R: Owned, E>(
   make_change: pure fn(edit Survey) -> R fails E,
 ) -> R fails E | Outdated {
   claim if fails { identical(survey, old survey) }
-
-  // No words that the person hasn't seen are lost.
-  claim every number, work in old survey.works {
-    survey.works.get(number) == work
-      or (seen.works.get(number) is some(it) and it.name == work.name and it.note == work.note)
-  }
-
-  claim every id, observation in old survey.observations {
-    survey.observations.get(id) == observation
-      or (seen.observations.get(id) is some(it)
-        and it.finding == observation.finding
-        and it.source == observation.source)
-  }
-
-  // Nothing is said of a work whose number the person knew by another name.
-  claim every id, observation in survey.observations {
-    every number, work in old survey.works {
-      if (old survey).observations.get(id) != observation and observation.finding.mentions(number) {
-        not seen.works.has(number) or seen.works[number].name == work.name
-      }
-    }
-  }
+  claim loses_nothing_unseen(seen, old survey, survey)
+  claim mistakes_no_work(seen, old survey, survey)
 
   var changed = copy survey
   answer = make_change(edit changed)
@@ -42,9 +22,36 @@ pub fn change_as_seen<R: Owned, E>(
   answer
 }
 
+// No words that the person hasn't seen are lost.
+spec fn loses_nothing_unseen(seen: Survey, before: Survey, after: Survey) -> Bool {
+  (every number, work in before.works {
+    after.works.get(number) == work
+      or (seen.works.get(number) is some(it) and it.name == work.name and it.note == work.note)
+  })
+    and every id, observation in before.observations {
+      after.observations.get(id) == observation
+        or (seen.observations.get(id) is some(it)
+          and it.finding == observation.finding
+          and it.source == observation.source)
+    }
+}
+
+// Nothing is said of a work whose number the person knew by another name.
+spec fn mistakes_no_work(seen: Survey, before: Survey, after: Survey) -> Bool {
+  every id, observation in after.observations {
+    every number, work in before.works {
+      if before.observations.get(id) != observation and observation.finding.mentions(number) {
+        not seen.works.has(number) or seen.works[number].name == work.name
+      }
+    }
+  }
+}
+
 fn touches_only_what_was_seen(seen: Survey, before: Survey, after: Survey) -> Bool {
   // So someone who has one tab is never refused.
   claim if identical(seen, before) { result }
+  claim if result { loses_nothing_unseen(seen, before, after) }
+  claim if result { mistakes_no_work(seen, before, after) }
 
   keeps_description = after.title == before.title and after.arches == before.arches
   seen.title == before.title
@@ -71,15 +78,14 @@ fn has_observation(seen: Survey, id: Int, observation: Observation) -> Bool {
     and Observation { ..it, is_set_aside: observation.is_set_aside } == observation
 }
 
-// A work that's new since `seen` is allowed, since an open form offers those too.
 fn is_about_same_works(finding: Finding, seen: Survey, now: Survey) -> Bool {
-  works: List<Int> = match finding {
-    :link(link) => [link.subject, link.object]
-    :dating(dating) => [dating.work]
+  match finding {
+    :link(link) => keeps_name(link.subject, seen, now) and keeps_name(link.object, seen, now)
+    :dating(dating) => keeps_name(dating.work, seen, now)
   }
+}
 
-  works.all(number => match (seen.works.get(number), now.works.get(number)) {
-    (some(then), some(it)) => then.name == it.name
-    else => true
-  })
+// A work that's new since `seen` is allowed, since an open form offers those too.
+fn keeps_name(number: Int, seen: Survey, now: Survey) -> Bool {
+  (seen.works.get(number) else return true).name == (now.works.get(number) else return true).name
 }

@@ -173,15 +173,17 @@ pub fn Survey.remove_work(edit self, number: Int) {
   }
 }
 
-pub type Refusal = makes_no_sense | already_recorded
+pub type Refusal = makes_no_sense | already_recorded | already_set_aside
 
 // An observation is taken even if it contradicts others, since it may be they that are wrong.
 // Returns its id.
 pub fn Survey.observe(edit self, finding: Finding, source: Str = "") -> ignorable Int {
   claim never panics
   claim succeeds
-    == (finding.makes_sense(old @works)
-      and every _, other in old @observations { other != Observation { finding, source } })
+    == (finding.makes_sense(old @works) and every _, other in old @observations {
+      other.finding != finding or other.source != source
+    })
+
   claim if fails { identical(self, old self) }
   claim if succeeds {
     not (old @observations).has(result)
@@ -206,10 +208,10 @@ pub fn Survey.observe(edit self, finding: Finding, source: Str = "") -> ignorabl
 // A corrected observation keeps its id, and stays set aside if it was.
 pub fn Survey.correct(edit self, id: Int, finding: Finding, source: Str) {
   claim succeeds
-    == ((old @observations).get(id) is some(was)
+    == ((old @observations).has(id)
       and finding.makes_sense(old @works)
       and every other_id, other in old @observations {
-        other_id == id or other != Observation { ..was, finding, source }
+        other_id == id or other.finding != finding or other.source != source
       })
 
   claim if fails { identical(self, old self) }
@@ -227,8 +229,12 @@ pub fn Survey.correct(edit self, id: Int, finding: Finding, source: Str) {
 
 fn Survey.check(self, id: Int, observation: Observation) {
   if not observation.finding.makes_sense(@works) { fail Refusal.makes_no_sense }
-  if @observations.any((other_id, other) => other_id != id and other == observation) {
-    fail Refusal.already_recorded
+  for other_id, other in @observations {
+    if other_id != id
+        and other.finding == observation.finding
+        and other.source == observation.source {
+      fail if other.is_set_aside { Refusal.already_set_aside } else { Refusal.already_recorded }
+    }
   }
 }
 

@@ -45,6 +45,14 @@ test "a correction keeps its place, stays set aside, and can't repeat another ob
   expect survey.observations[2].is_set_aside
 }
 
+test "a survey that has a repeat from before they were refused still opens, and can be mended" {
+  var survey = pier()
+  survey.observe(link(2, :overlies, 1), source: "Twin")
+  var opened = read_file(json.encode(survey).replace("Twin", "")) else panic("it opens")
+  opened.correct(4, link(2, :overlies, 1), "Second visit")
+  expect opened.observations[4].source == "Second visit"
+}
+
 test "a survey reads back from JSON, unless it has been made nonsense" {
   text = json.encode(pier())
   expect json.try_decode<Survey>(text) == pier()
