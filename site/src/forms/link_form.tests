@@ -90,3 +90,13 @@ test "a link that's set aside can't be entered again, which would leave two once
   expect tab.count(css(".observations .sentence", text: "Lime repointing overlies Pier ashlar"))
     == 1
 }
+
+test "Enter picks the box whose whole name was typed, in whatever case" {
+  tab = open_tab("/")
+  add_box(tab, "Patch")
+  tab.click(box(5))
+  tab.click("Add a link")
+  tab.type("That box", each("Patch", "patch", "PATCH", "patch "))
+  tab.press("enter")
+  expect tab.value("That box") == "Patch"
+}
