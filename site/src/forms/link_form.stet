@@ -1,5 +1,6 @@
 import icons { Icon }
 import text_search
+import unicode
 import widgets/combobox { Combobox }
 import ../notebook
 import ../rules/survey { Contact, link }
@@ -36,6 +37,10 @@ pub view LinkForm(id: Int?, first_subject: Int, first_contact: Contact, first_ob
 
 view WorkField(label: Str, edit name: Text, has_focus: Bool = false) {
   live names = notebook.survey.works.values().map(work => work.name)
+  live matches = @names.filter(it => text_search.contains(it, unicode.trim(@name)))
+
+  // Enter picks the first, so the name that Save would take goes there.
+  live typed_key = unicode.name_key(@name)
 
   <Combobox
     aria-label={label}
@@ -43,7 +48,7 @@ view WorkField(label: Str, edit name: Text, has_focus: Bool = false) {
     autofocus={has_focus}
     mode={:auto_highlight}
     text={@name}
-    options={@names.filter(it => text_search.contains(it, @name)).sorted_by(it => it != @name)}
+    options={@matches.sorted_by(it => unicode.name_key(it) != @typed_key)}
     on.input={@name = value}
     on.pick={@name = value}
   >
