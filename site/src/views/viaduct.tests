@@ -59,3 +59,19 @@ test "marks stay in sight on a shorter viaduct, and go back when it's lengthened
     expect tab.attribute("Mark of Rebuilt parapet", "transform") == place
   }
 }
+
+test "holding an arrow key doesn't use up Undo" {
+  tab = open_viaduct()
+  tab.click(css(".roll button", text: "Iron tie"))
+  tab.click("Remove this box")
+  for key in ["right", "left", "right"] { hold(tab, key, 80) }
+  for _ in 0..4 { tab.click("Undo") }
+  expect tab.is_visible("Mark of Iron tie")
+}
+
+fn hold(tab: BrowserTab, key: Str, repeats: Int) {
+  tab.focus("Mark of Pier ashlar")
+  tab.key_down(key)
+  for _ in 0..repeats { tab.key_repeat(key) }
+  tab.key_up(key)
+}
