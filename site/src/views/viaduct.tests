@@ -69,6 +69,19 @@ test "holding an arrow key doesn't use up Undo" {
   expect tab.is_visible("Mark of Iron tie")
 }
 
+test "one press of a key is one step to undo and redo, however long it's held" {
+  (key, right, down) = each(("left", -1, 0), ("right", 1, 0), ("up", 0, -1), ("down", 0, 1))
+  presses = each(1, 2, 7)
+  tab = open_viaduct()
+  for _ in 0..2 { hold(tab, key, presses - 1) }
+  for (button, moves) in [("Undo", 1), ("Undo", 0), ("Redo", 1), ("Redo", 2)] {
+    tab.click(button)
+    far = 10 * presses * moves
+    expect tab.attribute("Mark of Pier ashlar", "transform")
+      == "translate({250 + right * far} {330 + down * far})"
+  }
+}
+
 fn hold(tab: BrowserTab, key: Str, repeats: Int) {
   tab.focus("Mark of Pier ashlar")
   tab.key_down(key)
