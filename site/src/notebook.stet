@@ -25,19 +25,26 @@ pub const outdated =
   "This has been changed in another tab, so nothing was done. Look at it, and start again."
 
 // Every change comes through here, so each is saved and can be undone. `seen` is the survey as it
-// was when the person began on the change.
-pub fn change<R: Owned, E>(seen: Survey, make_change: pure fn(edit Survey) -> R fails E) -> R
-    fails E | Outdated {
+// was when the person began on the change. If it `continues` the last, Undo takes back both.
+pub fn change<R: Owned, E>(
+  seen: Survey,
+  make_change: pure fn(edit Survey) -> R fails E,
+  continues: Bool = false,
+) -> R fails E | Outdated {
   @store.read_again()
   before = copy @survey
   answer = @store.change(newest => change_as_seen(edit newest, seen, make_change))
-  if @survey != before { @history.record(before) }
+  if @survey != before and not continues { @history.record(before) }
   answer
 }
 
 // For a change that has no form. Returns false, and says why, if it's refused.
-pub fn try_change(seen: Survey, make_change: pure fn(edit Survey)) -> ignorable Bool {
-  change(seen, make_change) catch Outdated(_) {
+pub fn try_change(
+  seen: Survey,
+  make_change: pure fn(edit Survey),
+  continues: Bool = false,
+) -> ignorable Bool {
+  change(seen, make_change, continues: continues) catch Outdated(_) {
     toasts.show(outdated, kind: :error)
     return false
   }
@@ -46,8 +53,8 @@ pub fn try_change(seen: Survey, make_change: pure fn(edit Survey)) -> ignorable 
 }
 
 // For a button, which is always about the survey that's showing.
-pub fn change_shown(make_change: pure fn(edit Survey)) -> ignorable Bool {
-  try_change(copy @survey, make_change)
+pub fn change_shown(make_change: pure fn(edit Survey), continues: Bool = false) -> ignorable Bool {
+  try_change(copy @survey, make_change, continues: continues)
 }
 
 pub fn step_back() {

@@ -41,7 +41,7 @@ fn replace_with(next: Survey) -> Bool {
   seen = copy notebook.survey
   has_own_work = not seen.works.is_empty() and seen != example_survey()
   if has_own_work {
-    detail = "This browser keeps one survey. Undo can bring this one back until the page is closed or reloaded, so download it first to keep it for good."
+    detail = "This browser keeps one survey. Undo can bring this one back for a while, but not once the page is closed or reloaded, so download it first to keep it for good."
     question = "Replace {seen.title}?"
     if not await dialog.confirm(question, detail: detail, accept: "Replace", is_destructive: true) {
       return false

@@ -17,8 +17,8 @@ pub fn add_mark(number: Int) {
   Window.focus("mark-{number}")
 }
 
-pub fn move_mark(number: Int, spot: Spot?) {
-  notebook.change_shown(survey => survey.move_mark(number, spot))
+pub fn move_mark(number: Int, spot: Spot?, continues: Bool = false) {
+  notebook.change_shown(survey => survey.move_mark(number, spot), continues: continues)
 }
 
 fn moved(spot: Spot, right: Int, down: Int) -> Spot {
@@ -50,13 +50,18 @@ pub view Mark(number: Int, work: Work, saved_spot: Spot, presence: Presence) {
 
   fn let_go() { (@press, @dragged_to) = (none, none) }
 
+  // A key that's held is one step for Undo, as a drag is.
+  fn nudge(right: Int, down: Int, key: KeyEvent) {
+    move_mark(number, moved(@spot, right, down), continues: key.repeat)
+  }
+
   fn hear(key: KeyEvent) {
     match key.key {
       "Enter" | " " => selection.choose(number)
-      "ArrowLeft" => move_mark(number, moved(@spot, -key_step, 0))
-      "ArrowRight" => move_mark(number, moved(@spot, key_step, 0))
-      "ArrowUp" => move_mark(number, moved(@spot, 0, -key_step))
-      "ArrowDown" => move_mark(number, moved(@spot, 0, key_step))
+      "ArrowLeft" => nudge(-key_step, 0, key)
+      "ArrowRight" => nudge(key_step, 0, key)
+      "ArrowUp" => nudge(0, -key_step, key)
+      "ArrowDown" => nudge(0, key_step, key)
       "Escape" if @press is not none => let_go()
       else => return
     }
