@@ -38,8 +38,8 @@ pub fn change<R: Owned, E>(
   answer
 }
 
-// For a change that has no form. Returns false, and says why, if it's refused.
-pub fn try_change(
+// Returns false, and says why, if it's refused.
+fn try_change(
   seen: Survey,
   make_change: pure fn(edit Survey),
   continues: Bool = false,
@@ -55,6 +55,13 @@ pub fn try_change(
 // For a button, which is always about the survey that's showing.
 pub fn change_shown(make_change: pure fn(edit Survey), continues: Bool = false) -> ignorable Bool {
   try_change(copy @survey, make_change, continues: continues)
+}
+
+pub fn put_in_place(seen: Survey, next: Survey) -> Bool {
+  // A survey that's too large to work out has to crash the tab before it's saved. Afterward, it
+  // would do so at every visit.
+  _ = analyze(next)
+  try_change(seen, survey => survey = copy next)
 }
 
 pub fn step_back() {

@@ -49,5 +49,5 @@ fn replace_with(next: Survey) -> Bool {
   }
 
   selection.choose(none)
-  notebook.try_change(seen, survey => survey = copy next)
+  notebook.put_in_place(seen, next)
 }
