@@ -103,3 +103,21 @@ test "a file's works may have any numbers, in any order, and marks that are off 
   tab.press_in("Mark of Tie", "arrowright")
   expect tab.attribute(css(".pin"), "transform") == "translate(960 20)"
 }
+
+fn with_damaged_save(text: Str) -> BrowserTab {
+  tab = open_tab("/")
+  tab.store(:unsent, "survey", text)
+  tab.reload()
+  tab
+}
+
+fn rescued(tab: BrowserTab) -> List<Text> {
+  tab.click("Survey menu")
+  tab.click("Download the unreadable survey")
+  tab.downloads().map(file => file.text())
+}
+
+test "a save that can't be read can still be downloaded" {
+  damaged = json.encode(example_survey()).replace("1974", "974")
+  expect rescued(with_damaged_save(damaged)) == [damaged]
+}
