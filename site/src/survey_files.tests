@@ -121,3 +121,21 @@ test "a save that can't be read can still be downloaded" {
   damaged = json.encode(example_survey()).replace("1974", "974")
   expect rescued(with_damaged_save(damaged)) == [damaged]
 }
+
+test "it's still there to download, exactly as it was, whatever is done next" {
+  sound = json.encode(example_survey())
+  damaged = each("\{}", sound.first_bytes(900), sound.replace("concrete", "shotcrète"))
+  tab = with_damaged_save(damaged)
+  match each(0..3) {
+    0 => add_box(tab, "Cope")
+    1 => open_text(tab, sound.replace("Iron tie", "Cope"))
+    else => {
+      tab.click("Start your own survey")
+      tab.click("Save")
+    }
+  }
+
+  if each(false, true) { tab.click("Undo") }
+  if each(false, true) { tab.reload() }
+  expect rescued(tab) == [damaged]
+}
