@@ -16,7 +16,7 @@ It opens with an invented viaduct, which has one contradiction to settle.
 - **Sequence** is the diagram, with the oldest work at the bottom. **Dates** has the years open to each work. **Viaduct** lets you mark where each one is, and shows what stood in any year. **Evidence** lists the observations.
 - **Contradictions** are listed beside all of these. Correct an observation, set it aside or remove it.
 
-The browser keeps one survey. The Survey menu downloads it, opens another or starts afresh. Undo goes back 200 changes, until the page is reloaded or another tab changes the survey.
+The browser keeps one survey. The Survey menu downloads it, opens another or starts afresh. If the saved one can't be read, the page shows the example, and that menu offers the unreadable text from then on. Undo goes back 200 changes, until the page is reloaded or another tab changes the survey.
 
 Several tabs can be open at once. If another has changed what a form or a button was about, or the viaduct's name, the change is refused with a message. The form keeps what was typed, but has to be opened again.
 

@@ -64,6 +64,11 @@ pub fn put_in_place(seen: Survey, next: Survey) -> Bool {
   try_change(seen, survey => survey = copy next)
 }
 
+// A save that couldn't be read. The slot moves it to a second key when it next saves.
+pub fn unreadable_text() -> Text? {
+  Storage.get(:unsent, if @is_unreadable { "survey" } else { "survey.unread" })
+}
+
 pub fn step_back() {
   @store.read_again()
   var restored = copy @survey

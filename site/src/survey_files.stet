@@ -13,6 +13,11 @@ pub fn download() {
   Files.download(Files.from_bytes("{notebook.survey.title}.json", "application/json", text))
 }
 
+pub fn download_unreadable() {
+  text = notebook.unreadable_text() else return
+  Files.download(Files.from_bytes("Unreadable survey.json", "application/json", text))
+}
+
 pub action start_new() {
   skip if running
 

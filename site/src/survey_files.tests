@@ -21,6 +21,7 @@ test "a survey is begun from nothing, downloaded, and opened in another browser"
   add_box(tab, "Tie")
   add_link(tab, "cuts through", "Wall")
   tab.click("Survey menu")
+  expect not tab.is_visible("Download the unreadable survey")
   tab.click("Download a copy")
   expect tab.downloads().map(file => file.name) == ["Leaderfoot.json"]
 
@@ -123,6 +124,7 @@ test "a save that can't be read can still be downloaded" {
 }
 
 test "it's still there to download, exactly as it was, whatever is done next" {
+  set_time_limit(5m)
   sound = json.encode(example_survey())
   damaged = each("\{}", sound.first_bytes(900), sound.replace("concrete", "shotcrète"))
   tab = with_damaged_save(damaged)

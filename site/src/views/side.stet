@@ -14,7 +14,7 @@ pub view Side() {
     <div class="details" key={selection.work else 0}>
       if notebook.is_unreadable {
         <p class="alert warning">
-          "The survey saved in this browser couldn't be read, so this is the example."
+          "The survey saved in this browser couldn't be read, so this is the example. You can still download it from the Survey menu."
         </p>
       }
       if selection.work is some(number) {

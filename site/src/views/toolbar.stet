@@ -36,6 +36,7 @@ view SurveyMenu() {
     <div class="choices">
       <Choice icon={icons.pencil} on.pick={forms.open(:survey)}>"About this viaduct"</Choice>
       <Choice icon={icons.download} on.pick={survey_files.download()}>"Download a copy"</Choice>
+      <Rescue key={notebook.is_unreadable}/>
       <FileButton
         class="ghost"
         accept=".json"
@@ -55,6 +56,16 @@ view SurveyMenu() {
       </Choice>
     </div>
   </Popover>
+}
+
+view Rescue() {
+  var is_needed = notebook.unreadable_text() is not none
+
+  if @is_needed {
+    <Choice icon={icons.life_buoy} on.pick={survey_files.download_unreadable()}>
+      "Download the unreadable survey"
+    </Choice>
+  }
 }
 
 view Choice(icon: icons.Drawing, on.pick, children: view()) {
