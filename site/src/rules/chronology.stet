@@ -146,7 +146,6 @@ pub fn deduce(count: Size, facts: [Fact]) -> Chronology? {
     invariant every taken in facts[..at] { known.has_joined(taken) }
     invariant known.has_limits_from(facts)
 
-    proof admits_just_the_possible(known, fact)
     if not known.admits(fact) { return none }
     proof limits_stay_sourced(known, facts, fact)
     known = known.given(fact)

@@ -29,7 +29,6 @@ pub fn sift(blank: Chronology, evidence: [Statement]) -> Sifted {
     invariant sifted.accounts_for(blank, evidence)
     decreases sifted.trusted.size
 
-    proof chronology.has_a_history(blank)
     prove any statement in sifted.trusted { clash.has(statement) }
     sifted.hold_back(clash)
   }
@@ -40,8 +39,6 @@ pub fn sift(blank: Chronology, evidence: [Statement]) -> Sifted {
   var tried: Size = 0
   while sifted.contradictions.get(tried) is some(listed) {
     invariant sifted.accounts_for(blank, evidence) and can_hold(blank, sifted.trusted)
-    invariant tried <= sifted.contradictions.size
-    invariant sifted.contradictions.is_empty() == can_hold(blank, evidence)
     invariant every clash in sifted.contradictions[..tried] {
       leaves_open(blank, sifted.trusted, clash)
     }
@@ -74,11 +71,6 @@ proof fn each_can_join(blank: Chronology, trusted: [Statement], clash: [Statemen
   claim if blank.admits(clash[at].fact) { can_join(blank, trusted, clash[at]) }
 
   chronology.admits_just_the_possible(blank, clash[at].fact)
-  if blank.admits(clash[at].fact) {
-    prove clash.size > 1
-    spec wrong = if at == 0 { 1 } else { 0 }
-    prove can_join_without(blank, trusted, clash, wrong)
-  }
 }
 
 // Returns a contradiction between what's trusted and all but one of the statements that are

@@ -85,7 +85,6 @@ pub fn given_all(start: Chronology, statements: [Statement]) -> Chronology {
       known.allows(history) == (start.allows(history) and all_true(statements[..at], history))
     }
 
-    proof chronology.admits_just_the_possible(known, statement.fact)
     known = known.given(statement.fact)
   }
 

@@ -45,6 +45,7 @@ fn nearest(span: Span, year: Int) -> Int {
   if span.to is some(last) and last < year { last } else { year }
 }
 
+// A new limit comes from the record that's given, or from a work that already had it from one.
 proof fn limits_stay_sourced(known: Chronology, facts: [Fact], fact: Fact) {
   require fact.is_among(known.size()) and known.admits(fact)
   require known.has_limits_from(facts) and facts.has(fact)
@@ -53,6 +54,7 @@ proof fn limits_stay_sourced(known: Chronology, facts: [Fact], fact: Fact) {
   match fact {
     :earlier(a, b) => link_passes_limits(known, facts, a, b)
     :together(a, b) => {
+      // It's a link each way.
       link_passes_limits(known, facts, a, b)
       link_passes_limits(known.linked(a, b), facts, b, a)
     }

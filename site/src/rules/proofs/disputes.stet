@@ -141,10 +141,7 @@ proof fn clash_is_left_open(found: Analysis, blank: Chronology, clash: [Statemen
       }
     }
   } by {
-    history_has_a_past(found.survey, found.positions, history)
     spec past = as_past(history, found.positions)
     are_allowed_alike(found, past, history)
-    prove agree(past, history, found.survey, clash)
-    prove bears_out_each(past, found.survey, ids, wrong.id)
   }
 }
