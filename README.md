@@ -3,7 +3,7 @@
 A web page that turns scattered observations of an old viaduct, and a few dated records, into building phases. It has no server. It's written in Stet, whose pages are experimental, and has been tried only in Chromium.
 
     stet run --watch    # serves it at http://127.0.0.1:8080
-    stet test
+    stet test --scripts
     stet prove
     stet release        # writes the site to site/dist
 
@@ -29,9 +29,10 @@ The brief leaves these open, so they're decisions that its owner may want to rev
 - Nothing is assumed, not even that a work is older than today, so a range can be open at either end. A year has four figures.
 - A link is hidden only if other **links** imply it, and never because of dates.
 - **The page takes no side in a contradiction.** No date or order rests on any observation in it until it's settled. Nor does a second record or link that agrees with one side settle it, so that's listed too. Those observations do still hold their boxes in their phases, as far as they can, so that one mistake doesn't make the diagram collapse.
-- **Settling contradictions may reveal another.** If an observation clashes only with pieces of several listed contradictions together, it may stay in use until one of those is settled.
+- **Settling contradictions may reveal another.** An observation that clashes only with pieces of several listed contradictions together may stay in use until one of those is settled, and whether it does can depend on the order of entry. Say that a wall is dated both 1940 and 1950, and a patch both 1900 and 1910. A link that puts the patch over the wall, entered last, still orders them.
 - A work goes in the first phase that the evidence allows, so **a higher phase doesn't always mean later**. A work with no evidence has no phase.
-- The viaduct and each box need a name, and no two boxes may have the same one, in whatever case. A file that breaks this isn't opened. A survey that's already in the browser still is, so that it can be mended.
+- The viaduct and each box need a name, and no two boxes may have the same one, in whatever case. A file that breaks this isn't opened. A survey that's already in the browser still is, so that it can be mended, but its download can't be opened until it has been.
+- **A file's size isn't limited.** One of tens of thousands of boxes crashes the tab that opens it. It's worked out before it's saved, so the page then opens again with the survey that it had.
 
 ## What's proved
 
@@ -46,11 +47,11 @@ These hold for every survey, however large and however it's numbered, and are pr
 | **Unordered means unordered.** Two works are unordered exactly when either could have come first. One is earlier exactly when it's earlier in every possible past. A work with no evidence is unordered with every other. | `Analysis.order` |
 | **Contradictions are real.** At least one is found exactly when the observations that aren't set aside can't all be true. Each one's observations can't all be true, and without any one of them the rest could be. | `analyze` |
 | **No side is taken in a listed contradiction.** Whichever of its observations is the wrong one, all the rest are true of some possible past. So is each disputed observation, taken alone. | `analyze` |
-| **The reasons are enough.** The observations given for an order or a date all count, and force it by themselves. | `why_ordered`, `why_no_earlier`, `why_no_later` |
+| **The reasons are enough.** The observations given for an order or a date all count, and force it by themselves. That doesn't say that each of them is needed. | `why_ordered`, `why_no_earlier`, `why_no_later` |
 | **Phases keep the order.** A work has a phase exactly when it has evidence. Anywhere up to the phase that it "fits as well", it's below every later work, and works built together share their phases. While nothing is disputed, no work is higher than it has to be, and "fits as well" goes as far as it can. A phase's years take in those of all its works. | `analyze`, `phase_years` |
 | **A work is "certainly there" or "not yet there"** in a year exactly when that's so for its whole range. | `presence_after` |
 | **The analysis finishes, and doesn't panic,** given enough memory and stack. That doesn't say how soon, and doesn't cover the reasons or the layout. | `analyze` |
-| **A change to a survey does just what it says.** The other works and observations stay as they were, except that removing a work removes the observations that mention it. Every observation is about works that exist. A name or an observation is refused only if it's blank, makes no sense, is a repeat or is for something that's gone, and then nothing changes. No change brings in a repeat, which is the same finding from the same source, whether or not it's set aside. | `Survey`'s methods |
+| **A change to a survey does just what it says.** The other works and observations stay as they were, except that removing a work removes the observations that mention it. Every observation is about works that exist. A name or an observation is refused only if it's blank, makes no sense, is a repeat or is for something that's gone, and then nothing changes. No change brings in a repeat, which is the same finding from the same source, whether or not it's set aside. | `Survey`'s methods, before the check on other tabs that's described below |
 | **A file has to keep the forms' rules about names.** One that's opened has no blank or repeated name, and no change brings one in. A new work or observation always gets a number that's free, even if a file has set the count as high as it will go. | `read_file`, `Survey`, `free_number` |
 
 The proofs stop at the values that these functions return. They take Stet's libraries as given, including its JSON and what `unicode` calls blank or the same name.
@@ -64,11 +65,11 @@ A file, or the browser's saved survey, is checked each time that it's read: its 
 - All that the page shows and does, including its forms, dragging, undo, files and two tabs at once. So it's only tested that a form records the link that was meant, and that a view shows the answer for the right work.
 - Where the boxes and wires go, the wording of dates and sentences, and the order in which reasons are listed.
 - That disputed observations still hold their boxes in their phases, and that a phase's years are no wider than its works'.
-- That any survey which the page makes can be downloaded and opened again.
+- That any survey which the page makes can be downloaded and opened again, that an unreadable save can be downloaded, and that a huge file leaves the saved survey alone (test/huge_file.mjs).
 
 The analysis is also compared with a search of all 37,625 histories of five works, which shares nothing with the rules or their claims, and with the example, worked out by hand.
 
-Everything is worked out afresh at each change. By hand, that measured under 0.2 s with 100 works. With 300 it was 0.3 s, or 1.5 s with six contradictions.
+Everything is worked out afresh at each change. By hand, that measured under 0.1 s with 100 works. With 300 it was 0.1 s, or 0.8 s with 24 contradictions. Long chains cost far more: a loop of 100 links took 0.2 s, and one of 300 took 18 s.
 
 ## The code
 
