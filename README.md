@@ -28,7 +28,7 @@ The brief leaves these open, so they're decisions that its owner may want to rev
 - **Dates are evidence of order too,** if two works' ranges have no year in common. Two works that are both dated 1891 are unordered.
 - Nothing is assumed, not even that a work is older than today, so a range can be open at either end. A year has four figures.
 - A link is hidden only if other **links** imply it, and never because of dates.
-- **The page takes no side in a contradiction.** No date or order rests on any observation in it until it's settled. Nor does a second record or link that agrees with one side settle it, so that's listed too. Those observations do still hold their boxes in their phases, as far as they can, so that one mistake doesn't make the diagram collapse.
+- **The page takes no side in a contradiction.** No date or order rests on any observation in it until it's settled. A second record or link that clashes in the same way doesn't settle it, and is listed too. Those observations do still hold their boxes in their phases, as far as they can, so that one mistake doesn't make the diagram collapse.
 - **Settling contradictions may reveal another.** An observation that clashes only with pieces of several listed contradictions together may stay in use until one of those is settled, and whether it does can depend on the order of entry. Say that a wall is dated both 1940 and 1950, and a patch both 1900 and 1910. A link that puts the patch over the wall, entered last, still orders them.
 - A work goes in the first phase that the evidence allows, so **a higher phase doesn't always mean later**. A work with no evidence has no phase.
 - The viaduct and each box need a name, and no two boxes may have the same one, in whatever case. A file that breaks this isn't opened. A survey that's already in the browser still is, so that it can be mended, but its download can't be opened until it has been.
@@ -58,7 +58,9 @@ The proofs stop at the values that these functions return. They take Stet's libr
 
 ## What's checked as it runs
 
-A file, or the browser's saved survey, is checked each time that it's read: its observations have to be about works that exist, and its years in order and of four figures. Every change but Undo and Redo is compared with the survey that the person was looking at, and is refused if it would lose words that they haven't seen, or say something of a box that now has another name. That check is proved to be enough for this, and never to refuse a change to a survey that nobody else has touched (`change_as_seen`). It's only tested that each form and button passes it the right survey. Asking for the years or the order of a work that isn't in the survey stops that view.
+A file, or the browser's saved survey, is checked each time that it's read: its observations have to be about works that exist, and its years in order and of four figures. Asking for the years or the order of a work that isn't in the survey stops that view.
+
+Every change but Undo and Redo is checked against the survey that the person was looking at (rules/edits.stet). It's proved that a change which passes loses no box's name or notes, and no observation, that they haven't seen, and says nothing of a box that now has another name. It's also proved that the check passes if nobody else has touched the survey. It's only tested that it protects the viaduct's name and arches, and that each form and button gives it the right survey.
 
 ## What's only tested
 
