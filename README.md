@@ -13,8 +13,9 @@ It opens with an invented viaduct, which has one contradiction to settle.
 
 - **Add a box** for each patch, mortar or tie. **Drag one box onto another** to say that it overlies it, cuts through it or was built with it. On a touch screen, tap the box first. "Add a link" does the same from the keyboard.
 - **Choose a box** to date it. Every other box is then marked earlier, later, together or unordered, and you can ask why of any order or date.
-- **Sequence** is the diagram, with the oldest work at the bottom. **Dates** has the years open to each work. **Viaduct** lets you mark where each one is, and shows what stood in any year. **Evidence** lists the observations.
-- **Contradictions** are listed beside all of these. Correct an observation, set it aside or remove it.
+- **Add a photograph,** or an inspection, to say of each work that it's "there" or "not yet there". No picture is stored. Choose it in Dates to date it, to open its form again, and to have every box marked "there", "not yet there" or "can't tell" by all the evidence that counts.
+- **Sequence** is the diagram, with the oldest work at the bottom. **Dates** has the years open to each work and each photograph. **Viaduct** lets you mark where each one is, and shows what stood in any year. **Evidence** lists the observations.
+- **Contradictions** are listed beside all of these. Correct an observation, set it aside or remove it. If there are two or more, each observation whose setting aside would alone leave none is named above them, or else the page says that more than one must be wrong. Nothing is concluded from that.
 
 The browser keeps one survey. The Survey menu downloads it, opens another or starts afresh. If the saved one can't be read, the page shows the example, and that menu offers the unreadable text from then on. Undo goes back 200 changes, until the page is reloaded or another tab changes the survey.
 
@@ -22,7 +23,7 @@ Several tabs can be open at once. If another has changed what a form or a button
 
 ## How it reads the evidence
 
-The brief leaves these open, so they're decisions that its owner may want to review.
+The brief leaves these open, and its owner has settled them as they stand.
 
 - Whatever overlies or cuts a work is later than it, but **may be of the same year**. A patch over work of 1891 is "1891 or later".
 - **Dates are evidence of order too,** if two works' ranges have no year in common. Two works that are both dated 1891 are unordered.
@@ -31,8 +32,21 @@ The brief leaves these open, so they're decisions that its owner may want to rev
 - **The page takes no side in a contradiction.** No date or order rests on any observation in it until it's settled. A second record or link that clashes in the same way doesn't settle it, and is listed too. Those observations do still hold their boxes in their phases, as far as they can, so that one mistake doesn't make the diagram collapse.
 - **Settling contradictions may reveal another.** An observation that clashes only with pieces of several listed contradictions together may stay in use until one of those is settled, and whether it does can depend on the order of entry. Say that a wall is dated both 1940 and 1950, and a patch both 1900 and 1910. A link that puts the patch over the wall, entered last, still orders them.
 - A work goes in the first phase that the evidence allows, so **a higher phase doesn't always mean later**. A work with no evidence has no phase.
-- The viaduct and each box need a name, and no two boxes may have the same one, in whatever case. A file that breaks this isn't opened. A survey that's already in the browser still is, so that it can be mended, but its download can't be opened until it has been.
+- The viaduct, each box and each photograph need a name, and no two boxes or photographs may have the same one, in whatever case. A file that breaks this isn't opened. A survey that's already in the browser still is, so that it can be mended, but its download can't be opened until it has been.
 - **A file's size isn't limited.** One of tens of thousands of boxes crashes the tab that opens it. It's worked out before it's saved, so the page then opens again with the survey that it had.
+
+## How it reads a photograph
+
+- **A photograph is taken at one moment.** A work that's there was made before it, and one that's not yet there after it, though either may be of the same year. So sightings order works even if nothing is dated, and dates pass both ways. "Can't tell" says nothing.
+- **Each sighting is an observation,** and so is each date of a photograph. A work has at most one sighting in each photograph, counting any that's set aside. Removing a work or a photograph removes the observations that mention it.
+- **A photograph isn't a work.** It has no box or phase, and can't be linked. A sighting is evidence for its work, but isn't drawn and never makes a link implied.
+- While nothing is contradicted, adding a photograph never widens a range, loses an order or changes which links are drawn.
+
+The ticket leaves these open, so they're decisions that its owner may want to review.
+
+- Saving the form leaves an unchanged sighting as it was. **One whose answer is changed there is put back in use** if it was set aside, and keeps its source. One that's changed with its own Correct button stays set aside, as any observation does.
+- The form saves only the answers that were changed in it, so it doesn't undo what another tab has said of other works meanwhile.
+- Delete removes a chosen photograph, as it does a chosen box.
 
 ## What's proved
 
