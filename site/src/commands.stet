@@ -33,7 +33,7 @@ fn remove_work() {
   number = selection.work else return
   count = notebook.survey.observations.count((_, it) => it.finding.mentions(number))
   removed = "{notebook.survey.name_of(number)} and {count.with_noun("observation", "observations")}"
-  if notebook.change_shown(survey => survey.remove_work(number)) {
+  if notebook.change_shown(survey => survey.remove(number)) {
     toasts.show("Removed {removed}. You can undo that.")
   }
 }

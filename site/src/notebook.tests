@@ -115,7 +115,7 @@ fn after_mine(take made: Survey, mine: Mine) -> Survey {
     :correct => made.correct(23, dating(13, Span { from: 1950 }), "")
     :retitle => made.describe("Glenfinnan", 5)
     :replace => made = example_survey()
-    :remove_box => made.remove_work(13)
+    :remove_box => made.remove(13)
     :remove_date => made.remove_observation(23)
     :set_aside => made.set_aside(23, true)
     :unmark => made.move_mark(13, none)

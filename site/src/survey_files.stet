@@ -44,7 +44,7 @@ pub action open_file(file: File) {
 // Returns false if the person would rather keep what they have.
 fn replace_with(next: Survey) -> Bool {
   seen = copy notebook.survey
-  has_own_work = not seen.works.is_empty() and seen != example_survey()
+  has_own_work = not seen.numbers().is_empty() and seen != example_survey()
   if has_own_work {
     detail = "This browser keeps one survey. Undo can bring this one back for a while, but not once the page is closed or reloaded, so download it first to keep it for good."
     question = "Replace {seen.title}?"

@@ -1,4 +1,5 @@
 import test_tabs { BrowserTab, css, open_tab, role }
+import ./rules/survey { Photograph }
 import ./views/helpers { add_box, add_date, add_link, box }
 
 with test_tabs
@@ -42,6 +43,16 @@ test "someone's own work is replaced only if they agree, and Undo brings it back
 
   tab.click("Undo")
   expect tab.count(css(".box")) == 13
+}
+
+test "a survey that has only a photograph isn't replaced unasked" {
+  var ours = Survey("Ours")
+  ours.add_photograph(Photograph { name: "Postcard" })
+  tab = open_tab("/")
+  tab.store(:unsent, "survey", json.encode(ours))
+  tab.click("Survey menu")
+  tab.click("Open the example")
+  expect tab.is_visible("Replace Ours?")
 }
 
 test "work that this tab hasn't heard of yet isn't replaced unasked" {

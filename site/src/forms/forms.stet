@@ -86,7 +86,8 @@ pub fn submit(store: fn() fails NameRefusal | Outdated) -> Text {
 table explain(refusal: NameRefusal) -> Str {
   :blank        => "Give it a name."
   :taken        => "Another box has that name. Add where this one is, to tell them apart."
-  :work_is_gone => "This box has been removed in another tab."
+  :taken_by_photograph => "A photograph has that name."
+  :is_gone => "This box has been removed in another tab."
 }
 
 // What an observation's fields add up to so far.

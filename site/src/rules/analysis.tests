@@ -30,7 +30,7 @@ test "an observation that's set aside no longer contradicts, orders or places an
 
 test "numbers still find their works once an earlier work is removed" {
   var survey = example_survey()
-  survey.remove_work(3)
+  survey.remove(3)
   found = analyze(survey)
   expect found.years(8).label() == "1891–1936"
   expect found.order(2, 5) == :earlier and found.standings[6] == :in_use

@@ -13,7 +13,7 @@ pub fn change_as_seen<R: Owned, E>(
 ) -> R fails E | Outdated {
   claim if fails { identical(survey, old survey) }
   claim loses_nothing_unseen(seen, old survey, survey)
-  claim mistakes_no_work(seen, old survey, survey)
+  claim mistakes_no_name(seen, old survey, survey)
 
   var changed = copy survey
   answer = make_change(edit changed)
@@ -28,6 +28,9 @@ spec fn loses_nothing_unseen(seen: Survey, before: Survey, after: Survey) -> Boo
     after.works.get(number) == work
       or (seen.works.get(number) is some(it) and it.name == work.name and it.note == work.note)
   })
+    and (every number, photograph in before.photographs {
+      after.photographs.get(number) == photograph or seen.photographs.get(number) == photograph
+    })
     and every id, observation in before.observations {
       after.observations.get(id) == observation
         or (seen.observations.get(id) is some(it)
@@ -36,12 +39,12 @@ spec fn loses_nothing_unseen(seen: Survey, before: Survey, after: Survey) -> Boo
     }
 }
 
-// Nothing is said of a work whose number the person knew by another name.
-spec fn mistakes_no_work(seen: Survey, before: Survey, after: Survey) -> Bool {
+// Nothing is said of a work or a photograph whose number the person knew by another name.
+spec fn mistakes_no_name(seen: Survey, before: Survey, after: Survey) -> Bool {
   every id, observation in after.observations {
-    every number, work in before.works {
+    every number: Int {
       if before.observations.get(id) != observation and observation.finding.mentions(number) {
-        not seen.works.has(number) or seen.works[number].name == work.name
+        if seen.has(number) and before.has(number) { seen.name_of(number) == before.name_of(number) }
       }
     }
   }
@@ -51,7 +54,7 @@ fn touches_only_what_was_seen(seen: Survey, before: Survey, after: Survey) -> Bo
   // So someone who has one tab is never refused.
   claim if identical(seen, before) { result }
   claim if result { loses_nothing_unseen(seen, before, after) }
-  claim if result { mistakes_no_work(seen, before, after) }
+  claim if result { mistakes_no_name(seen, before, after) }
 
   keeps_description = after.title == before.title and after.arches == before.arches
   seen.title == before.title
@@ -59,12 +62,15 @@ fn touches_only_what_was_seen(seen: Survey, before: Survey, after: Survey) -> Bo
     and before.works.all(
       (number, it) => after.works.get(number) == it or has_work(seen, number, it)
     )
+    and before.photographs.all(
+      (number, it) => after.photographs.get(number) == it or seen.photographs.get(number) == it
+    )
     and before.observations.all(
       (id, it) => after.observations.get(id) == it
-        or (has_observation(seen, id, it) and is_about_same_works(it.finding, seen, before))
+        or (has_observation(seen, id, it) and is_about_same_things(it.finding, seen, before))
     )
     and after.observations.all(
-      (id, it) => before.observations.get(id) == it or is_about_same_works(it.finding, seen, before)
+      (id, it) => before.observations.get(id) == it or is_about_same_things(it.finding, seen, before)
     )
 }
 
@@ -78,7 +84,7 @@ fn has_observation(seen: Survey, id: Int, observation: Observation) -> Bool {
     and Observation { ..it, is_set_aside: observation.is_set_aside } == observation
 }
 
-fn is_about_same_works(finding: Finding, seen: Survey, now: Survey) -> Bool {
+fn is_about_same_things(finding: Finding, seen: Survey, now: Survey) -> Bool {
   match finding {
     :link(link) => keeps_name(link.subject, seen, now) and keeps_name(link.object, seen, now)
     :dating(dating) => keeps_name(dating.work, seen, now)
@@ -87,5 +93,5 @@ fn is_about_same_works(finding: Finding, seen: Survey, now: Survey) -> Bool {
 
 // A work that's new since `seen` is allowed, since an open form offers those too.
 fn keeps_name(number: Int, seen: Survey, now: Survey) -> Bool {
-  (seen.works.get(number) else return true).name == (now.works.get(number) else return true).name
+  not (seen.has(number) and now.has(number)) or seen.name_of(number) == now.name_of(number)
 }

@@ -20,6 +20,9 @@ pub type ArchCount = Int where 1 <= it <= 200, "The drawing has room for 1 to 20
 // One piece of building, repair or damage, which is drawn as a box.
 pub data Work { name: Text, material: Material = :patch, note: Text = "", spot: Spot? = none }
 
+// A postcard, a photograph or an inspection, which shows the viaduct at one moment.
+pub data Photograph { name: Text, note: Text = "" }
+
 pub table Contact | verb: Str {
   overlies        | "overlies"
   cuts            | "cuts through"
@@ -52,17 +55,21 @@ fn Finding.makes_sense(self, works: Map<Int, Work>) -> Bool {
   }
 }
 
+// Works and photographs are numbered from one count, so a number says which of either is meant.
 pub type Survey {
   pub readonly title: Text,
   pub readonly arches: ArchCount = 5,
   pub readonly works: Map<Int, Work>,
+  pub readonly photographs: Map<Int, Photograph> = Map(),
   pub readonly observations: Map<Int, Observation>,
-  last_work: Int,
+  last_number: Int,
   last_observation: Int,
 }
   claim every _, observation in @observations { observation.finding.makes_sense(@works) }
+  claim every number, _ in @photographs { not @works.has(number) }
   // The counts are past every number that's in use.
-  claim every number, _ in @works { number <= @last_work }
+  claim every number, _ in @works { number <= @last_number }
+  claim every number, _ in @photographs { number <= @last_number }
   claim every id, _ in @observations { id <= @last_observation }
   // A browser may hold a survey from before files were checked for blank names. That has to stay
   // readable, so this is a rule about each change and not about every survey.
@@ -74,16 +81,19 @@ pub type Survey {
     if (old self).has_no_repeats() { @has_no_repeats() }
   }
 
-pub Survey is Json { is_saved = true }
+pub Survey is Json {
+  is_saved = true
+  last_number as "last_work"
+}
 
 pub fn Survey.new(title: Str) -> Survey {
-  Survey { title, works: Map(), observations: Map(), last_work: 0, last_observation: 0 }
+  Survey { title, works: Map(), observations: Map(), last_number: 0, last_observation: 0 }
 }
 
 // Numbers count up, so that a form that's open on a removed work finds it gone. A file can set the
 // count as high as it will go, and only then is an old number given out again.
-fn free_number<V>(used: Map<Int, V>, last: Int) -> Int {
-  proved require every number, _ in used { number <= last }
+fn free_number(used: [Int], last: Int) -> Int {
+  proved require every number in used { number <= last }
   claim never panics
   claim not used.has(result)
   claim result > last or last == Int.max_value()
@@ -93,11 +103,11 @@ fn free_number<V>(used: Map<Int, V>, last: Int) -> Int {
     if not used.has(number) { return number }
   }
 
-  proof pigeonhole(range_list(1, used.size + 2), number => number, used.keys())
+  proof pigeonhole(range_list(1, used.size + 2), number => number, used)
   never
 }
 
-pub type NameRefusal = blank | taken | work_is_gone
+pub type NameRefusal = blank | taken | taken_by_photograph | is_gone
 
 pub fn Survey.describe(edit self, title: Str, arches: ArchCount) {
   claim fails == is_blank(title)
@@ -109,26 +119,26 @@ pub fn Survey.describe(edit self, title: Str, arches: ArchCount) {
 
 // Returns the work's number.
 pub fn Survey.add_work(edit self, take work: Work) -> ignorable Int {
-  claim succeeds == is_free_name(old @works, old work.name, none)
+  claim succeeds == (old self).is_free_name(old work.name, none)
   claim if fails { identical(self, old self) }
   claim if succeeds {
-    not (old @works).has(result)
+    not (old self).has(result)
       and @works.get(result) == old work
       and agree_except(@works, old @works, result)
   }
 
-  claim identical(self, Survey { ..old self, works: @works, last_work: @last_work })
+  claim identical(self, Survey { ..old self, works: @works, last_number: @last_number })
 
   @check_name(work.name, none)
-  number = free_number(@works, @last_work)
-  @last_work = max(@last_work, number)
+  number = free_number(@numbers(), @last_number)
+  @last_number = max(@last_number, number)
   @works[number] = work
   number
 }
 
 // The work keeps its mark, which another tab may have moved meanwhile.
 pub fn Survey.change_work(edit self, number: Int, work: Work) {
-  claim succeeds == ((old @works).has(number) and is_free_name(old @works, work.name, number))
+  claim succeeds == ((old @works).has(number) and (old self).is_free_name(work.name, number))
   claim if fails { identical(self, old self) }
   claim if succeeds {
     @works.get(number) == Work { ..work, spot: (old @works)[number].spot }
@@ -136,7 +146,7 @@ pub fn Survey.change_work(edit self, number: Int, work: Work) {
 
   claim changes_only_work(old self, self, number)
 
-  before = @works.get(number) else fail NameRefusal.work_is_gone
+  before = @works.get(number) else fail NameRefusal.is_gone
   @check_name(work.name, number)
   @works[number] = Work { ..work, spot: before.spot }
 }
@@ -148,28 +158,74 @@ pub fn Survey.move_mark(edit self, number: Int, spot: Spot?) {
   if edit @works.get(number) is some(work) { work.spot = spot }
 }
 
+// Returns the photograph's number.
+pub fn Survey.add_photograph(edit self, take photograph: Photograph) -> ignorable Int {
+  claim succeeds == (old self).is_free_name(old photograph.name, none)
+  claim if fails { identical(self, old self) }
+  claim if succeeds {
+    not (old self).has(result)
+      and @photographs.get(result) == old photograph
+      and agree_except(@photographs, old @photographs, result)
+  }
+
+  claim identical(self, Survey { ..old self, photographs: @photographs, last_number: @last_number })
+
+  @check_name(photograph.name, none)
+  number = free_number(@numbers(), @last_number)
+  @last_number = max(@last_number, number)
+  @photographs[number] = photograph
+  number
+}
+
+pub fn Survey.change_photograph(edit self, number: Int, photograph: Photograph) {
+  claim succeeds
+    == ((old @photographs).has(number) and (old self).is_free_name(photograph.name, number))
+  claim if fails { identical(self, old self) } else { @photographs.get(number) == photograph }
+  claim agree_except(@photographs, old @photographs, number)
+  claim identical(self, Survey { ..old self, photographs: @photographs })
+
+  if not @photographs.has(number) { fail NameRefusal.is_gone }
+  @check_name(photograph.name, number)
+  @photographs[number] = photograph
+}
+
 fn Survey.check_name(self, name: Str, owner: Int?) {
   if is_blank(name) { fail NameRefusal.blank }
   wanted = unicode.name_key(name)
   for number, work in @works {
     if number != owner and unicode.name_key(work.name) == wanted { fail NameRefusal.taken }
   }
+
+  for number, photograph in @photographs {
+    if number != owner and unicode.name_key(photograph.name) == wanted {
+      fail NameRefusal.taken_by_photograph
+    }
+  }
 }
 
-// The observations that mention the work go with it, and no others do.
-pub fn Survey.remove_work(edit self, number: Int) {
-  claim not @works.has(number) and agree_except(@works, old @works, number)
+// Removes a work or a photograph. The observations that mention it go with it, and no others do.
+pub fn Survey.remove(edit self, number: Int) {
+  claim not @has(number)
+  claim agree_except(@works, old @works, number)
+  claim agree_except(@photographs, old @photographs, number)
   claim every id, observation in old @observations {
     @observations.get(id) == if observation.finding.mentions(number) { none } else { observation }
   }
 
   claim every id, _ in @observations { (old @observations).has(id) }
-  claim identical(self, Survey { ..old self, works: @works, observations: @observations })
+  claim identical(self, Survey {
+    ..old self,
+    works: @works,
+    photographs: @photographs,
+    observations: @observations,
+  })
 
   @observations.retain((_, observation) => not observation.finding.mentions(number))
   @works.retain((other, _) => other != number)
+  @photographs.retain((other, _) => other != number)
   prove every other: Int {
     @works.has(other) == (other != number and (old @works).has(other))
+      and @photographs.has(other) == (other != number and (old @photographs).has(other))
   }
 }
 
@@ -198,7 +254,7 @@ pub fn Survey.observe(edit self, finding: Finding, source: Str = "") -> ignorabl
   })
 
   observation = Observation { finding, source }
-  id = free_number(@observations, @last_observation)
+  id = free_number(@observations.keys(), @last_observation)
   @check(id, observation)
   @last_observation = max(@last_observation, id)
   @observations[id] = observation
@@ -266,7 +322,15 @@ spec fn changes_only_observation(was: Survey, now: Survey, id: Int) -> Bool {
     and identical(now, Survey { ..was, observations: now.observations })
 }
 
-pub fn Survey.name_of(self, number: Int) -> Str { @works[number].name }
+// Whether a work or a photograph has this number.
+pub fn Survey.has(self, number: Int) -> Bool { @works.has(number) or @photographs.has(number) }
+
+// The works' numbers, and then the photographs'.
+pub fn Survey.numbers(self) -> List<Int> { @works.keys() + @photographs.keys() }
+
+pub fn Survey.name_of(self, number: Int) -> Str {
+  if @works.get(number) is some(work) { work.name } else { @photographs[number].name }
+}
 
 // Returns the number of the work that has this name, in whatever case.
 pub fn Survey.find(self, name: Str) -> Int? {
@@ -287,29 +351,29 @@ fn Survey.has_good_names(self) -> Bool {
   claim result == @is_well_named()
 
   var owners = Map<Text, Int>()
-  for number, work in @works {
-    invariant every other, done in @works {
-      _rest.has(other)
-        or (not is_blank(done.name) and owners.get(unicode.name_key(done.name)) == other)
+  numbers = @numbers()
+  for at, number in numbers {
+    invariant every done in numbers[..at] {
+      not is_blank(@name_of(done)) and owners.get(unicode.name_key(@name_of(done))) == done
     }
 
     invariant every key, owner in owners {
-      not _rest.has(owner)
-        and @works.get(owner) is some(done)
-        and unicode.name_key(done.name) == key
+      numbers[..at].has(owner) and unicode.name_key(@name_of(owner)) == key
     }
 
-    name = unicode.name_key(work.name)
-    if is_blank(work.name) or owners.has(name) { return false }
+    name = unicode.name_key(@name_of(number))
+    if is_blank(@name_of(number)) or owners.has(name) { return false }
     owners[name] = number
   }
 
   not is_blank(@title)
 }
 
-// Observations are shown as sentences, which would be ambiguous if two works had one name.
+// Observations are shown as sentences, which would be ambiguous if one name stood for two things.
 pub spec fn Survey.is_well_named(self) -> Bool {
-  not is_blank(@title) and every number, work in @works { is_free_name(@works, work.name, number) }
+  not is_blank(@title)
+    and (every number, work in @works { @is_free_name(work.name, number) })
+    and every number, photograph in @photographs { @is_free_name(photograph.name, number) }
 }
 
 // One sighting mustn't pass for two. A second source may say the same thing.
@@ -321,10 +385,14 @@ spec fn Survey.has_no_repeats(self) -> Bool {
   }
 }
 
-spec fn is_free_name(works: Map<Int, Work>, name: Str, owner: Int?) -> Bool {
-  not is_blank(name) and every number, work in works {
-    number == owner or unicode.name_key(work.name) != unicode.name_key(name)
-  }
+spec fn Survey.is_free_name(self, name: Str, owner: Int?) -> Bool {
+  not is_blank(name)
+    and (every number, work in @works {
+      number == owner or unicode.name_key(work.name) != unicode.name_key(name)
+    })
+    and every number, photograph in @photographs {
+      number == owner or unicode.name_key(photograph.name) != unicode.name_key(name)
+    }
 }
 
 fn is_blank(name: Str) -> Bool { unicode.trim(name).is_empty() }

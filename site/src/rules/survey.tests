@@ -16,9 +16,9 @@ expect sentences(pier())
 
 test "a removed work takes its links at both ends, and its number isn't used again" {
   var survey = pier()
-  survey.remove_work(2)
+  survey.remove(2)
   expect sentences(survey) == ["Tie is dated 1902 or earlier"]
-  survey.remove_work(3)
+  survey.remove(3)
   number = survey.add_work(Work { name: "Mortar" })
   expect number == 4
 }
@@ -67,7 +67,7 @@ test "a survey whose numbers have run out takes the lowest that are free" {
     .replace(`"last_work":3`, `"last_work":9223372036854775806`)
     .replace(`"last_observation":3`, `"last_observation":9223372036854775807`)
   var survey = json.decode<Survey>(text)
-  survey.remove_work(1)
+  survey.remove(1)
   for name in ["Cope", "Drain", "Mortar"] { survey.add_work(Work { name }) }
   survey.observe(link(4, :overlies, 1))
   survey.observe(link(4, :overlies, 2))
@@ -94,7 +94,35 @@ test "a changed work keeps its mark, and may keep its name" {
   survey.move_mark(1, Spot { x: 30, y: 40 })
   survey.change_work(1, Work { name: "WALL", material: :stone })
   expect survey.works[1] == Work { name: "WALL", material: :stone, spot: Spot { x: 30, y: 40 } }
-  expect survey.change_work(9, Work { name: "Cope" }) fails :work_is_gone
+  expect survey.change_work(9, Work { name: "Cope" }) fails :is_gone
+}
+
+test "a photograph's name follows the rules for boxes, and can't be shared with one" {
+  (name, refusal) = each(
+    (" ", NameRefusal.blank),
+    ("WALL", NameRefusal.taken),
+    ("postcard", NameRefusal.taken_by_photograph),
+  )
+  var survey = pier()
+  survey.add_photograph(Photograph { name: "Postcard" })
+  survey.add_photograph(Photograph { name: "Inspection" })
+  expect survey.add_photograph(Photograph { name }) fails refusal
+  expect survey.change_photograph(5, Photograph { name }) fails refusal
+  expect survey.add_work(Work { name }) fails refusal
+  expect survey.change_work(3, Work { name }) fails refusal
+  expect read_file(json.encode(survey).replace("Inspection", name)) is none
+}
+
+test "a photograph has a number that no work has, and can't be linked" {
+  var survey = pier()
+  survey.add_photograph(Photograph { name: "Postcard" })
+  survey.add_work(Work { name: "Cope" })
+  expect survey.numbers() == [1, 2, 3, 5, 4] and survey.find("Postcard") is none
+  expect survey.observe(link(4, :overlies, 1)) fails :makes_no_sense
+  expect survey.change_photograph(5, Photograph { name: "Cope" }) fails :is_gone
+  expect read_file(json.encode(survey).replace(`"photographs":[[4,`, `"photographs":[[5,`)) is none
+  survey.remove(4)
+  expect survey.numbers() == [1, 2, 3, 5]
 }
 
 test "a file that has two works under one number is refused" {
@@ -116,6 +144,8 @@ type Change =
   | correct(Slot, Slot, Contact, Slot)
   | set_aside(Slot, Bool)
   | forget(Slot)
+  | photograph(Name, Text)
+  | change_photograph(Slot, Name)
 
 fn make(edit survey: Survey, change: Change) {
   names = ["", "Wall", "WALL ", "Mòine \"Mhòr\"", "Cope"]
@@ -124,12 +154,15 @@ fn make(edit survey: Survey, change: Change) {
     :add(name, material, note) => survey.add_work(Work { name: names[name], material, note })
     :change(number, name) => survey.change_work(number, Work { name: names[name] })
     :mark(number, spot) => survey.move_mark(number, spot)
-    :remove(number) => survey.remove_work(number)
+    :remove(number) => survey.remove(number)
     :join(subject, contact, object) => survey.observe(link(subject, contact, object))
     :date(work, years, source) => survey.observe(dating(work, years), source: source)
     :correct(id, subject, contact, object) => survey.correct(id, link(subject, contact, object), "")
     :set_aside(id, is_set_aside) => survey.set_aside(id, is_set_aside)
     :forget(id) => survey.remove_observation(id)
+    :photograph(name, note) => survey.add_photograph(Photograph { name: names[name], note })
+    :change_photograph(number, name) =>
+      survey.change_photograph(number, Photograph { name: names[name] })
   }
 }
 
