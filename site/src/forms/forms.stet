@@ -7,6 +7,7 @@ import ../rules/survey { Finding, NameRefusal, Survey }
 import ../rules/years { Span }
 import ./dating_form { DatingForm }
 import ./link_form { LinkForm }
+import ./sighting_form { SightingForm }
 import ./survey_form { SurveyForm }
 import ./work_form { WorkForm }
 
@@ -49,9 +50,10 @@ pub view OpenForm() {
     />
     :correction(id, :dating(dating)) => <DatingForm
       id={id}
-      work={dating.work}
+      work={dating.subject}
       first_years={dating.years}
     />
+    :correction(id, :sighting(sighting)) => <SightingForm id={id} first={sighting}/>
   }
 }
 
@@ -84,10 +86,10 @@ pub fn submit(store: fn() fails NameRefusal | Outdated) -> Text {
 }
 
 table explain(refusal: NameRefusal) -> Str {
-  :blank        => "Give it a name."
-  :taken        => "Another box has that name. Add where this one is, to tell them apart."
+  :blank               => "Give it a name."
+  :taken               => "Another box has that name. Add where this one is, to tell them apart."
   :taken_by_photograph => "A photograph has that name."
-  :is_gone => "This box has been removed in another tab."
+  :is_gone             => "This box has been removed in another tab."
 }
 
 // What an observation's fields add up to so far.

@@ -1,5 +1,6 @@
 // Applies the rules to a survey. The rules know a work by its position, and the rest of the page
-// knows it by its number, so this is the one place that translates between the two.
+// knows it by its number, so this is the one place that translates between the two. Photographs
+// have positions too, which come after all of the works'.
 import ./chronology { Chronology, admits_just_the_possible, deduce, spans_are_exact }
 import ./contradictions { Sifted, can_join, leaves_open, sift }
 import ./facts { Fact, History, Time }
@@ -13,7 +14,7 @@ import ./phases { has_room, last_free_phase, phases_of, rests_on_another }
 import ./statements {
   Statement, all_true, can_hold, can_hold_without, find_clash, in_reading_order, is_minimal_clash,
 }
-import ./survey { Finding, Survey }
+import ./survey { Answer, Finding, Survey }
 import ./years { Span, span_around }
 
 part promises
@@ -39,15 +40,17 @@ pub type Analysis {
   // What was analyzed. Only claims read it.
   survey: ProofOnly<Survey>,
   positions: Map<Int, Size>,
+  work_count: Size,
   known: Chronology,
   trusted: List<Statement>,
   // Each has the ids of some observations that can't all be true.
   pub readonly contradictions: List<List<Int>>,
   pub readonly standings: Map<Int, Standing>,
-  // A work that no observation mentions has no place.
+  // A work that no observation mentions has no place, and nor does any photograph.
   pub readonly places: Map<Int, Place>,
 }
   claim are_positions(@positions, @survey) and @known.size() == @positions.size
+  claim @work_count == @survey.works.size
   claim are_undisputed(@trusted, @survey, @positions, @contradictions)
   claim follows_from(@known, @trusted)
   claim @known.has_limits_from(@trusted.map(it => it.fact))
@@ -68,7 +71,10 @@ pub fn analyze(survey: Survey) -> Analysis {
   claim result.has_true_standings()
   claim result.hides_only_implied_links() and result.hides_every_implied_link()
 
-  claim every work: Int { result.places.has(work) == has_evidence(survey, work) }
+  claim every work: Int {
+    result.places.has(work) == (survey.works.has(work) and has_evidence(survey, work))
+  }
+
   claim result.has_places_in_order()
   claim if is_sound(survey) { result.has_tight_places() }
 
@@ -79,7 +85,8 @@ pub fn analyze(survey: Survey) -> Analysis {
   known = deduce(positions.size, sifted.trusted.map(it => it.fact))
     else panic("what's trusted is consistent")
 
-  drawn = drawn_links(known, sifted.trusted)
+  work_count = survey.works.size
+  drawn = drawn_links(work_count, sifted.trusted.filter(it => is_link(it.fact, work_count)))
   arranged = arrangement(known, evidence)
   contradictions = ids_of(sifted.contradictions)
   proof trusted_are_undisputed(survey, positions, blank, evidence, sifted, contradictions)
@@ -91,9 +98,10 @@ pub fn analyze(survey: Survey) -> Analysis {
     survey: proof_only(survey),
     contradictions,
     standings: standings_of(survey, sifted.trusted, drawn),
-    places: places_of(survey, positions, arranged),
+    places: places_of(survey, positions, arranged.of_first(work_count)),
     trusted: sifted.trusted,
     positions,
+    work_count,
     known,
   }
 
@@ -109,13 +117,13 @@ fn positions_of(survey: Survey) -> Map<Int, Size> {
   claim are_positions(result, survey)
 
   var positions = Map<Int, Size>()
-  for position, number in survey.works.keys() {
+  for position, number in survey.numbers() {
     invariant positions.size == position
-    invariant every at, done in survey.works.keys() {
+    invariant every at, done in survey.numbers() {
       positions.get(done) == if at < position { some(at) } else { none }
     }
 
-    invariant every done, at in positions { at < position and survey.works.keys()[at] == done }
+    invariant every done, at in positions { at < position and survey.numbers()[at] == done }
 
     positions[number] = position
   }
@@ -151,16 +159,27 @@ fn fact_of(finding: Finding, positions: Map<Int, Size>) -> Fact {
       :overlies | :cuts => :earlier(positions[link.object], positions[link.subject])
       :built_with => :together(positions[link.subject], positions[link.object])
     }
-    :dating(dating) => :dated(positions[dating.work], dating.years)
+    :dating(dating) => :dated(positions[dating.subject], dating.years)
+    :sighting(sighting) => {
+      (work, photograph) = (positions[sighting.work], positions[sighting.photograph])
+      if sighting.is_there { :earlier(work, photograph) } else { :earlier(photograph, work) }
+    }
   }
 }
 
-fn drawn_links(known: Chronology, trusted: [Statement]) -> List<Statement> {
-  proved require every it in trusted { it.fact is :dated(_, _) or known.ranks(it.fact) }
-  claim are_essential(result, trusted, known.size())
+// A sighting orders two things too, but one of them is past the works.
+fn is_link(fact: Fact, work_count: Size) -> Bool {
+  fact is not :dated(_, _) and fact.is_among(work_count)
+}
 
-  links = trusted.filter(it => it.fact is not :dated(_, _))
-  essential_links(known, links)
+// It's given nothing but the links, so no date or photograph has any say in which are drawn.
+fn drawn_links(work_count: Size, links: [Statement]) -> List<Statement> {
+  proved require every link in links { is_link(link.fact, work_count) }
+  proved require any history: History { history.size == work_count and all_true(links, history) }
+  claim are_essential(result, links, work_count)
+
+  linked = deduce(work_count, links.map(it => it.fact)) else panic("the links are consistent")
+  essential_links(linked, links)
 }
 
 fn standings_of(survey: Survey, trusted: [Statement], drawn: [Statement]) -> Map<Int, Standing> {
@@ -185,7 +204,11 @@ fn standings_of(survey: Survey, trusted: [Statement], drawn: [Statement]) -> Map
       standings.get(id) == standing_of(id, survey, trusted[..at], [])
     }
 
-    standings[statement.id] = if statement.fact is :dated(_, _) { :in_use } else { :implied }
+    standings[statement.id] = if is_link(statement.fact, survey.works.size) {
+      :implied
+    } else {
+      :in_use
+    }
   }
 
   for at, link in drawn {
@@ -212,17 +235,22 @@ fn arrangement(known: Chronology, evidence: [Statement]) -> Chronology {
   arranged
 }
 
+// `arranged` has only the works, so that a photograph takes up no phase.
 fn places_of(survey: Survey, positions: Map<Int, Size>, arranged: Chronology) -> Map<Int, Place> {
-  proved require are_positions(positions, survey) and arranged.size() == positions.size
-  claim every work: Int { result.has(work) == has_evidence(survey, work) }
+  proved require are_positions(positions, survey) and arranged.size() == survey.works.size
+  claim every work: Int {
+    result.has(work) == (survey.works.has(work) and has_evidence(survey, work))
+  }
+
   claim keep_order(result, positions, arranged)
   claim if leaves_lone_works(arranged, survey, positions) { are_tight(result, positions, arranged) }
 
   phases = phases_of(arranged)
   var places = Map<Int, Place>()
-  for number, position in positions {
+  for number, _ in survey.works {
     invariant every work: Int {
-      places.has(work) == (has_evidence(survey, work) and not _rest.has(work))
+      places.has(work)
+        == (survey.works.has(work) and has_evidence(survey, work) and not _rest.has(work))
     }
 
     invariant every work, place in places {
@@ -230,6 +258,7 @@ fn places_of(survey: Survey, positions: Map<Int, Size>, arranged: Chronology) ->
     }
 
     if survey.observations.any((_, it) => it.finding.mentions(number) and not it.is_set_aside) {
+      position = positions[number]
       last = last_free_phase(arranged, phases, position)
       places[number] = Place { first: phases[position] + 1, last: last + 1 }
     }
@@ -239,11 +268,11 @@ fn places_of(survey: Survey, positions: Map<Int, Size>, arranged: Chronology) ->
   places
 }
 
-// Whether the survey has this work.
-pub fn Analysis.has(self, work: Int) -> Bool {
-  claim result == @survey.works.has(work)
+// Whether the survey has this work or photograph. Years, order and reasons are given for either.
+pub fn Analysis.has(self, number: Int) -> Bool {
+  claim result == @survey.has(number)
 
-  @positions.has(work)
+  @positions.has(number)
 }
 
 pub fn Analysis.years(self, work: Int) -> Span {
@@ -275,6 +304,19 @@ pub fn Analysis.order(self, work: Int, other: Int) -> Order {
   proof order_is_exact(self, work, other)
   proof lone_works_are_unordered(self)
   compare(@known, @positions[work], @positions[other])
+}
+
+// What the photograph must show of the work, by all the evidence that counts.
+pub fn Analysis.answer(self, work: Int, photograph: Int) -> Answer {
+  require @has(work) and @has(photograph)
+  claim (result == :there) == @is_surely_before(work, photograph)
+  claim (result == :not_yet_there) == @is_surely_before(photograph, work)
+
+  match @order(work, photograph) {
+    :earlier => :there
+    :later => :not_yet_there
+    :together | :unordered => :cant_tell
+  }
 }
 
 // The ids of some observations that are enough to put the two works in their order.
@@ -384,17 +426,19 @@ pub fn Analysis.phase_count(self) -> Int {
 // With no phase, returns the works that have no place yet.
 pub fn Analysis.works_in(self, phase: Int?) -> List<Int> {
   claim every work: Int {
-    result.has(work) == (@has(work) and @places.get(work)?.first == phase)
+    result.has(work) == (@survey.works.has(work) and @places.get(work)?.first == phase)
   }
 
-  @positions.keys().filter(work => @places.get(work)?.first == phase)
+  @positions.filter((work, at) => at < @work_count and @places.get(work)?.first == phase).keys()
 }
 
 // The narrowest span that has all the possible years of all of a phase's works.
 pub fn Analysis.phase_years(self, phase: Int) -> Span {
   claim every work, place in @places {
     every year: Int {
-      if @has(work) and place.first == phase and @years(work).has(year) { result.has(year) }
+      if @survey.works.has(work) and place.first == phase and @years(work).has(year) {
+        result.has(year)
+      }
     }
   }
 

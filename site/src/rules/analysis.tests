@@ -1,5 +1,5 @@
 import ../example { example_survey }
-import ./helpers { Entry, Number, Truth, made_true, nth_work, survey_of, work_numbers }
+import ./helpers { Entry, Number, Truth, made_true, nth_number, survey_of, work_numbers }
 
 // The example's works are numbered from 1, in the order that it lists them.
 test "the example's dates and phases are those worked out by hand" {
@@ -47,9 +47,9 @@ test "a conclusion's reasons are listed along their chain" {
   expect found.why_ordered(7, 9) == []
 }
 
-// Every conclusion about the works: the years of each, and the order of each pair.
+// Every conclusion about the works and photographs: the years of each, and the order of each pair.
 fn conclusions(survey: Survey) -> List<(Span, List<Order>)> {
-  (found, works) = (analyze(survey), survey.works.keys())
+  (found, works) = (analyze(survey), survey.numbers())
   works.map(work => (found.years(work), works.map(other => found.order(work, other))))
 }
 
@@ -86,9 +86,10 @@ test "every link that's drawn is needed" (entries: List<Entry>, truth: Truth?) {
 test "no conclusion takes sides against a disputed observation" (entries: List<Entry>) {
   survey = survey_of(entries)
   sound = without(survey, :disputed)
-  for _, observation in survey.observations {
+  for id, observation in survey.observations {
     if observation.is_set_aside { continue }
     var tried = copy sound
+    tried.remove_observation(id)  // A sighting that's still there can't be entered again.
     tried.observe(observation.finding, source: "Tried alone")
     expect analyze(tried).contradictions.is_empty()
   }
@@ -140,11 +141,44 @@ test "the reasons given are enough by themselves" (
   first: Number,
   second: Number,
 ) {
-  (work, other) = (nth_work(first), nth_work(second))
+  (work, other) = (nth_number(first), nth_number(second))
   survey = survey_of(entries)
   found = analyze(survey)
   expect from_only(survey, found.why_ordered(work, other)).order(work, other)
     == found.order(work, other)
   expect from_only(survey, found.why_no_earlier(work)).years(work).from == found.years(work).from
   expect from_only(survey, found.why_no_later(work)).years(work).to == found.years(work).to
+}
+
+test "a photograph has no place, takes up no phase, and its sightings are never implied" (
+  entries: List<Entry>,
+) {
+  survey = survey_of(entries)
+  found = analyze(survey)
+  phases = List.filled_by(found.phase_count(), at => found.works_in(at + 1))
+  expect (phases.flat_map(it => it) + found.works_in(none)).sorted() == work_numbers.sorted()
+  expect phases.all(it => not it.is_empty())
+  for id, observation in survey.observations {
+    if found.standings[id] == :implied { expect observation.finding is :link(_) }
+  }
+}
+
+test "photographs that contradict nothing widen no range, lose no order and hide no link" (
+  entries: List<Entry>,
+  truth: Truth,
+) {
+  var survey = survey_of(entries.map(entry => made_true(entry, truth)))
+  for photograph in survey.photographs.keys() {
+    after = analyze(survey)
+    survey.remove(photograph)
+    before = analyze(survey)
+    for id, standing in before.standings { expect after.standings[id] == standing }
+    for work in survey.numbers() {
+      expect before.years(work).within(after.years(work)) == after.years(work)
+      for other in survey.numbers() {
+        order = before.order(work, other)
+        if order != :unordered { expect after.order(work, other) == order }
+      }
+    }
+  }
 }

@@ -46,6 +46,17 @@ pub fn Chronology.new(count: Size) -> Chronology {
 
 pub fn Chronology.size(self) -> Size { @spans.size }
 
+// All that's known of the first `count` works, including what was learned by way of the others.
+pub fn Chronology.of_first(self, count: Size) -> Chronology {
+  require count <= @size()
+  claim result.size() == count
+  claim every fact: Fact {
+    if fact.is_among(count) { result.admits(fact) == @admits(fact) }
+  }
+
+  Chronology { order: @order.of_first(count), spans: @spans[..count] }
+}
+
 // How many works the links put no later than this one. It rises along every chain of links.
 pub fn Chronology.depth(self, work: Size) -> Size {
   require work < @size()

@@ -44,7 +44,9 @@ spec fn mistakes_no_name(seen: Survey, before: Survey, after: Survey) -> Bool {
   every id, observation in after.observations {
     every number: Int {
       if before.observations.get(id) != observation and observation.finding.mentions(number) {
-        if seen.has(number) and before.has(number) { seen.name_of(number) == before.name_of(number) }
+        if seen.has(number) and before.has(number) {
+          seen.name_of(number) == before.name_of(number)
+        }
       }
     }
   }
@@ -70,7 +72,8 @@ fn touches_only_what_was_seen(seen: Survey, before: Survey, after: Survey) -> Bo
         or (has_observation(seen, id, it) and is_about_same_things(it.finding, seen, before))
     )
     and after.observations.all(
-      (id, it) => before.observations.get(id) == it or is_about_same_things(it.finding, seen, before)
+      (id, it) => before.observations.get(id) == it
+        or is_about_same_things(it.finding, seen, before)
     )
 }
 
@@ -87,7 +90,8 @@ fn has_observation(seen: Survey, id: Int, observation: Observation) -> Bool {
 fn is_about_same_things(finding: Finding, seen: Survey, now: Survey) -> Bool {
   match finding {
     :link(link) => keeps_name(link.subject, seen, now) and keeps_name(link.object, seen, now)
-    :dating(dating) => keeps_name(dating.work, seen, now)
+    :dating(dating) => keeps_name(dating.subject, seen, now)
+    :sighting(it) => keeps_name(it.work, seen, now) and keeps_name(it.photograph, seen, now)
   }
 }
 

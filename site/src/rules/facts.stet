@@ -3,7 +3,8 @@
 // same of a whole survey.
 import ./years { Span }
 
-// A work is known here by its position, counting from 0.
+// A work is known here by its position, counting from 0. A photograph is a moment to be dated and
+// ordered like any other, so wherever these rules speak of a work, it may be one of those.
 pub type Fact = earlier(Size, Size) | together(Size, Size) | dated(Size, Span)
 
 // When a work was done. One repair can follow another within a year, and `turn` orders those.

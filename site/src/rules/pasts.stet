@@ -4,11 +4,12 @@
 import ./facts { Time }
 import ./survey { Finding, Survey }
 
-// One way that things might have happened, with a time for each work's number.
+// One way that things might have happened, with a time for the number of each work and photograph.
 pub type Past = Map<Int, Time>
 
 pub spec fn covers(past: Past, survey: Survey) -> Bool {
-  every number, _ in survey.works { past.has(number) }
+  (every number, _ in survey.works { past.has(number) })
+    and every number, _ in survey.photographs { past.has(number) }
 }
 
 pub spec fn came_before(past: Past, work: Int, other: Int) -> Bool {
@@ -31,9 +32,14 @@ pub spec fn bears_out(past: Past, finding: Finding) -> Bool {
       :overlies | :cuts => came_before(past, link.object, link.subject)
       :built_with => came_together(past, link.subject, link.object)
     }
-    :dating(dating) => past.get(dating.work) is some(time)
+    :dating(dating) => past.get(dating.subject) is some(time)
       and (if dating.years.from is some(first) { first <= time.year } else { true })
       and (if dating.years.to is some(last) { time.year <= last } else { true })
+    :sighting(sighting) => if sighting.is_there {
+      came_before(past, sighting.work, sighting.photograph)
+    } else {
+      came_before(past, sighting.photograph, sighting.work)
+    }
   }
 }
 
@@ -67,12 +73,13 @@ pub spec fn bears_out_all(past: Past, survey: Survey) -> Bool {
   }
 }
 
-// Whether any observation that isn't set aside is about this work.
-pub spec fn has_evidence(survey: Survey, work: Int) -> Bool {
+// Whether any observation that isn't set aside is about this work or photograph.
+pub spec fn has_evidence(survey: Survey, number: Int) -> Bool {
   any _, observation in survey.observations {
     not observation.is_set_aside and match observation.finding {
-      :link(link) => link.subject == work or link.object == work
-      :dating(dating) => dating.work == work
+      :link(link) => link.subject == number or link.object == number
+      :dating(dating) => dating.subject == number
+      :sighting(sighting) => sighting.work == number or sighting.photograph == number
     }
   }
 }

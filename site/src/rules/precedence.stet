@@ -29,6 +29,17 @@ pub fn Precedence.leads(self, a: Int, b: Int) -> Bool {
   @rows[a][b]
 }
 
+// Leaves out all but the first `count` works, and keeps the chains that ran through the others.
+pub fn Precedence.of_first(self, count: Size) -> Precedence {
+  require count <= @size()
+  claim result.size() == count
+  claim every a in 0..count {
+    every b in 0..count { result.leads(a, b) == @leads(a, b) }
+  }
+
+  Precedence { rows: List.filled_by(count, a => List.filled_by(count, b => @rows[a][b])) }
+}
+
 // Adds a link, so that all that leads to `from` leads on to all that `to` does.
 pub fn Precedence.join(edit self, from: Size, to: Size) {
   require from < @size() and to < @size()

@@ -32,26 +32,57 @@ pub table Contact | verb: Str {
 // Reads as a sentence, such as "subject overlies object". Both are the numbers of works.
 pub data Link { subject: Int, contact: Contact, object: Int }
 
-pub data Dating { work: Int, years: Span }
+// The subject is a work or a photograph.
+pub data Dating { subject: Int, years: Span }
 
-pub type Finding = link(Link) | dating(Dating)
+pub Dating is Json { subject as "work" }
+
+pub data Sighting { work: Int, is_there: Bool, photograph: Int }
+
+// What a photograph says of a work.
+pub table Answer | label: Str {
+  there          | "there"
+  not_yet_there  | "not yet there"
+  cant_tell      | "can't tell"
+}
+
+pub fn Sighting.answer(self) -> Answer {
+  if @is_there { :there } else { :not_yet_there }
+}
+
+pub type Finding = link(Link) | dating(Dating) | sighting(Sighting)
 
 // One that's set aside stays on file, but nothing is concluded from it.
 pub data Observation { finding: Finding, source: Text = "", is_set_aside: Bool = false }
 
-pub fn Finding.mentions(self, work: Int) -> Bool {
+pub fn Finding.mentions(self, number: Int) -> Bool {
   match self {
-    :link(link) => link.subject == work or link.object == work
-    :dating(dating) => dating.work == work
+    :link(link) => link.subject == number or link.object == number
+    :dating(dating) => dating.subject == number
+    :sighting(sighting) => sighting.work == number or sighting.photograph == number
+  }
+}
+
+fn Finding.sights(self, work: Int, photograph: Int) -> Bool {
+  self is :sighting(it) and it.work == work and it.photograph == photograph
+}
+
+// A second source may say the same thing, but a photograph says only one thing of each work.
+fn Observation.repeats(self, other: Observation) -> Bool {
+  match @finding {
+    :link(_) | :dating(_) => @finding == other.finding and @source == other.source
+    :sighting(it) => other.finding.sights(it.work, it.photograph)
   }
 }
 
 // A link has to join two different works, and a dating has to give a year.
-fn Finding.makes_sense(self, works: Map<Int, Work>) -> Bool {
+fn Finding.makes_sense(self, works: Map<Int, Work>, photographs: Map<Int, Photograph>) -> Bool {
   match self {
     :link(link) =>
       works.has(link.subject) and works.has(link.object) and link.subject != link.object
-    :dating(dating) => works.has(dating.work) and not dating.years.is_open()
+    :dating(dating) =>
+      (works.has(dating.subject) or photographs.has(dating.subject)) and not dating.years.is_open()
+    :sighting(sighting) => works.has(sighting.work) and photographs.has(sighting.photograph)
   }
 }
 
@@ -65,7 +96,10 @@ pub type Survey {
   last_number: Int,
   last_observation: Int,
 }
-  claim every _, observation in @observations { observation.finding.makes_sense(@works) }
+  claim every _, observation in @observations {
+    observation.finding.makes_sense(@works, @photographs)
+  }
+  claim sights_each_once(@observations)
   claim every number, _ in @photographs { not @works.has(number) }
   // The counts are past every number that's in use.
   claim every number, _ in @works { number <= @last_number }
@@ -88,6 +122,37 @@ pub Survey is Json {
 
 pub fn Survey.new(title: Str) -> Survey {
   Survey { title, works: Map(), observations: Map(), last_number: 0, last_observation: 0 }
+}
+
+// A work has at most one sighting in each photograph. Each read checks that, so it takes one pass.
+fn sights_each_once(observations: Map<Int, Observation>) -> Bool {
+  claim never panics
+  claim result == every id, a in observations {
+    every other_id, b in observations {
+      if a.finding is :sighting(it) and b.finding.sights(it.work, it.photograph) { id == other_id }
+    }
+  }
+
+  var owners = Map<(Int, Int), Int>()
+  for id, observation in observations {
+    invariant every other, done in observations {
+      if not _rest.has(other) and done.finding is :sighting(it) {
+        owners.get((it.work, it.photograph)) == other
+      }
+    }
+
+    invariant every pair, owner in owners {
+      not _rest.has(owner)
+        and observations.get(owner) is some(done)
+        and done.finding.sights(pair.0, pair.1)
+    }
+
+    :sighting(sighting) = observation.finding else continue
+    if owners.has((sighting.work, sighting.photograph)) { return false }
+    owners[(sighting.work, sighting.photograph)] = id
+  }
+
+  true
 }
 
 // Numbers count up, so that a form that's open on a removed work finds it gone. A file can set the
@@ -236,8 +301,8 @@ pub type Refusal = makes_no_sense | already_recorded | already_set_aside
 pub fn Survey.observe(edit self, finding: Finding, source: Str = "") -> ignorable Int {
   claim never panics
   claim succeeds
-    == (finding.makes_sense(old @works) and every _, other in old @observations {
-      other.finding != finding or other.source != source
+    == (finding.makes_sense(old @works, old @photographs) and every _, other in old @observations {
+      not Observation { finding, source }.repeats(other)
     })
 
   claim if fails { identical(self, old self) }
@@ -265,9 +330,9 @@ pub fn Survey.observe(edit self, finding: Finding, source: Str = "") -> ignorabl
 pub fn Survey.correct(edit self, id: Int, finding: Finding, source: Str) {
   claim succeeds
     == ((old @observations).has(id)
-      and finding.makes_sense(old @works)
+      and finding.makes_sense(old @works, old @photographs)
       and every other_id, other in old @observations {
-        other_id == id or other.finding != finding or other.source != source
+        other_id == id or not Observation { finding, source }.repeats(other)
       })
 
   claim if fails { identical(self, old self) }
@@ -284,11 +349,9 @@ pub fn Survey.correct(edit self, id: Int, finding: Finding, source: Str) {
 }
 
 fn Survey.check(self, id: Int, observation: Observation) {
-  if not observation.finding.makes_sense(@works) { fail Refusal.makes_no_sense }
+  if not observation.finding.makes_sense(@works, @photographs) { fail Refusal.makes_no_sense }
   for other_id, other in @observations {
-    if other_id != id
-        and other.finding == observation.finding
-        and other.source == observation.source {
+    if other_id != id and observation.repeats(other) {
       fail if other.is_set_aside { Refusal.already_set_aside } else { Refusal.already_recorded }
     }
   }
@@ -376,7 +439,7 @@ pub spec fn Survey.is_well_named(self) -> Bool {
     and every number, photograph in @photographs { @is_free_name(photograph.name, number) }
 }
 
-// One sighting mustn't pass for two. A second source may say the same thing.
+// One observation mustn't pass for two. A second source may say the same thing.
 spec fn Survey.has_no_repeats(self) -> Bool {
   every id, a in @observations {
     every other_id, b in @observations {
@@ -400,7 +463,8 @@ fn is_blank(name: Str) -> Bool { unicode.trim(name).is_empty() }
 pub fn Survey.sentence(self, finding: Finding) -> Text {
   match finding {
     :link(link) => "{@name_of(link.subject)} {link.contact.verb} {@name_of(link.object)}"
-    :dating(dating) => "{@name_of(dating.work)} is dated {dating.years.label()}"
+    :dating(dating) => "{@name_of(dating.subject)} is dated {dating.years.label()}"
+    :sighting(it) => "{@name_of(it.work)} is {it.answer().label} in {@name_of(it.photograph)}"
   }
 }
 
@@ -408,4 +472,8 @@ pub fn link(subject: Int, contact: Contact, object: Int) -> Finding {
   :link(Link { subject, contact, object })
 }
 
-pub fn dating(work: Int, years: Span) -> Finding { :dating(Dating { work, years }) }
+pub fn dating(subject: Int, years: Span) -> Finding { :dating(Dating { subject, years }) }
+
+pub fn sighting(work: Int, is_there: Bool, photograph: Int) -> Finding {
+  :sighting(Sighting { work, is_there, photograph })
+}

@@ -62,6 +62,21 @@ test "a survey reads back from JSON, unless it has been made nonsense" {
   expect json.try_decode<Survey>(`{}`) is none
 }
 
+test "a survey that was saved before there were photographs reads as it did" {
+  text = [
+    `{"title":"Pier","arches":5,"works":[[1,{"name":"Wall","material":"patch","note":""}],`,
+    `[2,{"name":"Patch","material":"patch","note":""}],`,
+    `[3,{"name":"Tie","material":"patch","note":""}]],"observations":[`,
+    `[1,{"finding":{"link":{"subject":2,"contact":"overlies","object":1}},`,
+    `"source":"","is_set_aside":false}],`,
+    `[2,{"finding":{"link":{"subject":3,"contact":"cuts","object":2}},`,
+    `"source":"","is_set_aside":false}],`,
+    `[3,{"finding":{"dating":{"work":3,"years":{"to":1902}}},`,
+    `"source":"Photograph","is_set_aside":false}]],"last_work":3,"last_observation":3}`,
+  ].join("")
+  expect read_file(text) == pier()
+}
+
 test "a survey whose numbers have run out takes the lowest that are free" {
   text = json.encode(pier())
     .replace(`"last_work":3`, `"last_work":9223372036854775806`)
@@ -125,6 +140,39 @@ test "a photograph has a number that no work has, and can't be linked" {
   expect survey.numbers() == [1, 2, 3, 5]
 }
 
+fn with_postcard() -> Survey {
+  var survey = pier()
+  survey.add_photograph(Photograph { name: "Postcard" })
+  survey.observe(sighting(2, true, 4))
+  survey.observe(sighting(3, false, 4))
+  survey.observe(dating(4, Span { from: 1890, to: 1890 }))
+  survey
+}
+
+expect sentences(with_postcard())[3..]
+  == ["Patch is there in Postcard", "Tie is not yet there in Postcard", "Postcard is dated 1890"]
+
+test "a work has at most one sighting in each photograph, whatever its source or standing" {
+  var survey = with_postcard()
+  expect survey.observe(sighting(2, false, 4), source: "A closer look") fails :already_recorded
+  expect survey.correct(5, sighting(2, false, 4), "") fails :already_recorded
+  survey.set_aside(4, true)
+  expect survey.observe(sighting(2, false, 4)) fails :already_set_aside
+  expect read_file(json.encode(survey).replace(`"work":3,"is_there"`, `"work":2,"is_there"`))
+    is none
+}
+
+test "a sighting is of a work in a photograph, and goes when either does" {
+  var survey = with_postcard()
+  expect survey.observe(sighting(4, true, 4)) fails :makes_no_sense
+  expect survey.observe(sighting(1, true, 2)) fails :makes_no_sense
+  survey.remove(3)
+  expect sentences(survey)
+    == ["Patch overlies Wall", "Patch is there in Postcard", "Postcard is dated 1890"]
+  survey.remove(4)
+  expect sentences(survey) == ["Patch overlies Wall"]
+}
+
 test "a file that has two works under one number is refused" {
   expect read_file(json.encode(pier()).replace(`"works":[`, `"works":[[1,{"name":"Cope"}],`))
     is none
@@ -144,6 +192,7 @@ type Change =
   | correct(Slot, Slot, Contact, Slot)
   | set_aside(Slot, Bool)
   | forget(Slot)
+  | sight(Slot, Bool, Slot)
   | photograph(Name, Text)
   | change_photograph(Slot, Name)
 
@@ -160,6 +209,7 @@ fn make(edit survey: Survey, change: Change) {
     :correct(id, subject, contact, object) => survey.correct(id, link(subject, contact, object), "")
     :set_aside(id, is_set_aside) => survey.set_aside(id, is_set_aside)
     :forget(id) => survey.remove_observation(id)
+    :sight(work, is_there, photograph) => survey.observe(sighting(work, is_there, photograph))
     :photograph(name, note) => survey.add_photograph(Photograph { name: names[name], note })
     :change_photograph(number, name) =>
       survey.change_photograph(number, Photograph { name: names[name] })

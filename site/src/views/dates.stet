@@ -5,7 +5,7 @@ import ../drawing/time_scale { TimeScale }
 import ../notebook
 import ../rules/years { Span }
 import ../selection
-import ./observations { WorkName }
+import ./observations { Name }
 import ./swatch { Swatch }
 
 data Row { number: Int, name: Text, phase: Int?, earliest: Int?, latest: Int? }
@@ -66,7 +66,7 @@ view Cell(row: Row, field: Str) {
 
   match field {
     "name" => <span class="work" class.chosen={selection.work == row.number}>
-      <Swatch material={work.material}/><WorkName number={row.number}/>
+      <Swatch material={work.material}/><Name number={row.number}/>
     </span>
     "phase" => "{plainly(row.phase)}"
     "earliest" => "{plainly(row.earliest)}"
@@ -89,7 +89,7 @@ fn plainly(number: Int?) -> Text {
 fn has_record(work: Int) -> Bool {
   notebook.survey.observations.any(
     (id, it) => it.finding is :dating(dating)
-      and dating.work == work
+      and dating.subject == work
       and notebook.found.standings[id] == :in_use
   )
 }

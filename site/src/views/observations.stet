@@ -11,23 +11,29 @@ pub view Sentence(finding: Finding) {
   <span class="sentence">
     match finding {
       :link(link) => {
-        <WorkName number={link.subject}/>
+        <Name number={link.subject}/>
         " {link.contact.verb} "
-        <WorkName number={link.object}/>
+        <Name number={link.object}/>
       }
       :dating(dating) => {
-        <WorkName number={dating.work}/>
+        <Name number={dating.subject}/>
         " is dated {dating.years.label()}"
+      }
+      :sighting(sighting) => {
+        <Name number={sighting.work}/>
+        " is {sighting.answer().label} in "
+        <Name number={sighting.photograph}/>
       }
     }
   </span>
 }
 
-pub view WorkName(number: Int) {
-  work = notebook.survey.works.get(number) else return
+// The name of a work or a photograph, which chooses it.
+pub view Name(number: Int) {
+  if not notebook.survey.has(number) { return }
 
   <button type="button" class="link work-name" on.click={selection.choose(number)}>
-    {work.name}
+    {notebook.survey.name_of(number)}
   </button>
 }
 

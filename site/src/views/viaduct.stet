@@ -5,7 +5,7 @@ import ../notebook
 import ../rules/years { Presence }
 import ../selection
 import ./marks { Mark, add_mark, move_mark }
-import ./observations { WorkName }
+import ./observations { Name }
 import ./scenery { Scenery }
 import ./swatch { Swatch }
 
@@ -80,7 +80,7 @@ view Roll(presence: Presence) {
     <ul>
       for number in works {
         <li>
-          <Swatch material={notebook.survey.works[number].material}/><WorkName number={number}/>
+          <Swatch material={notebook.survey.works[number].material}/><Name number={number}/>
         </li>
       }
     </ul>

@@ -3,11 +3,11 @@ part of analysis
 // The other rules are proved of histories and facts. These lemmas carry that over to pasts and
 // observations.
 
-// Each work has a position of its own, and each position has a work.
+// Each work and photograph has a position of its own, and each position has one of them.
 spec fn are_positions(positions: Map<Int, Size>, survey: Survey) -> Bool {
-  positions.size == survey.works.size
-    and (every at, number in survey.works.keys() { positions.get(number) == some(at) })
-    and every number, at in positions { at < positions.size and survey.works.keys()[at] == number }
+  positions.size == survey.numbers().size
+    and (every at, number in survey.numbers() { positions.get(number) == some(at) })
+    and every number, at in positions { at < positions.size and survey.numbers()[at] == number }
 }
 
 spec fn are_alike(past: Past, history: [Time], positions: Map<Int, Size>) -> Bool {
@@ -23,7 +23,7 @@ proof fn past_has_a_history(survey: Survey, positions: Map<Int, Size>, past: Pas
 fn as_history(past: Past, survey: Survey) -> History {
   claim never panics
 
-  survey.works.keys().map(number => past.get(number) else Time { year: 0, turn: 0 })
+  survey.numbers().map(number => past.get(number) else Time { year: 0, turn: 0 })
 }
 
 proof fn history_has_a_past(survey: Survey, positions: Map<Int, Size>, history: History) {
@@ -63,7 +63,11 @@ spec fn translates(fact: Fact, finding: Finding, positions: Map<Int, Size>) -> B
     (:together(a, b), :link(link)) => link.contact == :built_with
       and positions.get(link.subject) == a
       and positions.get(link.object) == b
-    (:dated(at, span), :dating(dating)) => positions.get(dating.work) == at and span == dating.years
+    (:dated(at, span), :dating(dating)) =>
+      positions.get(dating.subject) == at and span == dating.years
+    (:earlier(a, b), :sighting(sighting)) => positions.get(sighting.work)
+        == (if sighting.is_there { a } else { b })
+      and positions.get(sighting.photograph) == (if sighting.is_there { b } else { a })
     else => false
   }
 }
@@ -183,7 +187,7 @@ proof fn order_is_exact(found: Analysis, work: Int, other: Int) {
 
 // Each statement is true of the history just if its observation is true of the past.
 spec fn agree(past: Past, history: [Time], survey: Survey, statements: [Statement]) -> Bool {
-  covers(past, survey) and history.size == survey.works.size and every statement in statements {
+  covers(past, survey) and history.size == survey.numbers().size and every statement in statements {
     survey.observations.get(statement.id) is some(observation)
       and statement.fact.is_true_of(history) == bears_out(past, observation.finding)
   }

@@ -2,15 +2,11 @@ part of analysis
 
 // What `essential_links` proves of statements is true of their observations.
 
-spec fn are_essential(drawn: [Statement], trusted: [Statement], count: Size) -> Bool {
-  (every link in drawn { trusted.has(link) and link.fact is not :dated(_, _) })
+spec fn are_essential(drawn: [Statement], links: [Statement], count: Size) -> Bool {
+  (every link in drawn { links.has(link) })
     and (every at in 0..drawn.size { is_needed(count, drawn, at) })
     and every history: History {
-      every it in trusted {
-        if history.size == count and all_true(drawn, history) {
-          it.fact is :dated(_, _) or it.fact.is_true_of(history)
-        }
-      }
+      if history.size == count and all_true(drawn, history) { all_true(links, history) }
     }
 }
 
@@ -21,15 +17,16 @@ spec fn standing_of(
   drawn: [Statement],
 ) -> Standing? {
   if has_id(drawn, id) { return :in_use }
-  if any it in trusted { it.id == id and it.fact is not :dated(_, _) } { return :implied }
+  if any it in trusted { it.id == id and is_link(it.fact, survey.works.size) } { return :implied }
   if has_id(trusted, id) { return :in_use }
   if (try survey.observations.get(id)).is_set_aside { :set_aside } else { :disputed }
 }
 
 spec fn Analysis.stands_on(self, drawn: [Statement]) -> Bool {
-  are_essential(drawn, @trusted, @known.size()) and every id: Int {
-    @standings.get(id) == standing_of(id, @survey, @trusted, drawn)
-  }
+  are_essential(drawn, @trusted.filter(it => is_link(it.fact, @work_count)), @work_count)
+    and every id: Int {
+      @standings.get(id) == standing_of(id, @survey, @trusted, drawn)
+    }
 }
 
 proof fn standings_are_true(found: Analysis, drawn: [Statement]) {
