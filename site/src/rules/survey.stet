@@ -371,6 +371,62 @@ pub fn Survey.remove_observation(edit self, id: Int) {
   @observations.retain((other, _) => other != id)
 }
 
+// What has been recorded of the work in the photograph, even if that's set aside.
+pub fn Survey.answer(self, work: Int, photograph: Int) -> Answer {
+  claim (result == :cant_tell)
+    == every _, observation in @observations { not observation.finding.sights(work, photograph) }
+  claim every _, observation in @observations {
+    (if observation.finding == sighting(work, true, photograph) { result == :there })
+      and if observation.finding == sighting(work, false, photograph) { result == :not_yet_there }
+  }
+
+  id = @find_sighting(work, photograph) else return :cant_tell
+  if @observations[id].finding is :sighting(it) { it.answer() } else { never }
+}
+
+// Adds, changes or removes the work's sighting. One that's changed keeps its id and its source, and
+// is put back in use, since it no longer says what was set aside.
+pub fn Survey.give_answer(edit self, work: Int, answer: Answer, photograph: Int) {
+  claim succeeds == ((old @works).has(work) and (old @photographs).has(photograph))
+  claim if succeeds { @answer(work, photograph) == answer }
+  claim if fails or (old self).answer(work, photograph) == answer { identical(self, old self) }
+  claim every id, observation in old @observations {
+    observation.finding.sights(work, photograph) or @observations.get(id) == observation
+  }
+
+  claim every id, observation in @observations {
+    (old @observations).get(id) == observation
+      or (observation.finding.sights(work, photograph) and not observation.is_set_aside)
+  }
+
+  claim identical(self, Survey {
+    ..old self,
+    observations: @observations,
+    last_observation: @last_observation,
+  })
+
+  finding = sighting(work, answer == :there, photograph)
+  if not finding.makes_sense(@works, @photographs) { fail Refusal.makes_no_sense }
+  if answer == @answer(work, photograph) { return }
+  match @find_sighting(work, photograph) {
+    none => @observe(finding)
+    some(id) if answer == :cant_tell => @remove_observation(id)
+    some(id) => @observations[id] = Observation { finding, source: @observations[id].source }
+  }
+}
+
+fn Survey.find_sighting(self, work: Int, photograph: Int) -> Int? {
+  claim every id: Int {
+    (result == id) == (@observations.get(id) is some(it) and it.finding.sights(work, photograph))
+  }
+
+  for id, observation in @observations {
+    if observation.finding.sights(work, photograph) { return id }
+  }
+
+  none
+}
+
 // Nothing was added, lost or altered under any other key.
 spec fn agree_except<V: Equal + Copy>(now: Map<Int, V>, was: Map<Int, V>, changed: Int) -> Bool {
   every other: Int { other == changed or now.get(other) == was.get(other) }

@@ -173,6 +173,24 @@ test "a sighting is of a work in a photograph, and goes when either does" {
   expect sentences(survey) == ["Patch overlies Wall"]
 }
 
+test "an answer adds, changes or removes one sighting, and leaves an unchanged one set aside" {
+  var survey = with_postcard()
+  survey.correct(4, sighting(2, true, 4), "Left of the signal")
+  survey.set_aside(4, true)
+  before = copy survey
+  for work in 1..=3 { survey.give_answer(work, before.answer(work, 4), 4) }
+  expect survey == before
+
+  survey.give_answer(1, :there, 4)
+  survey.give_answer(2, :not_yet_there, 4)
+  survey.give_answer(3, :cant_tell, 4)
+  expect sentences(survey)[3..]
+    == ["Patch is not yet there in Postcard", "Postcard is dated 1890", "Wall is there in Postcard"]
+  expect survey.observations[4]
+    == Observation { finding: sighting(2, false, 4), source: "Left of the signal" }
+  expect survey.give_answer(9, :cant_tell, 4) fails :makes_no_sense
+}
+
 test "a file that has two works under one number is refused" {
   expect read_file(json.encode(pier()).replace(`"works":[`, `"works":[[1,{"name":"Cope"}],`))
     is none
@@ -192,6 +210,7 @@ type Change =
   | correct(Slot, Slot, Contact, Slot)
   | set_aside(Slot, Bool)
   | forget(Slot)
+  | answer(Slot, Answer, Slot)
   | sight(Slot, Bool, Slot)
   | photograph(Name, Text)
   | change_photograph(Slot, Name)
@@ -210,6 +229,7 @@ fn make(edit survey: Survey, change: Change) {
     :set_aside(id, is_set_aside) => survey.set_aside(id, is_set_aside)
     :forget(id) => survey.remove_observation(id)
     :sight(work, is_there, photograph) => survey.observe(sighting(work, is_there, photograph))
+    :answer(work, answer, photograph) => survey.give_answer(work, answer, photograph)
     :photograph(name, note) => survey.add_photograph(Photograph { name: names[name], note })
     :change_photograph(number, name) =>
       survey.change_photograph(number, Photograph { name: names[name] })
