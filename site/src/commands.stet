@@ -6,11 +6,11 @@ import ./notebook
 import ./selection
 import ./views/linking
 
-pub type Action = add_work | remove_work | deselect | undo | redo
+pub type Action = add_work | add_photograph | remove | deselect | undo | redo
 
 pub const all = [
   Command { id: Action.add_work, label: "Add a box", keys: "n" },
-  Command { id: Action.remove_work, label: "Remove the chosen box", keys: "delete" },
+  Command { id: Action.remove, label: "Remove the chosen box or photograph", keys: "delete" },
   Command { id: Action.deselect, label: "Choose nothing", keys: "escape" },
   Command { id: Action.undo, label: "Undo", keys: "mod+z" },
   Command { id: Action.redo, label: "Redo", keys: "mod+shift+z" },
@@ -22,15 +22,16 @@ pub fn perform(chosen: Action) {
 
   match chosen {
     :add_work => forms.open(:new_work)
-    :remove_work => remove_work()
+    :add_photograph => forms.open(:photograph(none))
+    :remove => remove_chosen()
     :deselect => selection.choose(none)
     :undo => notebook.step_back()
     :redo => notebook.step_forward()
   }
 }
 
-fn remove_work() {
-  number = selection.work else return
+fn remove_chosen() {
+  number = selection.chosen else return
   count = notebook.survey.observations.count((_, it) => it.finding.mentions(number))
   removed = "{notebook.survey.name_of(number)} and {count.with_noun("observation", "observations")}"
   if notebook.change_shown(survey => survey.remove(number)) {

@@ -2,7 +2,9 @@
 import widgets/toasts
 import ./notebook
 import ./rules/edits { Outdated }
-import ./rules/survey { Finding, Refusal, Survey }
+import ./rules/survey { Answer, Finding, Photograph, Refusal, Survey }
+
+const contradicts = "Recorded, but it contradicts other evidence."
 
 // With an `id`, it corrects that observation. Returns the reason if the survey refuses it.
 pub fn record(seen: Survey, finding: Finding, source: Str = "", id: Int? = none) -> Text? {
@@ -20,14 +22,33 @@ pub fn record(seen: Survey, finding: Finding, source: Str = "", id: Int? = none)
   match notebook.found.standings[saved] {
     :implied =>
       toasts.show("Recorded. Other links already imply it, so it needs no line of its own.")
-    :disputed => toasts.show("Recorded, but it contradicts other evidence.")
+    :disputed => toasts.show(contradicts)
     :in_use | :set_aside => {}
   }
 
   none
 }
 
-table explain(refusal: Refusal) -> Str {
+// With a `number`, it changes that photograph. It's all one step for Undo. Returns the number.
+pub fn record_photograph(
+  seen: Survey,
+  number: Int?,
+  photograph: Photograph,
+  answers: Map<Int, Answer>,
+) -> Int {
+  saved = notebook.change(seen, survey => {
+    if number is some(changed) { survey.change_photograph(changed, photograph) }
+    taken = number else survey.add_photograph(photograph)
+    for work, answer in answers { survey.give_answer(work, answer, taken) }
+    taken
+  })
+
+  ids = answers.keys().filter_map(work => notebook.survey.find_sighting(work, saved))
+  if ids.any(id => notebook.found.standings[id] == :disputed) { toasts.show(contradicts) }
+  saved
+}
+
+pub table explain(refusal: Refusal) -> Str {
   :already_recorded  => "That has already been recorded."
   :already_set_aside => "That has already been recorded, and set aside. Put it back to use it."
   :makes_no_sense    => "Part of this has been removed in another tab."

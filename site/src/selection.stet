@@ -1,12 +1,14 @@
-// The work that's being looked at, and the one that it's being compared with.
+// The work or photograph that's being looked at, and any work that a work is being compared with.
 import ./notebook
 
-var chosen: Int? = none
+var last_chosen: Int? = none
 var chosen_other: Int? = none
 
-// Either work may have been removed since it was chosen.
-pub live work = if_still_there(@chosen)
-pub live other = if @work is none { none } else { if_still_there(@chosen_other) }
+// Any of them may have been removed since it was chosen.
+pub live work = if_a_work(@last_chosen)
+pub live photograph = if_a_photograph(@last_chosen)
+pub live chosen = if @work is none { @photograph } else { @work }
+pub live other = if @work is none { none } else { if_a_work(@chosen_other) }
 
 // The ids of the observations that order the two.
 pub live reasons: List<Int> = if @work is some(work) and @other is some(other) {
@@ -15,12 +17,16 @@ pub live reasons: List<Int> = if @work is some(work) and @other is some(other) {
   []
 }
 
-fn if_still_there(number: Int?) -> Int? {
+fn if_a_work(number: Int?) -> Int? {
   if notebook.survey.works.has(try number) { number } else { none }
 }
 
+fn if_a_photograph(number: Int?) -> Int? {
+  if notebook.survey.photographs.has(try number) { number } else { none }
+}
+
 pub fn choose(number: Int?) {
-  @chosen = number
+  @last_chosen = number
   @chosen_other = none
 }
 

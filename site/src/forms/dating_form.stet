@@ -11,20 +11,21 @@ table Wording | label: Str {
 }
 
 // `id` is that of the observation that's being corrected, if any.
-pub view DatingForm(id: Int?, work: Int, first_years: Span) {
+pub view DatingForm(id: Int?, subject: Int, first_years: Span) {
   var wording = wording_of(first_years)
   var year = text_of(if first_years.from is none { first_years.to } else { first_years.from })
   var last_year = text_of(first_years.to)
+  live verb = if forms.seen.photographs.has(subject) { "taken" } else { "made" }
 
   <ObservationFrame
     noun="date"
     id={id}
-    entry={entry_for(work, @wording, @year, @last_year)}
+    entry={entry_for(subject, @wording, @year, @last_year)}
     hint="A ledger, a datestone or a photograph"
   >
     <label>
-      "{notebook.survey.works.get(work)?.name else "It"} was made"
-      <select aria-label="When it was made" value={edit @wording}>
+      "{if notebook.survey.has(subject) { notebook.survey.name_of(subject) } else { "It" }} was {@verb}"
+      <select aria-label="When it was {@verb}" value={edit @wording}>
         for choice in Wording.all { <option value={choice.name}>{choice.label}</option> }
       </select>
     </label>
@@ -40,13 +41,13 @@ pub view DatingForm(id: Int?, work: Int, first_years: Span) {
   </ObservationFrame>
 }
 
-fn entry_for(work: Int, wording: Wording, year_text: Str, last_text: Str) -> forms.Entry {
+fn entry_for(subject: Int, wording: Wording, year_text: Str, last_text: Str) -> forms.Entry {
   not_a_year = forms.Entry.mistake("Write each year in four figures, such as 1887.")
   year = read_year(year_text) else return not_a_year
   last = if wording == :between { read_year(last_text) else return not_a_year } else { year }
   if last < year { return :mistake("The first year can't be after the last.") }
 
-  :ready(dating(work, match wording {
+  :ready(dating(subject, match wording {
     :exactly | :between => Span { from: year, to: last }
     :since => Span { from: year }
     :until => Span { to: year }

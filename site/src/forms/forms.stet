@@ -3,10 +3,11 @@ import widgets/dialog
 import ../notebook
 import ../recording
 import ../rules/edits { Outdated }
-import ../rules/survey { Finding, NameRefusal, Survey }
+import ../rules/survey { Finding, NameRefusal, Refusal, Survey }
 import ../rules/years { Span }
 import ./dating_form { DatingForm }
 import ./link_form { LinkForm }
+import ./photograph_form { PhotographForm }
 import ./sighting_form { SightingForm }
 import ./survey_form { SurveyForm }
 import ./work_form { WorkForm }
@@ -15,8 +16,9 @@ pub type Form =
   | survey
   | new_work
   | work(number: Int)
+  | photograph(number: Int?)
   | new_link(subject: Int)
-  | new_dating(work: Int)
+  | new_dating(subject: Int)
   | correction(id: Int, finding: Finding)
 
 var current: Form? = none
@@ -35,13 +37,14 @@ pub view OpenForm() {
     :survey => <SurveyForm/>
     :new_work => <WorkForm number={none}/>
     :work(number) => <WorkForm number={number}/>
+    :photograph(number) => <PhotographForm number={number}/>
     :new_link(subject) => <LinkForm
       id={none}
       first_subject={subject}
       first_contact={:overlies}
       first_object={none}
     />
-    :new_dating(work) => <DatingForm id={none} work={work} first_years={Span {}}/>
+    :new_dating(subject) => <DatingForm id={none} subject={subject} first_years={Span {}}/>
     :correction(id, :link(link)) => <LinkForm
       id={id}
       first_subject={link.subject}
@@ -50,7 +53,7 @@ pub view OpenForm() {
     />
     :correction(id, :dating(dating)) => <DatingForm
       id={id}
-      work={dating.subject}
+      subject={dating.subject}
       first_years={dating.years}
     />
     :correction(id, :sighting(sighting)) => <SightingForm id={id} first={sighting}/>
@@ -73,10 +76,11 @@ pub view Frame(title: Str, problem: Str, on.save, children: view()) {
 }
 
 // Closes the form once it's stored, or else returns the reason that it wasn't.
-pub fn submit(store: fn() fails NameRefusal | Outdated) -> Text {
+pub fn submit(store: fn() fails NameRefusal | Refusal | Outdated) -> Text {
   store() catch problem {
     return match problem {
-      NameRefusal(refusal) => explain(refusal)
+      NameRefusal(refusal) => explain(refusal, @current is some(:photograph(_)))
+      Refusal(refusal) => recording.explain(refusal)
       Outdated(_) => notebook.outdated
     }
   }
@@ -85,11 +89,14 @@ pub fn submit(store: fn() fails NameRefusal | Outdated) -> Text {
   ""
 }
 
-table explain(refusal: NameRefusal) -> Str {
-  :blank               => "Give it a name."
-  :taken               => "Another box has that name. Add where this one is, to tell them apart."
-  :taken_by_photograph => "A photograph has that name."
-  :is_gone             => "This box has been removed in another tab."
+table explain(refusal: NameRefusal, is_of_photograph: Bool) -> Str {
+  :blank               | _     => "Give it a name."
+  :taken               | false => "Another box has that name. Add where this one is, to tell them apart."
+  :taken               | true  => "A box has that name."
+  :taken_by_photograph | false => "A photograph has that name."
+  :taken_by_photograph | true  => "Another photograph has that name."
+  :is_gone             | false => "This box has been removed in another tab."
+  :is_gone             | true  => "This photograph has been removed in another tab."
 }
 
 // What an observation's fields add up to so far.

@@ -415,7 +415,7 @@ pub fn Survey.give_answer(edit self, work: Int, answer: Answer, photograph: Int)
   }
 }
 
-fn Survey.find_sighting(self, work: Int, photograph: Int) -> Int? {
+pub fn Survey.find_sighting(self, work: Int, photograph: Int) -> Int? {
   claim every id: Int {
     (result == id) == (@observations.get(id) is some(it) and it.finding.sights(work, photograph))
   }

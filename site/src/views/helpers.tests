@@ -1,4 +1,7 @@
-import test_tabs { BrowserTab, css }
+import json
+import test_tabs { BrowserTab, css, open_tab }
+import ../rules/survey { Survey, Work, dating, link }
+import ../rules/years { Span, Year }
 
 // The box of the work that has this number. The example's are numbered in the order it lists them.
 pub fn box(number: Int) -> Text { css(".box[data-work='{number}']") }
@@ -23,3 +26,45 @@ pub fn add_date(tab: BrowserTab, wording: Str, year: Str) {
   tab.type("Year", year)
   tab.click("Save")
 }
+
+pub fn open_with(survey: Survey) -> BrowserTab {
+  tab = open_tab("/")
+  tab.store(:unsent, "survey", json.encode(survey))
+  tab
+}
+
+pub fn with_boxes(names: [Str]) -> Survey {
+  var survey = Survey("Ours")
+  for name in names { survey.add_work(Work { name }) }
+  survey
+}
+
+pub fn exactly(year: Year) -> Span { Span { from: year, to: year } }
+
+// Wall is dated 1862, Patch and Plug overlie it, and Tie cuts through it. They're numbered 1 to 4.
+pub fn wall() -> Survey {
+  var survey = with_boxes(["Wall", "Patch", "Plug", "Tie"])
+  survey.observe(dating(1, exactly(1862)))
+  survey.observe(link(2, :overlies, 1))
+  survey.observe(link(3, :overlies, 1))
+  survey.observe(link(4, :cuts, 1))
+  survey
+}
+
+// Each answer is a choice in the form, such as "Patch: there". The photograph is left chosen.
+pub fn add_photograph(tab: BrowserTab, name: Str, answers: [Str], year: Str? = none) {
+  tab.click("Add a photograph")
+  tab.type("Name", name)
+  for answer in answers { tab.click(answer) }
+  tab.click("Save")
+  if year is some(taken) {
+    tab.click("Add a date")
+    tab.type("Year", taken)
+    tab.click("Save")
+  }
+}
+
+pub fn box_years(tab: BrowserTab) -> List<Text> { tab.texts(css(".box .years")) }
+
+// The observations that are listed for whatever is chosen.
+pub fn listed(tab: BrowserTab) -> List<Text> { tab.texts(css(".observations .sentence")) }

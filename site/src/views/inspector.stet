@@ -1,4 +1,4 @@
-// All that's known about one work.
+// All that's known about one work or photograph.
 import icons { Icon }
 import ../commands { perform }
 import ../forms/forms
@@ -16,29 +16,57 @@ pub view Inspector(number: Int) {
     <header>
       <h2><Swatch material={work.material}/>{work.name}</h2>
       <IconButton icon={icons.pencil} tip="Edit this box" on.click={forms.open(:work(number))}/>
-      <IconButton icon={icons.trash_2} tip="Remove this box" on.click={perform(:remove_work)}/>
+      <IconButton icon={icons.trash_2} tip="Remove this box" on.click={perform(:remove)}/>
       <IconButton icon={icons.x} tip="Close" on.click={perform(:deselect)}/>
     </header>
     <p class="muted about">"{work.material.label}. {work.note}"</p>
     <Years number={number}/>
   </section>
-  <Evidence number={number}/>
+  <Evidence number={number} ids={mentions_of(number)}/>
   <Comparison work={number}/>
 }
 
-view Evidence(number: Int) {
-  ids = notebook.survey.observations.filter((_, it) => it.finding.mentions(number)).keys()
+pub view PhotographInspector(number: Int) {
+  photograph = notebook.survey.photographs.get(number) else return
+
+  // Its dates would otherwise be lost below dozens of sightings.
+  ids = mentions_of(number)
+    .sorted_by(id => notebook.survey.observations[id].finding is :sighting(_))
 
   <section class="stack">
     <header>
+      <h2><Icon name={icons.camera}/>{photograph.name}</h2>
+      <IconButton
+        icon={icons.pencil}
+        tip="Edit this photograph"
+        on.click={forms.open(:photograph(number))}
+      />
+      <IconButton icon={icons.trash_2} tip="Remove this photograph" on.click={perform(:remove)}/>
+      <IconButton icon={icons.x} tip="Close" on.click={perform(:deselect)}/>
+    </header>
+    <p class="muted about">"Photograph. {photograph.note}"</p>
+    <Years number={number}/>
+  </section>
+  <Evidence number={number} ids={ids}/>
+}
+
+fn mentions_of(number: Int) -> List<Int> {
+  notebook.survey.observations.filter((_, it) => it.finding.mentions(number)).keys()
+}
+
+view Evidence(number: Int, ids: [Int]) {
+  <section class="stack">
+    <header>
       <h3>"Evidence"</h3>
-      <button
-        class="small"
-        disabled={notebook.survey.works.size < 2}
-        on.click={forms.open(:new_link(number))}
-      >
-        <Icon name={icons.spline}/>"Add a link"
-      </button>
+      if notebook.survey.works.has(number) {
+        <button
+          class="small"
+          disabled={notebook.survey.works.size < 2}
+          on.click={forms.open(:new_link(number))}
+        >
+          <Icon name={icons.spline}/>"Add a link"
+        </button>
+      }
       <button class="small" on.click={forms.open(:new_dating(number))}>
         <Icon name={icons.calendar}/>"Add a date"
       </button>
@@ -55,7 +83,9 @@ view Years(number: Int) {
 
   <div class="when">
     <p class="span">{years.label()}</p>
-    <p class="phase">{describe(notebook.found.places.get(number))}</p>
+    if notebook.survey.works.has(number) {
+      <p class="phase">{describe(notebook.found.places.get(number))}</p>
+    }
     if years.from is some(year) {
       <Why question="Why not before {year}?" ids={notebook.found.why_no_earlier(number)}/>
     }

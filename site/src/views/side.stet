@@ -1,4 +1,4 @@
-// The panel beside the diagram, which has the chosen work, or else an introduction.
+// The panel beside the diagram, which has the chosen work or photograph, or else an introduction.
 import widgets/shortcuts
 import ../commands
 import ../example { example_survey }
@@ -6,12 +6,12 @@ import ../notebook
 import ../selection
 import ../survey_files
 import ./doubts { Doubts, DoubtsReminder }
-import ./inspector { Inspector }
+import ./inspector { Inspector, PhotographInspector }
 
 pub view Side() {
   // The inner part starts afresh for each work, and the outer one keeps the focus meanwhile.
   <aside aria-label="Details" tabindex="-1">
-    <div class="details" key={selection.work else 0}>
+    <div class="details" key={selection.chosen else 0}>
       if notebook.is_unreadable {
         <p class="alert warning">
           "The survey saved in this browser couldn't be read, so this is the example. You can still download it from the Survey menu."
@@ -20,6 +20,9 @@ pub view Side() {
       if selection.work is some(number) {
         <DoubtsReminder/>
         <Inspector number={number}/>
+      } else if selection.photograph is some(number) {
+        <DoubtsReminder/>
+        <PhotographInspector number={number}/>
       } else {
         <Doubts/>
         <Introduction/>
@@ -41,6 +44,10 @@ view Introduction() {
         " to say that it overlies it, cuts through it or was built with it."
       </li>
       <li><strong>"Choose a box"</strong> " to date it, and to see what came before and after."</li>
+      <li>
+        <strong>"Add a photograph"</strong>
+        " to say what was there when it was taken, and what wasn't yet."
+      </li>
     </ol>
     <p class="muted">
       "The oldest work is at the bottom, and each box sits as low as the evidence lets it. So a higher box isn't always a later one. Choose either to find out."
