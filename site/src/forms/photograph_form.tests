@@ -1,4 +1,6 @@
-import test_tabs { BrowserTab, css }
+import json
+import test_tabs { BrowserTab, css, open_blank_tab, open_tab }
+import ../rules/survey { Survey, Work }
 import ../views/helpers { add_box, add_photograph, box, box_years, listed, open_with, wall }
 
 with test_tabs
@@ -92,4 +94,119 @@ test "Delete removes a chosen photograph" {
   tab.press("delete")
   expect tab.is_visible("Removed Postcard and 3 observations. You can undo that.")
   expect box_years(tab) == ["1862", "1862 or later", "1862 or later", "1862 or later"]
+}
+
+fn many_works() -> Survey {
+  var survey = Survey("Ours")
+  for number in 1..=56 { survey.add_work(Work { name: "Patch {number}" }) }
+  survey
+}
+
+test "56 works are answered by keyboard alone" {
+  set_time_limit(2m)
+  tab = open_with(many_works())
+  tab.resize(1280, 800)
+  tab.press_in("Add a photograph", "enter")
+  for key in ["v", "tab", "tab"] { tab.press(key) }
+  expect tab.is_focused("Set all to “there”")
+  tab.press("enter")
+  for number in 1..=56 {
+    tab.press("tab")
+    for _ in 0..number % 3 { tab.press("right") }
+  }
+
+  expect tab.bounding_box("Patch 56: can't tell").overlaps(tab.bounding_box(css(".answers")))
+  tab.press("enter")
+  expect listed(tab)
+    == List.filled_by(56, at => at + 1).filter(it => it % 3 != 2).map(it => if it % 3 == 0 {
+      "Patch {it} is there in v"
+    } else {
+      "Patch {it} is not yet there in v"
+    })
+}
+
+test "they're answered on a phone too, where a refusal and Save stay in sight" {
+  tab = open_blank_tab()
+  tab.add_touch_screen()
+  tab.resize(360, 720)
+  tab.visit("/")
+  tab.store(:unsent, "survey", json.encode(many_works()))
+  for target in ["Add a photograph", "Patch 1: there", "Patch 56: not yet there", "Save"] {
+    tab.tap(target)
+  }
+
+  expect not tab.overflows_horizontally(css(".answers"))
+  for part in ["Name", css("dialog .alert"), "Save"].map(it => tab.bounding_box(it)) {
+    expect 0.0 < part.y and part.y + part.height < 720.0 and part.x + part.width < 360.0
+  }
+
+  tab.type("Name", "View")
+  tab.tap("Save")
+  expect listed(tab) == ["Patch 1 is there in View", "Patch 56 is not yet there in View"]
+}
+
+// Returns two tabs that have Postcard chosen. The first has its form open, with Patch changed.
+fn two_tabs() -> (BrowserTab, BrowserTab) {
+  (one, two) = (with_postcard(), open_tab("/"))
+  one.click("Edit this photograph")
+  one.click("Patch: can't tell")
+  two.click(box(2))
+  two.click(css(".observations button", text: "Postcard"))
+  (one, two)
+}
+
+test "a form leaves alone what another tab has said of other works" {
+  (one, two) = two_tabs()
+  two.click("Edit this photograph")
+  for target in ["Tie: can't tell", "Plug: there", "Save"] { two.click(target) }
+  one.click("Save")
+  expect listed(two) == ["Postcard is dated 1908", "Plug is there in Postcard"]
+}
+
+test "a form is refused if another tab has changed what it would change" {
+  (one, two) = two_tabs()
+  outdated = "changed in another tab"
+  (steps, field, refusal): (List<Text>, Text?, Str) = match each(0..6) {
+    0 => (["Edit this photograph"], "Notes", outdated)
+    1 => (["Correct: Patch is there in Postcard"], "Source", outdated)
+    2 => (["Edit this photograph", "Patch: not yet there", "Save"], none, outdated)
+    3 => ([box(2), "Edit this box"], "Name", outdated)
+    4 => ([box(2), "Remove this box"], none, "Part of this has been removed")
+    else => (["Remove this photograph"], none, "This photograph has been removed")
+  }
+
+  for step in steps { two.click(step) }
+  if field is some(label) {
+    two.type(label, "Theirs")
+    two.click("Save")
+  }
+
+  theirs = two.stored(:unsent, "survey")
+  one.click("Save")
+  expect one.has_text(css("dialog .alert"), refusal) and one.is_checked("Patch: can't tell")
+  expect one.stored(:unsent, "survey") == theirs
+}
+
+test "a date doesn't land on a photograph that has taken its box's number" {
+  (one, two) = (open_with(wall()), open_tab("/"))
+  add_box(two, "Cope")
+  one.click(box(5))
+  one.click("Add a date")
+  one.type("Year", "1900")
+  two.click("Undo")
+  add_photograph(two, "View", [])
+  one.click("Save")
+  expect one.has_text(css("dialog .alert"), "changed in another tab")
+  expect two.texts(css(".when p")) == ["Undated"]
+}
+
+test "a photograph that this tab hasn't heard of yet isn't lost to a new survey" {
+  tab = open_with(wall())
+  tab.click("Survey menu")
+  tab.click("Open the example")
+  var theirs = wall()
+  theirs.add_photograph(Photograph { name: "View" })
+  tab.store(:unsent, "survey", json.encode(theirs), is_heard: false)
+  tab.click("Replace")
+  expect tab.stored(:unsent, "survey") == json.encode(theirs)
 }
