@@ -16,7 +16,7 @@ live store =
 
 pub live survey = @store.value
 pub live found = analyze(@survey)
-pub live scale = scale_for(@survey.works.keys().map(work => @found.years(work)))
+pub live scale = scale_for(@survey.numbers().map(number => @found.years(number)))
 pub live is_unreadable = @store.is_unreadable
 pub live can_undo = @history.can_undo()
 pub live can_redo = @history.can_redo()

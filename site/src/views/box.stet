@@ -4,6 +4,7 @@ import ../drawing/wrap { is_mostly_capitals, two_lines }
 import ../notebook
 import ../rules/ordering { Order }
 import ../selection
+import ./comparison { tint_of }
 import ./swatch { Hatching }
 
 pub view WorkBox(number: Int, at: Point, ...g) {
@@ -25,10 +26,11 @@ pub view WorkBox(number: Int, at: Point, ...g) {
   >
     <rect class="face" width={box_width} height={box_height} rx="5"/>
     if selection.work is some(chosen) and chosen != number {
-      <OrderMark
-        order={notebook.found.order(number, chosen)}
-        is_compared={selection.other == number}
-      />
+      order = notebook.found.order(number, chosen)
+      <OrderMark order={order} label={order.name} is_compared={selection.other == number}/>
+    } else if selection.photograph is some(chosen) {
+      answer = notebook.found.answer(number, chosen)
+      <OrderMark order={tint_of(answer)} label={answer.label} width={78.0}/>
     }
     <g transform="translate(9 15) scale(1.25)"><Hatching material={work.material}/></g>
     for index, line in lines key index {
@@ -39,12 +41,12 @@ pub view WorkBox(number: Int, at: Point, ...g) {
   </g>
 }
 
-// Says where a box stands relative to the chosen one.
-view OrderMark(order: Order, is_compared: Bool) {
+// Says where a box stands relative to the chosen work or photograph.
+view OrderMark(order: Order, label: Str, width: F64 = 62.0, is_compared: Bool = false) {
   <g class="mark order-{order.name}" class.compared={is_compared}>
     <rect class="tint" width={box_width} height={box_height} rx="5"/>
-    <rect class="tag" x={box_width - 66.0} y="-8" width="62" height="15" rx="7.5"/>
-    <text x={box_width - 35.0} y="3">{order.name}</text>
+    <rect class="tag" x={box_width - 4.0 - width} y="-8" width={width} height="15" rx="7.5"/>
+    <text x={box_width - 4.0 - width / 2.0} y="3">{label}</text>
   </g>
 }
 

@@ -1,5 +1,6 @@
 .group { display: flex; flex-wrap: wrap; gap: 0.3rem; }
 h4 { width: 100%; color: var(--order); font-size: 0.8rem; }
+h4::first-letter { text-transform: uppercase; }
 
 .group button {
   width: auto;

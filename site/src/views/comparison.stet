@@ -1,6 +1,7 @@
-// Where every other work stands relative to the chosen one, and why.
+// Where every other work stands relative to the chosen work or photograph.
 import ../notebook
 import ../rules/ordering { Order }
+import ../rules/survey { Answer }
 import ../selection
 import ./observations { Reasons }
 
@@ -9,6 +10,13 @@ table heading(order: Order) -> Str {
   :together  => "Built with it"
   :earlier   => "Earlier"
   :unordered => "Unordered"
+}
+
+// A work that's there is earlier than the photograph, and is colored as such.
+pub table tint_of(answer: Answer) -> Order {
+  :there         => :earlier
+  :not_yet_there => :later
+  :cant_tell     => :unordered
 }
 
 pub view Comparison(work: Int) {
@@ -20,7 +28,9 @@ pub view Comparison(work: Int) {
     <h3>"Before and after"</h3>
     for order in [Order.later, :together, :earlier, :unordered] {
       group = others.filter(other => notebook.found.order(other, work) == order)
-      if not group.is_empty() { <Group order={order} works={group}/> }
+      if not group.is_empty() {
+        <Group order={order} title={heading(order)} works={group}/>
+      }
     }
     <div id="verdict" role="status">
       if selection.other is some(other) {
@@ -32,9 +42,26 @@ pub view Comparison(work: Int) {
   </section>
 }
 
-view Group(order: Order, works: [Int]) {
+// It says in words what the boxes' marks do.
+pub view Answers(photograph: Int) {
+  works = notebook.survey.works.keys()
+
+  if works.is_empty() { return }
+
+  <section class="stack">
+    <h3>"By all the evidence"</h3>
+    for answer in Answer.all {
+      group = works.filter(work => notebook.found.answer(work, photograph) == answer)
+      if not group.is_empty() {
+        <Group order={tint_of(answer)} title={answer.label} works={group}/>
+      }
+    }
+  </section>
+}
+
+view Group(order: Order, title: Str, works: [Int]) {
   <div class="group order-{order.name}">
-    <h4>{heading(order)}</h4>
+    <h4>{title}</h4>
     for number in works {
       <button
         class="plain"

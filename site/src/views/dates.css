@@ -1,6 +1,8 @@
 .listing :global(.bar-cell) { width: 48%; }
 .listing :global(tr:has(.chosen)) { --row-background: var(--paper-shaded); }
 .work { display: flex; align-items: center; gap: 0.5rem; }
+h2 { margin: 0; font-size: 1.15rem; }
+.photographs { display: grid; grid-template-columns: minmax(0, 1fr); gap: 0.75rem; }
 p { margin: 0; font-size: 0.85rem; }
 
 .track { position: relative; width: 100%; min-width: 12rem; height: 1.3rem; }

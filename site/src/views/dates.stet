@@ -1,5 +1,7 @@
-// Every work from oldest to newest, with a bar for the years that are open to it.
+// Every photograph and every work from oldest to newest, with a bar for the years that are open to
+// it.
 import fields
+import icons { Icon }
 import extra/data_table { column }
 import ../drawing/time_scale { TimeScale }
 import ../notebook
@@ -12,13 +14,30 @@ data Row { number: Int, name: Text, phase: Int?, earliest: Int?, latest: Int? }
 Row is fields.Fields
 
 pub view Dates() {
-  live columns = [
-    column("name", "Work", cell_class: "wrap"),
-    column("phase", "Phase"),
+  <div class="listing">
+    if not notebook.survey.photographs.is_empty() {
+      <h2>"Photographs"</h2>
+      <Photographs/>
+      <h2>"Works"</h2>
+    }
+    <Works/>
+    <p class="muted">
+      "A dark bar has a record of its own, and a pale one is worked out from other evidence. A bar fades where nothing limits it."
+    </p>
+  </div>
+}
+
+fn year_columns() -> List<data_table.Column> {
+  [
     column("earliest", "Earliest"),
     column("latest", "Latest"),
     column("bar", "Possible years", cell_class: "bar-cell wide-only", has_data: false),
   ]
+}
+
+view Works() {
+  live columns =
+    [column("name", "Work", cell_class: "wrap"), column("phase", "Phase")] + year_columns()
   live listing = data_table.table(
     notebook.survey.works.keys().map(row_for),
     row => "{row.number}",
@@ -26,27 +45,34 @@ pub view Dates() {
     default_sort: "phase,earliest,latest",
   )
 
-  <div class="listing">
-    <data_table.Toolbar table={@listing}/>
-    <data_table.Table
-      table={@listing}
-      label="Dates"
-      empty="Add a box, and its dates will be worked out here."
-    >
-      view cell(row, field) { <Cell row={row} field={field}/> }
-      view header(index, shown) {
-        if shown.field == "bar" and notebook.scale is some(scale) {
-          <th class="bar-cell" aria-label={shown.label}><Axis scale={scale}/></th>
-        } else {
-          <data_table.Header table={@listing} index={index} column={shown}/>
-        }
+  <data_table.Toolbar table={@listing}/>
+  <Rows listing={@listing} label="Dates" empty="Add a box, and its dates will be worked out here."/>
+}
+
+view Photographs() {
+  live columns = [column("name", "Photograph", cell_class: "wrap")] + year_columns()
+  live listing = data_table.table(
+    notebook.survey.photographs.keys().map(row_for),
+    row => "{row.number}",
+    @columns,
+    default_sort: "earliest,latest",
+  )
+
+  <div class="photographs"><Rows listing={@listing} label="Photographs"/></div>
+}
+
+view Rows(listing: data_table.table<Row>, label: Str, empty: Str = "") {
+  <data_table.Table table={listing} label={label} empty={empty}>
+    view cell(row, field) { <Cell row={row} field={field}/> }
+    view header(index, shown) {
+      if shown.field == "bar" and notebook.scale is some(scale) {
+        <th class="bar-cell" aria-label={shown.label}><Axis scale={scale}/></th>
+      } else {
+        <data_table.Header table={listing} index={index} column={shown}/>
       }
-    </data_table.Table>
-    <data_table.Footer table={@listing}/>
-    <p class="muted">
-      "A dark bar has a record of its own, and a pale one is worked out from other works. A bar fades where nothing limits it."
-    </p>
-  </div>
+    }
+  </data_table.Table>
+  <data_table.Footer table={listing}/>
 }
 
 fn row_for(number: Int) -> Row {
@@ -62,11 +88,16 @@ fn row_for(number: Int) -> Row {
 }
 
 view Cell(row: Row, field: Str) {
-  work = notebook.survey.works.get(row.number) else return
+  if not notebook.survey.has(row.number) { return }
 
   match field {
-    "name" => <span class="work" class.chosen={selection.work == row.number}>
-      <Swatch material={work.material}/><Name number={row.number}/>
+    "name" => <span class="work" class.chosen={selection.chosen == row.number}>
+      if notebook.survey.works.get(row.number) is some(work) {
+        <Swatch material={work.material}/>
+      } else {
+        <Icon name={icons.camera}/>
+      }
+      <Name number={row.number}/>
     </span>
     "phase" => "{plainly(row.phase)}"
     "earliest" => "{plainly(row.earliest)}"
@@ -86,10 +117,10 @@ fn plainly(number: Int?) -> Text {
   if number is some(known) { "{known}" } else { "–" }
 }
 
-fn has_record(work: Int) -> Bool {
+fn has_record(number: Int) -> Bool {
   notebook.survey.observations.any(
     (id, it) => it.finding is :dating(dating)
-      and dating.subject == work
+      and dating.subject == number
       and notebook.found.standings[id] == :in_use
   )
 }

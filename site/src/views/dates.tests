@@ -1,4 +1,5 @@
 import test_tabs { css, open_tab, role }
+import ./helpers { add_photograph, open_with, wall }
 
 with test_tabs
 
@@ -36,4 +37,29 @@ test "a bar lines up with the years on the axis" {
   bar = tab.bounding_box(css("[aria-label='1891–1936'] .bar"))
   expect ((bar.x - marks[0]) / pixels_a_year).round() == -9.0
   expect (bar.width / pixels_a_year).round() == 46.0
+}
+
+test "photographs are listed apart from the works, and one that's chosen sorts the works" {
+  tab = open_with(wall())
+  add_photograph(tab, "Inspection", [], year: "2026")
+  add_photograph(tab, "Postcard", ["Patch: there", "Tie: not yet there"])
+  tab.click(role(:tab, "Dates"))
+  cells = tab.texts(css("tbody :is(td, th):not(.bar-cell)"))
+  expect cells[..6].chunks(3).map(row => row.join(" "))
+    == ["Postcard 1862 –", "Inspection 2026 2026"]
+  expect cells[6..].chunks(4).map(row => row.join(" "))
+    == ["Wall 1 1862 1862", "Patch 2 1862 –", "Plug 2 1862 –", "Tie 3 1862 –"]
+  expect tab.texts(css("tr:has(.recorded) .work")) == ["Inspection", "Wall"]
+
+  tab.click(css(".photographs button", text: "Inspection"))
+  expect tab.texts(css(".chosen, .group h4, .group button"))
+    == ["Inspection", "there", "Wall", "can't tell", "Patch", "Plug", "Tie"]
+  tab.click(css(".photographs button", text: "Postcard"))
+  expect tab.texts(css(".group h4, .group button"))
+    == ["there", "Wall", "Patch", "not yet there", "Tie", "can't tell", "Plug"]
+  tab.click("Why not before 1862?")
+  expect tab.texts(css("details[open] .sentence"))
+    == ["Wall is dated 1862", "Patch overlies Wall", "Patch is there in Postcard"]
+  tab.click(role(:tab, "Sequence"))
+  expect tab.texts(css(".mark text")) == ["there", "there", "can't tell", "not yet there"]
 }

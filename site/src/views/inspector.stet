@@ -4,7 +4,7 @@ import ../commands { perform }
 import ../forms/forms
 import ../notebook
 import ../rules/analysis { Place }
-import ./comparison { Comparison }
+import ./comparison { Answers, Comparison }
 import ./icon_button { IconButton }
 import ./observations { ObservationList, Reasons }
 import ./swatch { Swatch }
@@ -48,6 +48,7 @@ pub view PhotographInspector(number: Int) {
     <Years number={number}/>
   </section>
   <Evidence number={number} ids={ids}/>
+  <Answers photograph={number}/>
 }
 
 fn mentions_of(number: Int) -> List<Int> {
