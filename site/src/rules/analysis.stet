@@ -2,13 +2,13 @@
 // knows it by its number, so this is the one place that translates between the two. Photographs
 // have positions too, which come after all of the works'.
 import ./chronology { Chronology, admits_just_the_possible, deduce, spans_are_exact }
-import ./contradictions { Sifted, can_join, leaves_open, sift }
+import ./contradictions { Sifted, can_hold_apart_from, can_join, leaves_open, lone_suspects, sift }
 import ./facts { Fact, History, Time }
 import ./implied { essential_links, is_needed, ranks_all }
 import ./ordering { Order, compare, orders_are_exact }
 import ./pasts {
   Past, bears_out, bears_out_all, bears_out_each, came_before, came_in, came_together, covers,
-  has_evidence, is_contradiction, is_sound,
+  has_evidence, is_contradiction, is_sound, is_sound_without,
 }
 import ./phases { has_room, last_free_phase, phases_of, rests_on_another }
 import ./statements {
@@ -45,6 +45,9 @@ pub type Analysis {
   trusted: List<Statement>,
   // Each has the ids of some observations that can't all be true.
   pub readonly contradictions: List<List<Int>>,
+  // If there are two or more, the ids of the observations that would each, set aside, leave none.
+  // Nothing is concluded from these.
+  pub readonly suspects: List<Int>,
   pub readonly standings: Map<Int, Standing>,
   // A work that no observation mentions has no place, and nor does any photograph.
   pub readonly places: Map<Int, Place>,
@@ -67,6 +70,9 @@ pub fn analyze(survey: Survey) -> Analysis {
   claim every ids in result.contradictions { is_contradiction(survey, ids) }
   claim result.takes_no_side()
   claim result.leaves_each_contradiction_open()
+  claim every id: Int {
+    result.suspects.has(id) == (result.contradictions.size >= 2 and is_sound_without(survey, id))
+  }
 
   claim result.has_true_standings()
   claim result.hides_only_implied_links() and result.hides_every_implied_link()
@@ -89,6 +95,12 @@ pub fn analyze(survey: Survey) -> Analysis {
   drawn = drawn_links(work_count, sifted.trusted.filter(it => is_link(it.fact, work_count)))
   arranged = arrangement(known, evidence)
   contradictions = ids_of(sifted.contradictions)
+  suspects = if contradictions.size >= 2 {
+    lone_suspects(blank, evidence, sifted.contradictions)
+  } else {
+    []
+  }
+
   proof trusted_are_undisputed(survey, positions, blank, evidence, sifted, contradictions)
   proof contradictions_are_real(survey, positions, blank, evidence, sifted, contradictions)
   proof soundness_carries_over(survey, positions, blank, evidence)
@@ -97,6 +109,7 @@ pub fn analyze(survey: Survey) -> Analysis {
   found = Analysis {
     survey: proof_only(survey),
     contradictions,
+    suspects,
     standings: standings_of(survey, sifted.trusted, drawn),
     places: places_of(survey, positions, arranged.of_first(work_count)),
     trusted: sifted.trusted,

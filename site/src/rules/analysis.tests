@@ -182,3 +182,20 @@ test "photographs that contradict nothing widen no range, lose no order and hide
     }
   }
 }
+
+test "among several contradictions, an observation is named just if setting it aside leaves none" (
+  entries: List<Entry>,
+  truth: Truth,
+  slips: List<Entry>,
+) {
+  // Evidence that's true but for a slip or two is the kind that has a suspect.
+  survey = survey_of(entries.map(entry => made_true(entry, truth)) + slips[..min(2, slips.size)])
+  found = analyze(survey)
+  settling = survey.observations.keys().filter(id => {
+    var tried = copy survey
+    tried.set_aside(id, true)
+    analyze(tried).contradictions.is_empty()
+  })
+
+  expect found.suspects == if found.contradictions.size >= 2 { settling } else { [] }
+}

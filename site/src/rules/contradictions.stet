@@ -3,8 +3,8 @@
 import ./chronology { Chronology }
 import ./facts { History }
 import ./statements {
-  Statement, all_true, are_among, can_hold, can_hold_without, find_clash, given_all,
-  is_minimal_clash,
+  Statement, all_true, are_among, can_all_be_true, can_hold, can_hold_without, find_clash,
+  given_all, is_minimal_clash,
 }
 
 pub data Sifted { trusted: List<Statement>, contradictions: List<List<Statement>> = [] }
@@ -61,6 +61,34 @@ pub fn sift(blank: Chronology, evidence: [Statement]) -> Sifted {
   }
 
   sifted
+}
+
+// The ids of the statements that could each be the only wrong one. Such a statement has to be in
+// every contradiction, so only those are tried.
+pub fn lone_suspects(
+  blank: Chronology,
+  evidence: [Statement],
+  clashes: [List<Statement>],
+) -> List<Int> {
+  require are_among(evidence, blank.size())
+  proved require not clashes.is_empty()
+  proved require every clash in clashes {
+    not can_hold(blank, clash) and every statement in clash { evidence.has(statement) }
+  }
+
+  claim every id: Int { result.has(id) == can_hold_apart_from(blank, evidence, id) }
+
+  evidence
+    .map(it => it.id)
+    .filter(id => clashes.all(clash => clash.any(it => it.id == id)))
+    .filter(id => can_all_be_true(blank, evidence.filter(it => it.id != id)))
+}
+
+pub spec fn can_hold_apart_from(blank: Chronology, evidence: [Statement], id: Int) -> Bool {
+  any history: History {
+    blank.allows(history)
+      and every statement in evidence { statement.id == id or statement.fact.is_true_of(history) }
+  }
 }
 
 // A statement that's possible by itself isn't the whole of a clash, so another could be the wrong

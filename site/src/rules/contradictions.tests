@@ -43,4 +43,12 @@ test "a link of a loop isn't trusted just because it was seen twice" {
   expect sifted(facts) == ([], [[0, 2, 3], [1, 2, 3]])
 }
 
+test "being in every listed contradiction isn't enough to be a suspect" {
+  facts: List<Fact> = [in_year(0, 1900), in_year(0, 1900), in_year(0, 1950), in_year(0, 1950)]
+  (blank, evidence) = (Chronology(1), numbered(facts))
+  clashes: List<List<Statement>> = [[evidence[0], evidence[2]], [evidence[1], evidence[2]]]
+  expect lone_suspects(blank, evidence[..3], clashes) == [2]
+  expect lone_suspects(blank, evidence, clashes) == []
+}
+
 expect sifted([:earlier(0, 0), :earlier(0, 1)]) == ([1], [[0]])

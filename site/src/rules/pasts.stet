@@ -73,6 +73,15 @@ pub spec fn bears_out_all(past: Past, survey: Survey) -> Bool {
   }
 }
 
+// Whether they could be, if this one were set aside too.
+pub spec fn is_sound_without(survey: Survey, skipped: Int) -> Bool {
+  any past: Past {
+    covers(past, survey) and every id, observation in survey.observations {
+      id == skipped or observation.is_set_aside or bears_out(past, observation.finding)
+    }
+  }
+}
+
 // Whether any observation that isn't set aside is about this work or photograph.
 pub spec fn has_evidence(survey: Survey, number: Int) -> Bool {
   any _, observation in survey.observations {

@@ -49,6 +49,13 @@ pub fn find_clash(known: Chronology, statements: [Statement]) -> List<Statement>
   others + [last]
 }
 
+pub fn can_all_be_true(known: Chronology, statements: [Statement]) -> Bool {
+  require are_among(statements, known.size())
+  claim result == can_hold(known, statements)
+
+  longest_agreement(known, statements) == statements.size
+}
+
 // How many of the statements can be taken in turn, before one of them is impossible.
 fn longest_agreement(start: Chronology, statements: [Statement]) -> Size {
   require are_among(statements, start.size())

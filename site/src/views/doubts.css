@@ -8,4 +8,6 @@ article, .reminder {
 }
 
 article { padding: 0.7rem 0.5rem 0.3rem 0.8rem; }
+.suspects { padding: 0.7rem 0.5rem 0.3rem 0.8rem; border-radius: var(--radius); background: var(--paper-shaded); }
+.suspects p { padding-bottom: 0.4rem; font-weight: 600; }
 .reminder { flex: none; width: 100%; margin-bottom: -0.6rem; color: var(--doubt); }

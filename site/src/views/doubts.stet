@@ -12,6 +12,7 @@ pub view Doubts() {
 
   <section class="stack doubts">
     <h2><Icon name={icons.triangle_alert}/>{@headline}</h2>
+    if @count >= 2 { <Suspects ids={notebook.found.suspects}/> }
     for index, ids in notebook.found.contradictions key index {
       <article>
         <p>{diagnosis(ids)}</p>
@@ -24,7 +25,21 @@ pub view Doubts() {
   </section>
 }
 
-// Stands in for the list while a work is chosen.
+// One slip can make dozens of contradictions.
+view Suspects(ids: [Int]) {
+  <div class="suspects">
+    <p>
+      match ids.size {
+        0 => "No one observation would settle them all, so more than one must be wrong."
+        1 => "Setting this one aside would leave no contradiction."
+        else => "Setting aside any one of these would leave no contradiction."
+      }
+    </p>
+    <ObservationList ids={ids} shows_standing={false}/>
+  </div>
+}
+
+// Stands in for the list while a work or a photograph is chosen.
 pub view DoubtsReminder() {
   if @count == 0 { return }
   <button class="reminder small" on.click={selection.choose(none)}>
@@ -33,10 +48,15 @@ pub view DoubtsReminder() {
 }
 
 fn diagnosis(ids: [Int]) -> Str {
-  links = ids.count(id => notebook.survey.observations[id].finding is :link(_))
-  if links == 0 { return "These records have no year in common." }
+  findings = ids.map(id => notebook.survey.observations[id].finding)
+  (links, dates) = (findings.count(it => it is :link(_)), findings.count(it => it is :dating(_)))
+  if dates == ids.size { return "These records have no year in common." }
   if links == ids.size {
     return "These links form a loop, which would make a work older than itself."
+  }
+
+  if dates == 0 {
+    return "These observations form a loop, which would make a work older than itself."
   }
 
   "These dates don't fit what was seen in the stonework."

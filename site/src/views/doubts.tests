@@ -60,3 +60,15 @@ test "a second record of a disputed date needs another look too, and dates nothi
   tab.click("2 contradictions need another look")
   expect tab.count(css(".doubts .sentence", text: "Cement pointing is dated 1962")) == 2
 }
+
+test "an observation that would settle several contradictions is named above them" {
+  tab = open_tab("/")
+  expect tab.count(css(".suspects")) == 0
+  tab.click(box(12))
+  add_date(tab, "in the year", "1962")
+  tab.click("2 contradictions need another look")
+  expect tab.texts(css(".suspects .sentence"))
+    == ["Cement pointing overlies Drain hole", "Drain hole is dated 1974"]
+  tab.click(css(".suspects [aria-label='Set aside: Drain hole is dated 1974']"))
+  expect tab.count(css(".doubts")) == 0
+}

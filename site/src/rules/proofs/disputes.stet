@@ -20,6 +20,9 @@ proof fn soundness_carries_over(
   require is_blank(blank, positions.size)
   require are_positions(positions, survey) and is_all_evidence(evidence, survey, positions)
   claim is_sound(survey) == can_hold(blank, evidence)
+  claim every id: Int {
+    is_sound_without(survey, id) == can_hold_apart_from(blank, evidence, id)
+  }
 
   statements_carry_over(survey, positions, evidence)
 }
