@@ -1,15 +1,11 @@
 import json
 import test_tabs { BrowserTab, css, open_blank_tab, open_tab }
 import ../rules/survey { Survey, Work }
-import ../views/helpers { add_box, add_photograph, box, box_years, listed, open_with, wall }
+import ../views/helpers {
+  add_box, add_photograph, box, box_years, listed, open_with, wall, with_postcard,
+}
 
 with test_tabs
-
-fn with_postcard() -> BrowserTab {
-  tab = open_with(wall())
-  add_photograph(tab, "Postcard", ["Patch: there", "Tie: not yet there"], year: "1908")
-  tab
-}
 
 test "a new photograph is chosen, and lists its dates and sightings" {
   tab = with_postcard()

@@ -89,7 +89,7 @@ view Verdict(work: Int, other: Int) {
     </strong>
     if order == :unordered {
       <p>
-        "No chain of links joins them, and their dates don't part them. Either could have come first."
+        "Nothing recorded puts either first."
         if not notebook.found.contradictions.is_empty() {
           " Observations that need another look aren't counted."
         }

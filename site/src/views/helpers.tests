@@ -64,6 +64,13 @@ pub fn add_photograph(tab: BrowserTab, name: Str, answers: [Str], year: Str? = n
   }
 }
 
+// The wall, with a postcard of 1908 in which Patch is there and Tie isn't yet.
+pub fn with_postcard() -> BrowserTab {
+  tab = open_with(wall())
+  add_photograph(tab, "Postcard", ["Patch: there", "Tie: not yet there"], year: "1908")
+  tab
+}
+
 pub fn box_years(tab: BrowserTab) -> List<Text> { tab.texts(css(".box .years")) }
 
 // The observations that are listed for whatever is chosen.

@@ -54,6 +54,8 @@ test "works in different phases are still reported as unordered" {
   tab.click(box(4))
   expect tab.texts(css(".verdict strong"))
     == ["Lime repointing and Blue brick patch are unordered."]
+  expect tab.texts(css(".verdict p"))
+    == ["Nothing recorded puts either first. Observations that need another look aren't counted."]
   expect tab.count(css(".wire.reason")) == 0
 }
 
