@@ -1,0 +1,63 @@
+#!/usr/bin/env node
+// With 100 works and ten photographs that each have a sighting of every work, a change shows within
+// a second. A page test's clock is simulated, so this times the built page.
+import { close, in_new_tab, open_survey } from "./support/chromium.mjs";
+
+// Work n was made in 1860 + n, and the photographs were taken ten years apart.
+function large_survey() {
+  const works = [], photographs = [], findings = [];
+  const date = (work, year) => findings.push({ dating: { work, years: { from: year, to: year } } });
+  for (let work = 1; work <= 100; work++) {
+    works.push([work, { name: `Patch ${work}` }]);
+    if (work % 10 === 1) date(work, 1860 + work);
+    const object = Math.floor(work / 2);
+    if (object > 0) findings.push({ link: { subject: work, contact: "overlies", object } });
+  }
+
+  for (let nth = 1; nth <= 10; nth++) {
+    const photograph = 100 + nth;
+    photographs.push([photograph, { name: `View ${nth}` }]);
+    for (let work = 1; work <= 100; work++) {
+      findings.push({ sighting: { work, is_there: work <= nth * 10, photograph } });
+    }
+
+    date(photograph, 1860 + nth * 10);
+  }
+
+  const observations = findings.map((finding, at) => [at + 1, { finding }]);
+  const counts = { last_work: 110, last_observation: observations.length };
+  return { title: "Large", works, photographs, observations, ...counts };
+}
+
+// This runs in the page. It returns the milliseconds from each click until it has been drawn.
+async function time_changes() {
+  const times = {};
+  async function click(selector, text) {
+    const target = await find(selector, text), start = performance.now();
+    target.dispatchEvent(new MouseEvent("click", { bubbles: true }));
+    await new Promise(drawn => requestAnimationFrame(() => setTimeout(drawn)));
+    return Math.round(performance.now() - start);
+  }
+
+  times.choose_work = await click(".box[data-work='50']");
+  times.set_aside = await click("[aria-label='Set aside: Patch 50 is there in View 5']");
+  const years = (await find(".span")).textContent;
+  times.choose_photograph = await click(".observations button", "View 5");
+  times.remove_photograph = await click("[aria-label='Remove this photograph']");
+  times.undo = await click("[aria-label='Undo']");
+  times.open_form = await click("[aria-label='Add a photograph']");
+  const name = await find("dialog input");
+  name.value = "Inspection";
+  name.dispatchEvent(new Event("input", { bubbles: true }));
+  await click("dialog button", "Set all");
+  times.save_form = await click("dialog button", "Save");
+  return { years, sightings: document.querySelectorAll(".observations li").length, times };
+}
+
+await in_new_tab(open_survey, large_survey());
+const { years, sightings, times } = await in_new_tab(time_changes);
+console.log({ years, sightings, times });
+
+await close();
+const is_quick = Object.values(times).every(time => time < 1000);
+process.exit(years === "1900–1920" && sightings === 100 && is_quick ? 0 : 1);

@@ -1,0 +1,89 @@
+// Serves the built site, and drives Chromium through it, with little memory to run out of.
+import { spawn } from "node:child_process";
+import { once } from "node:events";
+import fs from "node:fs";
+import http from "node:http";
+import os from "node:os";
+import path from "node:path";
+import { setTimeout as sleep } from "node:timers/promises";
+
+const types = { ".html": "text/html", ".js": "text/javascript", ".css": "text/css" };
+const server = http.createServer((request, response) => {
+  const file = path.join(process.env.SITE, request.url === "/" ? "index.html" : request.url);
+  if (!fs.existsSync(file)) return response.writeHead(404).end();
+  response.setHeader("content-type", types[path.extname(file)] ?? "application/octet-stream");
+  response.end(fs.readFileSync(file));
+});
+await once(server.listen(0, "127.0.0.1"), "listening");
+
+const profile = fs.mkdtempSync(path.join(os.tmpdir(), "masonry-"));
+const chromium = spawn(
+  process.env.CHROME_PATH ?? "chromium",
+  [
+    "--headless", "--no-sandbox", "--remote-debugging-pipe", `--user-data-dir=${profile}`,
+    "--disable-breakpad", "--js-flags=--max-old-space-size=128",
+  ],
+  { stdio: ["ignore", "ignore", "ignore", "pipe", "pipe"], timeout: 240_000 },
+);
+await once(chromium, "spawn").catch(() => {
+  fs.writeFileSync(process.env.SKIP_FILE, "There's no Chromium.");
+  process.exit(0);
+});
+
+// Each call waits for its reply, or else for its tab to crash.
+const calls = new Map();
+let unread = "";
+chromium.stdio[4].setEncoding("utf8").on("data", text => {
+  const messages = (unread + text).split("\0");
+  unread = messages.pop();
+  for (const message of messages.map(it => JSON.parse(it))) {
+    calls.get(message.id)?.finish(message.result);
+    if (message.method !== "Inspector.targetCrashed") continue;
+    for (const call of calls.values()) if (call.sessionId === message.sessionId) call.finish();
+  }
+});
+
+function call(method, params, sessionId) {
+  const id = calls.size + 1;
+  chromium.stdio[3].write(JSON.stringify({ id, method, params, sessionId }) + "\0");
+  return Promise.race([new Promise(finish => calls.set(id, { finish, sessionId })), sleep(60_000)]);
+}
+
+// Runs `steps` in a new tab. Returns undefined if the tab crashes or hangs.
+export async function in_new_tab(steps, argument) {
+  const { targetId } = await call("Target.createTarget", { url: "about:blank" });
+  const { sessionId } = await call("Target.attachToTarget", { targetId, flatten: true });
+  await call("Inspector.enable", {}, sessionId);
+  await call("Page.navigate", { url: `http://127.0.0.1:${server.address().port}/` }, sessionId);
+  const expression = `${find}; (${steps})(${JSON.stringify(argument)})`;
+  const evaluation = { expression, awaitPromise: true, returnByValue: true };
+  const reply = await call("Runtime.evaluate", evaluation, sessionId);
+  await call("Target.closeTarget", { targetId });
+  return reply?.result.value;
+}
+
+// These two run in the page.
+async function find(selector, text = "") {
+  for (;;) {
+    const found = [...document.querySelectorAll(selector)].find(it => it.textContent.includes(text));
+    if (found) return found;
+    await new Promise(resume => setTimeout(resume, 20));
+  }
+}
+
+export async function open_survey(survey) {
+  (await find("[aria-label='Survey menu']")).click();
+  const field = await find("input[type=file]");
+  const chosen = new DataTransfer();
+  chosen.items.add(new File([JSON.stringify(survey)], "survey.json"));
+  field.files = chosen.files;
+  field.dispatchEvent(new Event("change", { bubbles: true }));
+  find("dialog button", "Replace").then(button => button.click());
+  return (await find("h1", survey.title)).textContent;
+}
+
+export async function close() {
+  call("Browser.close");
+  await once(chromium, "exit");
+  fs.rmSync(profile, { recursive: true, force: true, maxRetries: 5 });
+}
