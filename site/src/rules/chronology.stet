@@ -187,7 +187,11 @@ pub proof fn spans_are_exact(known: Chronology, work: Size, year: Int) {
 fn Chronology.linked(take self, a: Size, b: Size) -> Chronology {
   require a < @size() and b < @size() and not @spans[b].ends_before(@spans[a])
 
-  spans = @narrowed(b, Span { from: @spans[a].from }, a, Span { to: @spans[b].to })
+  // Most sightings add nothing to the order, or else nothing to the years, and there are many.
+  if @order.leads(a, b) { return self }
+  (floor, ceiling) = (Span { from: @spans[a].from }, Span { to: @spans[b].to })
+  narrows = @spans[b].within(floor) != @spans[b] or @spans[a].within(ceiling) != @spans[a]
+  spans = if narrows { @narrowed(b, floor, a, ceiling) } else { take @spans }
   var order = take @order
   order.join(a, b)
   Chronology { order, spans }
