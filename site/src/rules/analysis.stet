@@ -92,8 +92,11 @@ pub fn analyze(survey: Survey) -> Analysis {
     else panic("what's trusted is consistent")
 
   work_count = survey.works.size
-  drawn = drawn_links(work_count, sifted.trusted.filter(it => is_link(it.fact, work_count)))
+  links = sifted.trusted.filter(it => is_link(it.fact, work_count))
+  proof links_can_hold(blank, sifted.trusted, links, work_count)
+  drawn = drawn_links(work_count, links)
   arranged = arrangement(known, evidence)
+  arranged_works = arranged.of_first(work_count)
   contradictions = ids_of(sifted.contradictions)
   suspects = if contradictions.size >= 2 {
     lone_suspects(blank, evidence, sifted.contradictions)
@@ -111,7 +114,7 @@ pub fn analyze(survey: Survey) -> Analysis {
     contradictions,
     suspects,
     standings: standings_of(survey, sifted.trusted, drawn),
-    places: places_of(survey, positions, arranged.of_first(work_count)),
+    places: places_of(survey, positions, arranged_works),
     trusted: sifted.trusted,
     positions,
     work_count,
@@ -122,7 +125,7 @@ pub fn analyze(survey: Survey) -> Analysis {
   proof contradictions_are_left_open(found, blank, clashes)
   proof standings_are_true(found, drawn)
   proof hiding_is_exact(found, drawn)
-  proof places_are_right(found, evidence, arranged)
+  proof places_are_right(found, evidence, arranged, arranged_works)
   found
 }
 

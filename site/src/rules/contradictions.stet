@@ -78,6 +78,18 @@ pub fn lone_suspects(
 
   claim every id: Int { result.has(id) == can_hold_apart_from(blank, evidence, id) }
 
+  prove every id: Int {
+    can_hold_apart_from(blank, evidence, id) == can_hold(blank, evidence.filter(it => it.id != id))
+  }
+
+  prove every id: Int {
+    every clash in clashes {
+      if can_hold_apart_from(blank, evidence, id) {
+        any it in clash { it.id == id }
+      }
+    }
+  }
+
   evidence
     .map(it => it.id)
     .filter(id => clashes.all(clash => clash.any(it => it.id == id)))

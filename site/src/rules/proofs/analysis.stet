@@ -10,6 +10,16 @@ spec fn are_positions(positions: Map<Int, Size>, survey: Survey) -> Bool {
     and every number, at in positions { at < positions.size and survey.numbers()[at] == number }
 }
 
+proof fn works_come_first(survey: Survey, positions: Map<Int, Size>) {
+  require are_positions(positions, survey)
+  claim every number: Int { positions.has(number) == survey.has(number) }
+  claim every number, at in positions { survey.works.has(number) == (at < survey.works.size) }
+  claim every at, number in survey.works.keys() { positions.get(number) == some(at) }
+  claim every number, at in positions {
+    if at < survey.works.size { survey.works.keys()[at] == number }
+  }
+}
+
 spec fn are_alike(past: Past, history: [Time], positions: Map<Int, Size>) -> Bool {
   history.size == positions.size
     and every number, at in positions { at < history.size and past.get(number) == history[at] }

@@ -49,8 +49,8 @@ spec fn are_tight(places: Map<Int, Place>, positions: Map<Int, Size>, known: Chr
 }
 
 spec fn leaves_lone_works(known: Chronology, survey: Survey, positions: Map<Int, Size>) -> Bool {
-  every work, _ in positions {
-    every other, _ in positions {
+  every work, _ in survey.works {
+    every other, _ in survey.works {
       if work != other and not has_evidence(survey, work) {
         is_ordered(known, positions, work, other, :unordered)
       }
@@ -74,7 +74,7 @@ proof fn places_follow_phases(
   phases: [Int],
 ) {
   require are_positions(positions, survey)
-    and known.size() == positions.size
+    and known.size() == survey.works.size
     and phases.size == known.size()
   require every a in 0..phases.size {
     phases[a] >= 0 and rests_on_another(known, phases, a, phases[a]) and every b in 0..phases.size {
@@ -83,7 +83,10 @@ proof fn places_follow_phases(
     }
   }
 
-  require every work: Int { places.has(work) == has_evidence(survey, work) }
+  require every work: Int {
+    places.has(work) == (survey.works.has(work) and has_evidence(survey, work))
+  }
+
   require every work, place in places {
     positions.get(work) is some(at) and is_place_of(place, known, phases, at)
   }
@@ -91,6 +94,7 @@ proof fn places_follow_phases(
   claim keep_order(places, positions, known)
   claim if leaves_lone_works(known, survey, positions) { are_tight(places, positions, known) }
 
+  works_come_first(survey, positions)
   prove every a in 0..phases.size {
     every b in 0..phases.size {
       every c in 0..phases.size {
@@ -176,10 +180,23 @@ fn with_year(history: [Time], moved: Size, year: Int) -> History {
   })
 }
 
-proof fn places_are_right(found: Analysis, evidence: [Statement], arranged: Chronology) {
+proof fn places_are_right(
+  found: Analysis,
+  evidence: [Statement],
+  whole: Chronology,
+  arranged: Chronology,
+) {
   require is_all_evidence(evidence, found.survey, found.positions)
-    and extends(arranged, found.known, evidence)
-  require every work: Int { found.places.has(work) == has_evidence(found.survey, work) }
+    and extends(whole, found.known, evidence)
+  require arranged.size() == found.work_count <= whole.size()
+  require every fact: Fact {
+    if fact.is_among(arranged.size()) { arranged.admits(fact) == whole.admits(fact) }
+  }
+
+  require every work: Int {
+    found.places.has(work) == (found.survey.works.has(work) and has_evidence(found.survey, work))
+  }
+
   require keep_order(found.places, found.positions, arranged)
   require if leaves_lone_works(arranged, found.survey, found.positions) {
     are_tight(found.places, found.positions, arranged)
@@ -188,9 +205,13 @@ proof fn places_are_right(found: Analysis, evidence: [Statement], arranged: Chro
   claim found.has_places_in_order()
   claim if found.contradictions.is_empty() { found.has_tight_places() }
 
-  prove every work, _ in found.places { found.positions.has(work) }
-  prove every work, _ in found.positions {
-    every other, _ in found.positions {
+  works_come_first(found.survey, found.positions)
+  prove every a in 0..arranged.size() {
+    every b in 0..arranged.size() { compare(arranged, a, b) == compare(whole, a, b) }
+  }
+
+  prove every work, _ in found.survey.works {
+    every other, _ in found.survey.works {
       (if found.is_surely_before(work, other) {
         is_ordered(arranged, found.positions, work, other, :earlier)
       })
@@ -201,21 +222,29 @@ proof fn places_are_right(found: Analysis, evidence: [Statement], arranged: Chro
   } by {
     order_is_exact(found, work, other)
     orders_are_exact(found.known, found.positions[work], found.positions[other])
-    orders_are_exact(arranged, found.positions[work], found.positions[other])
+    orders_are_exact(whole, found.positions[work], found.positions[other])
   }
 
   if found.contradictions.is_empty() {
     prove every statement in evidence { found.trusted.has(statement) }
-    prove every history: History { arranged.allows(history) == found.known.allows(history) }
+    prove every history: History { whole.allows(history) == found.known.allows(history) }
     prove every work, a in found.positions {
       every other, b in found.positions {
-        compare(arranged, a, b) == compare(found.known, a, b)
-          and (compare(arranged, a, b) == :earlier) == found.is_surely_before(work, other)
+        compare(whole, a, b) == compare(found.known, a, b)
+          and (compare(whole, a, b) == :earlier) == found.is_surely_before(work, other)
       }
     } by {
       order_is_exact(found, work, other)
       orders_are_exact(found.known, a, b)
-      orders_are_exact(arranged, a, b)
+      orders_are_exact(whole, a, b)
+    }
+
+    prove every work: Int {
+      every other: Int {
+        if is_ordered(arranged, found.positions, work, other, :earlier) {
+          found.is_surely_before(work, other)
+        }
+      }
     }
 
     lone_works_are_unordered(found)

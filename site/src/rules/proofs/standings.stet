@@ -10,6 +10,61 @@ spec fn are_essential(drawn: [Statement], links: [Statement], count: Size) -> Bo
     }
 }
 
+// No link can tell whether a history goes on past the works.
+proof fn ignore_the_rest(links: [Statement], history: [Time], count: Size) {
+  require count <= history.size and every link in links { link.fact.is_among(count) }
+  claim every link in links {
+    link.fact.is_true_of(history[..count]) == link.fact.is_true_of(history)
+  }
+}
+
+// Makes up times for the photographs.
+fn padded(history: [Time], known: Chronology) -> History {
+  claim never panics
+
+  List.filled_by(known.size(), at => history.get(at) else Time { year: 0, turn: 0 })
+}
+
+proof fn links_can_hold(blank: Chronology, trusted: [Statement], links: [Statement], count: Size) {
+  require can_hold(blank, trusted) and count <= blank.size()
+  require every link in links { trusted.has(link) and link.fact.is_among(count) }
+  claim any history: History { history.size == count and all_true(links, history) }
+
+  prove every whole: History {
+    if whole.size >= count and all_true(trusted, whole) {
+      any history: History { history.size == count and all_true(links, history) }
+    }
+  } by {
+    ignore_the_rest(links, whole, count)
+    prove all_true(links, whole[..count])
+  }
+}
+
+proof fn stay_essential(drawn: [Statement], links: [Statement], count: Size, known: Chronology) {
+  require count <= known.size() and every link in links { link.fact.is_among(count) }
+  require are_essential(drawn, links, count)
+  claim are_essential(drawn, links, known.size())
+
+  prove every history: History {
+    if history.size == known.size() and all_true(drawn, history) { all_true(links, history) }
+  } by {
+    ignore_the_rest(links, history, count)
+    prove all_true(drawn, history[..count])
+    prove all_true(links, history[..count])
+  }
+
+  prove every at in 0..drawn.size {
+    every history: History {
+      if history.size == count
+          and (every other, it in drawn { it.fact.is_true_of(history) == (other != at) }) {
+        is_needed(known.size(), drawn, at)
+      }
+    }
+  } by {
+    prove every other, it in drawn { it.fact.is_true_of(padded(history, known)) == (other != at) }
+  }
+}
+
 spec fn standing_of(
   id: Int,
   survey: Survey,
@@ -29,9 +84,19 @@ spec fn Analysis.stands_on(self, drawn: [Statement]) -> Bool {
     }
 }
 
+proof fn sightings_are_not_links(found: Analysis) {
+  claim every it in found.trusted {
+    is_link(it.fact, found.work_count) == (found.survey.observations[it.id].finding is :link(_))
+  }
+
+  works_come_first(found.survey, found.positions)
+}
+
 proof fn standings_are_true(found: Analysis, drawn: [Statement]) {
   require found.stands_on(drawn)
   claim found.has_true_standings()
+
+  sightings_are_not_links(found)
 }
 
 proof fn hiding_is_exact(found: Analysis, drawn: [Statement]) {
@@ -39,6 +104,10 @@ proof fn hiding_is_exact(found: Analysis, drawn: [Statement]) {
   claim found.hides_only_implied_links()
   claim found.hides_every_implied_link()
 
+  spec links = found.trusted.filter(it => is_link(it.fact, found.work_count))
+  stay_essential(drawn, links, found.work_count, found.known)
+  sightings_are_not_links(found)
+  prove every link in drawn { found.trusted.has(link) }
   prove every id: Int { found.draws(id) == has_id(drawn, id) }
 
   statements_carry_over(found.survey, found.positions, found.trusted)
