@@ -23,6 +23,7 @@ part proofs/disputes
 part proofs/standings
 part proofs/places
 part proofs/reasons
+part proofs/photographs
 
 // What has become of an observation.
 pub table Standing | label: Str {
@@ -76,6 +77,7 @@ pub fn analyze(survey: Survey) -> Analysis {
 
   claim result.has_true_standings()
   claim result.hides_only_implied_links() and result.hides_every_implied_link()
+  claim if is_sound(survey) { result.draws_by_links_alone() }
 
   claim every work: Int {
     result.places.has(work) == (survey.works.has(work) and has_evidence(survey, work))
@@ -92,9 +94,9 @@ pub fn analyze(survey: Survey) -> Analysis {
     else panic("what's trusted is consistent")
 
   work_count = survey.works.size
-  links = sifted.trusted.filter(it => is_link(it.fact, work_count))
+  links = links_among(sifted.trusted, work_count)
   proof links_can_hold(blank, sifted.trusted, links, work_count)
-  drawn = drawn_links(work_count, links)
+  drawn = drawn_links(work_count, links) else panic("so are its links")
   arranged = arrangement(known, evidence)
   arranged_works = arranged.of_first(work_count)
   contradictions = ids_of(sifted.contradictions)
@@ -129,6 +131,34 @@ pub fn analyze(survey: Survey) -> Analysis {
   found
 }
 
+// While nothing is contradicted, adding a photograph never widens a range, loses an order or
+// changes which links are drawn. The survey's methods claim `adds_no_link_to` of each step in
+// adding one.
+pub proof fn photographs_only_narrow(was: Survey, now: Survey) {
+  require now.adds_no_link_to(was) and is_sound(now)
+
+  spec before = analyze(was)
+  spec after = analyze(now)
+  claim every work, _ in was.works {
+    every year: Int {
+      if after.years(work).has(year) { before.years(work).has(year) }
+    }
+  }
+
+  claim every work, _ in was.works {
+    every other, _ in was.works {
+      before.order(work, other) == :unordered
+        or after.order(work, other) == before.order(work, other)
+    }
+  }
+
+  claim every id: Int { after.draws(id) == before.draws(id) }
+
+  stays_sound_with_less(was, now)
+  allows_fewer_pasts(before, after)
+  has_same_links(before, after)
+}
+
 fn positions_of(survey: Survey) -> Map<Int, Size> {
   claim are_positions(result, survey)
 
@@ -156,11 +186,20 @@ fn ids_of(clashes: [List<Statement>]) -> List<List<Int>> {
 fn evidence_of(survey: Survey, positions: Map<Int, Size>) -> List<Statement> {
   proved require are_positions(positions, survey)
   claim is_all_evidence(result, survey, positions)
+  claim links_among(result, survey.works.size).map(it => it.id) == survey.link_ids()
 
   var evidence = List<Statement>()
-  for id, observation in survey.observations {
+  proof works_come_first(survey, positions)
+  for at, id in survey.observations.keys() {
     invariant every statement in evidence { is_evidence(statement, survey, positions) }
+    invariant every done in survey.observations.keys()[..at] {
+      survey.observations[done].is_set_aside or has_id(evidence, done)
+    }
 
+    invariant evidence.filter(it => is_link(it.fact, survey.works.size)).map(it => it.id)
+      == survey.observations.keys()[..at].filter(done => survey.has_link(done))
+
+    observation = survey.observations[id]
     if observation.is_set_aside { continue }
     evidence.push(Statement { id, fact: fact_of(observation.finding, positions) })
   }
@@ -188,14 +227,20 @@ fn is_link(fact: Fact, work_count: Size) -> Bool {
   fact is not :dated(_, _) and fact.is_among(work_count)
 }
 
-// It's given nothing but the links, so no date or photograph has any say in which are drawn.
-fn drawn_links(work_count: Size, links: [Statement]) -> List<Statement> {
-  proved require every link in links { is_link(link.fact, work_count) }
-  proved require any history: History { history.size == work_count and all_true(links, history) }
-  claim are_essential(result, links, work_count)
+fn links_among(statements: [Statement], work_count: Size) -> List<Statement> {
+  statements.filter(it => is_link(it.fact, work_count))
+}
 
-  linked = deduce(work_count, links.map(it => it.fact)) else panic("the links are consistent")
-  essential_links(linked, links)
+// It's given nothing but the links, so no date or photograph has any say in which are drawn.
+fn drawn_links(work_count: Size, links: [Statement]) -> List<Statement>? {
+  require links.all(it => is_link(it.fact, work_count))
+  claim if result is some(drawn) {
+    are_essential(drawn, links, work_count)
+  } else {
+    not any history: History { history.size == work_count and all_true(links, history) }
+  }
+
+  essential_links(try deduce(work_count, links.map(it => it.fact)), links)
 }
 
 fn standings_of(survey: Survey, trusted: [Statement], drawn: [Statement]) -> Map<Int, Standing> {

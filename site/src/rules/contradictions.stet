@@ -16,6 +16,7 @@ pub fn sift(blank: Chronology, evidence: [Statement]) -> Sifted {
 
   // Sound evidence is never called into question.
   claim result.contradictions.is_empty() == can_hold(blank, evidence)
+  claim if result.contradictions.is_empty() { result.trusted == evidence }
 
   // What's trusted takes no side: it leaves room for any way of settling a contradiction, and so
   // for any one of the held-back statements to be true.

@@ -88,6 +88,14 @@ pub spec fn Analysis.hides_every_implied_link(self) -> Bool {
   }
 }
 
+// Nothing but the survey's links, and their order of entry, has a say in which of them are drawn.
+pub spec fn Analysis.draws_by_links_alone(self) -> Bool {
+  links = links_among(@trusted, @work_count)
+  links.map(it => it.id) == @survey.link_ids()
+    and drawn_links(@work_count, links) is some(drawn)
+    and every id: Int { @draws(id) == has_id(drawn, id) }
+}
+
 // Disputed links are drawn too, but in another color, and nothing is hidden on their account.
 spec fn Analysis.draws(self, id: Int) -> Bool {
   @standings.get(id) == :in_use

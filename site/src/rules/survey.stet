@@ -234,6 +234,7 @@ pub fn Survey.add_photograph(edit self, take photograph: Photograph) -> ignorabl
   }
 
   claim identical(self, Survey { ..old self, photographs: @photographs, last_number: @last_number })
+  claim @adds_no_link_to(old self)
 
   @check_name(photograph.name, none)
   number = free_number(@numbers(), @last_number)
@@ -318,11 +319,15 @@ pub fn Survey.observe(edit self, finding: Finding, source: Str = "") -> ignorabl
     last_observation: @last_observation,
   })
 
+  claim finding is :link(_) or @adds_no_link_to(old self)
+
   observation = Observation { finding, source }
   id = free_number(@observations.keys(), @last_observation)
   @check(id, observation)
   @last_observation = max(@last_observation, id)
   @observations[id] = observation
+  prove @observations.keys() == (old @observations).keys() + [id]
+  proof keeps_links(old self, self, (old @observations).keys())
   id
 }
 
@@ -405,6 +410,8 @@ pub fn Survey.give_answer(edit self, work: Int, answer: Answer, photograph: Int)
     last_observation: @last_observation,
   })
 
+  claim if (old self).answer(work, photograph) == :cant_tell { @adds_no_link_to(old self) }
+
   finding = sighting(work, answer == :there, photograph)
   if not finding.makes_sense(@works, @photographs) { fail Refusal.makes_no_sense }
   if answer == @answer(work, photograph) { return }
@@ -430,6 +437,28 @@ pub fn Survey.find_sighting(self, work: Int, photograph: Int) -> Int? {
 // Nothing was added, lost or altered under any other key.
 spec fn agree_except<V: Equal + Copy>(now: Map<Int, V>, was: Map<Int, V>, changed: Int) -> Bool {
   every other: Int { other == changed or now.get(other) == was.get(other) }
+}
+
+// It has all that the other survey has, and nothing more but photographs, sightings and dates.
+pub spec fn Survey.adds_no_link_to(self, was: Survey) -> Bool {
+  identical(@works, was.works)
+    and (every number, _ in was.photographs { @photographs.has(number) })
+    and (every id, observation in was.observations { @observations.get(id) == observation })
+    and @link_ids() == was.link_ids()
+}
+
+// The links that aren't set aside, in the order of entry.
+pub spec fn Survey.link_ids(self) -> [Int] { @observations.keys().filter(id => @has_link(id)) }
+
+pub spec fn Survey.has_link(self, id: Int) -> Bool {
+  @observations.get(id) is some(it) and it.finding is :link(_) and not it.is_set_aside
+}
+
+proof fn keeps_links(was: Survey, now: Survey, ids: [Int]) {
+  require every id in ids { now.has_link(id) == was.has_link(id) }
+  claim ids.filter(id => now.has_link(id)) == ids.filter(id => was.has_link(id))
+
+  if ids.size > 0 { keeps_links(was, now, ids[1..]) }
 }
 
 spec fn changes_only_work(was: Survey, now: Survey, number: Int) -> Bool {

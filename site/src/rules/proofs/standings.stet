@@ -103,6 +103,7 @@ proof fn hiding_is_exact(found: Analysis, drawn: [Statement]) {
   require found.stands_on(drawn)
   claim found.hides_only_implied_links()
   claim found.hides_every_implied_link()
+  claim every id: Int { found.draws(id) == has_id(drawn, id) }
 
   spec links = found.trusted.filter(it => is_link(it.fact, found.work_count))
   stay_essential(drawn, links, found.work_count, found.known)

@@ -1,0 +1,44 @@
+part of analysis
+
+// Why more evidence that agrees takes nothing away.
+
+proof fn stays_sound_with_less(was: Survey, now: Survey) {
+  require now.adds_no_link_to(was) and is_sound(now)
+  claim is_sound(was)
+
+  prove every past: Past {
+    if bears_out_all(past, now) { bears_out_all(past, was) }
+  }
+}
+
+proof fn allows_fewer_pasts(before: Analysis, after: Analysis) {
+  require after.survey.adds_no_link_to(before.survey) and after.contradictions.is_empty()
+  claim every past: Past {
+    if after.allows(past) { before.allows(past) }
+  }
+}
+
+proof fn has_same_links(before: Analysis, after: Analysis) {
+  require after.survey.adds_no_link_to(before.survey)
+
+  spec were = links_among(before.trusted, before.work_count)
+  spec are = links_among(after.trusted, after.work_count)
+
+  require were.map(it => it.id) == are.map(it => it.id)
+
+  claim were == are
+
+  works_come_first(before.survey, before.positions)
+  works_come_first(after.survey, after.positions)
+  sightings_are_not_links(before)
+  prove every work, _ in before.survey.works {
+    before.positions.get(work) == after.positions.get(work)
+  }
+
+  prove were.size == are.size
+  prove every at in 0..were.size {
+    were[at].id == are[at].id and before.trusted.has(were[at]) and after.trusted.has(are[at])
+  }
+
+  prove every at in 0..were.size { were[at] == are[at] }
+}
