@@ -1,4 +1,5 @@
 import test_tabs { css, open_tab, role }
+import ./views/helpers { with_postcard }
 
 with test_tabs
 
@@ -21,4 +22,9 @@ test "every view fits a phone" {
 test "nothing that someone does at random breaks the page" {
   set_time_limit(5m)
   open_tab("/").run_random_steps(150)
+}
+
+test "nor does it with a photograph chosen" {
+  set_time_limit(5m)
+  with_postcard().run_random_steps(100)
 }

@@ -2,6 +2,7 @@ import unicode
 import ../recording
 import ../rules/survey { Answer, Photograph }
 import ../selection
+import ../views/observations { StandingBadge }
 import ./forms { Frame, submit }
 
 // With no number, it adds a photograph.
@@ -51,7 +52,12 @@ pub view PhotographForm(number: Int?) {
       </div>
       <div class="answers">
         for work, answer in @answers key work {
-          <AnswerField work={work} answer={answer} on.pick={@answers[work] = value}/>
+          <AnswerField
+            work={work}
+            answer={answer}
+            is_set_aside={stays_set_aside(work, answer, number)}
+            on.pick={@answers[work] = value}
+          />
         }
       </div>
     }
@@ -59,11 +65,13 @@ pub view PhotographForm(number: Int?) {
 }
 
 // Tab goes from work to work, and the arrow keys choose.
-view AnswerField(work: Int, answer: Answer, on.pick: Answer) {
+view AnswerField(work: Int, answer: Answer, is_set_aside: Bool, on.pick: Answer) {
   name = forms.seen.name_of(work)
 
   <div class="answer" role="radiogroup" aria-label={name}>
-    <strong>{name}</strong>
+    <strong>
+      {name} if is_set_aside { " " <StandingBadge standing={:set_aside}/> }
+    </strong>
     for choice in Answer.all {
       <label>
         <input
@@ -85,4 +93,9 @@ fn first_draft(number: Int?) -> Photograph {
 
 fn first_answer(work: Int, photograph: Int?) -> Answer {
   forms.seen.answer(work, photograph else return :cant_tell)
+}
+
+fn stays_set_aside(work: Int, answer: Answer, photograph: Int?) -> Bool {
+  id = forms.seen.find_sighting(work, photograph else return false) else return false
+  forms.seen.observations[id].is_set_aside and answer == first_answer(work, photograph)
 }

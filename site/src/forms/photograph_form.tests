@@ -78,6 +78,17 @@ test "a sighting is corrected or removed by itself" {
   expect box_years(tab) == ["1862", "1862 or later", "1862 or later", "1862–1908"]
 }
 
+test "the form shows a sighting that's set aside, and changing it puts it back in use" {
+  tab = with_postcard()
+  tab.click("Set aside: Patch is there in Postcard")
+  tab.click("Edit this photograph")
+  expect tab.texts(css(".answer strong")) == ["Wall", "Patch Set aside", "Plug", "Tie"]
+  tab.click("Patch: not yet there")
+  expect tab.count(css(".answer .badge")) == 0
+  tab.click("Save")
+  expect box_years(tab)[1] == "1908 or later"
+}
+
 test "a form that brings in a contradiction says so" {
   tab = with_postcard()
   expect tab.count(css(".toast")) == 0

@@ -30,7 +30,7 @@ pub view WorkBox(number: Int, at: Point, ...g) {
       <OrderMark order={order} label={order.name} is_compared={selection.other == number}/>
     } else if selection.photograph is some(chosen) {
       answer = notebook.found.answer(number, chosen)
-      <OrderMark order={tint_of(answer)} label={answer.label} width={78.0}/>
+      <OrderMark order={tint_of(answer)} label={answer.label}/>
     }
     <g transform="translate(9 15) scale(1.25)"><Hatching material={work.material}/></g>
     for index, line in lines key index {
@@ -42,7 +42,9 @@ pub view WorkBox(number: Int, at: Point, ...g) {
 }
 
 // Says where a box stands relative to the chosen work or photograph.
-view OrderMark(order: Order, label: Str, width: F64 = 62.0, is_compared: Bool = false) {
+view OrderMark(order: Order, label: Str, is_compared: Bool = false) {
+  width = if label.size > 10 { 76.0 } else { 62.0 }
+
   <g class="mark order-{order.name}" class.compared={is_compared}>
     <rect class="tint" width={box_width} height={box_height} rx="5"/>
     <rect class="tag" x={box_width - 4.0 - width} y="-8" width={width} height="15" rx="7.5"/>

@@ -21,7 +21,7 @@ pub view Evidence() {
     <DataTable
       table={@listing}
       label="Evidence"
-      empty="Links and dates will be listed here as you add them."
+      empty="Links, dates and sightings will be listed here as you add them."
     >
       view cell(row, field) { <Cell id={row.id} field={field}/> }
     </DataTable>

@@ -32,8 +32,9 @@ pub view Viaduct() {
 }
 
 view Picture() {
-  is_unbuilt =
-    @year is not none and notebook.survey.works.all((number, _) => presence_of(number) == :not_yet)
+  is_unbuilt = @year is not none
+    and not notebook.survey.works.is_empty()
+    and notebook.survey.works.all((number, _) => presence_of(number) == :not_yet)
 
   <svg id="elevation" viewBox="0 0 {width(notebook.survey.arches)} {height}">
     <Scenery arches={notebook.survey.arches} is_unbuilt={is_unbuilt}/>

@@ -1,5 +1,5 @@
 import test_tabs { BrowserTab, css, open_tab, role }
-import ./helpers { add_box }
+import ./helpers { add_box, add_photograph, open_with, with_boxes }
 
 with test_tabs
 
@@ -24,6 +24,13 @@ test "a year sorts the works into those that were there, may have been, and were
 
   tab.type("Year shown", "1860")
   expect tab.count(css(".unbuilt")) == 1
+}
+
+test "a dated photograph alone doesn't make the viaduct unbuilt" {
+  tab = open_with(with_boxes([]))
+  add_photograph(tab, "Postcard", [], year: "1908")
+  tab.click(role(:tab, "Viaduct"))
+  expect tab.is_visible("Year shown") and tab.count(css(".unbuilt")) == 0
 }
 
 test "a new work is marked, moved by the keys, and unmarked" {
