@@ -169,8 +169,6 @@ fn positions_of(survey: Survey) -> Map<Int, Size> {
       positions.get(done) == if at < position { some(at) } else { none }
     }
 
-    invariant every done, at in positions { at < position and survey.numbers()[at] == done }
-
     positions[number] = position
   }
 

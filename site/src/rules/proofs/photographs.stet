@@ -5,10 +5,6 @@ part of analysis
 proof fn stays_sound_with_less(was: Survey, now: Survey) {
   require now.adds_no_link_to(was) and is_sound(now)
   claim is_sound(was)
-
-  prove every past: Past {
-    if bears_out_all(past, now) { bears_out_all(past, was) }
-  }
 }
 
 proof fn allows_fewer_pasts(before: Analysis, after: Analysis) {
@@ -28,14 +24,11 @@ proof fn has_same_links(before: Analysis, after: Analysis) {
 
   claim were == are
 
-  works_come_first(before.survey, before.positions)
-  works_come_first(after.survey, after.positions)
   sightings_are_not_links(before)
   prove every work, _ in before.survey.works {
     before.positions.get(work) == after.positions.get(work)
   }
 
-  prove were.size == are.size
   prove every at in 0..were.size {
     were[at].id == are[at].id and before.trusted.has(were[at]) and after.trusted.has(are[at])
   }

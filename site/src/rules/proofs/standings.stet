@@ -35,7 +35,6 @@ proof fn links_can_hold(blank: Chronology, trusted: [Statement], links: [Stateme
       any history: History { history.size == count and all_true(links, history) }
     }
   } by {
-    ignore_the_rest(links, whole, count)
     prove all_true(links, whole[..count])
   }
 }
@@ -49,8 +48,6 @@ proof fn stay_essential(drawn: [Statement], links: [Statement], count: Size, kno
     if history.size == known.size() and all_true(drawn, history) { all_true(links, history) }
   } by {
     ignore_the_rest(links, history, count)
-    prove all_true(drawn, history[..count])
-    prove all_true(links, history[..count])
   }
 
   prove every at in 0..drawn.size {
@@ -88,8 +85,6 @@ proof fn sightings_are_not_links(found: Analysis) {
   claim every it in found.trusted {
     is_link(it.fact, found.work_count) == (found.survey.observations[it.id].finding is :link(_))
   }
-
-  works_come_first(found.survey, found.positions)
 }
 
 proof fn standings_are_true(found: Analysis, drawn: [Statement]) {
