@@ -69,6 +69,13 @@ fn Finding.sights(self, work: Int, photograph: Int) -> Bool {
 
 // A second source may say the same thing, but a photograph says only one thing of each work.
 fn Observation.repeats(self, other: Observation) -> Bool {
+  claim result
+    == ((@finding == other.finding and @source == other.source)
+      or (@finding is :sighting(a)
+        and other.finding is :sighting(b)
+        and a.work == b.work
+        and a.photograph == b.photograph))
+
   match @finding {
     :link(_) | :dating(_) => @finding == other.finding and @source == other.source
     :sighting(it) => other.finding.sights(it.work, it.photograph)
