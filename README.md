@@ -13,7 +13,7 @@ It opens with an invented viaduct, which has one contradiction to settle.
 
 - **Add a box** for each patch, mortar or tie. **Drag one box onto another** to say that it overlies it, cuts through it or was built with it. On a touch screen, tap the box first. "Add a link" does the same from the keyboard.
 - **Choose a box** to date it. Every other box is then marked earlier, later, together or unordered, and you can ask why of any order or date.
-- **Add a photograph,** or an inspection, to say of each work that it's "there" or "not yet there". No picture is stored. Choose it in Dates to date it, to open its form again, and to have every box marked "there", "not yet there" or "can't tell" by all the evidence that counts.
+- **Add a photograph,** or an inspection, to say of each work that it's "there" or "not yet there". No picture is stored. Choose it, in Dates or by its name in any sentence, to date it, to open its form again, and to have every box marked "there", "not yet there" or "can't tell" by all the evidence that counts.
 - **Sequence** is the diagram, with the oldest work at the bottom. **Dates** has the years open to each work and each photograph. **Viaduct** lets you mark where each one is, and shows what stood in any year. **Evidence** lists the observations.
 - **Contradictions** are listed beside all of these. Correct an observation, set it aside or remove it. If there are two or more, each observation whose setting aside would alone leave none is named above them, or else the page says that more than one must be wrong. Nothing is concluded from that.
 
@@ -48,44 +48,53 @@ The ticket leaves these open, so they're decisions that its owner may want to re
 - The form saves only the answers that were changed in it, so it doesn't undo what another tab has said of other works meanwhile.
 - Delete removes a chosen photograph, as it does a chosen box.
 
+A build from before there were photographs can't read a survey that has a sighting or a photograph's date, and drops a photograph that has neither.
+
 ## What's proved
 
-The rules are in site/src/rules. Their claims are about *pasts*, which are all the ways that the works might really have been dated and ordered. pasts.stet says when an observation is true of one, and promises.stet has the other words that the claims use. An observation *counts* unless it's set aside or in a contradiction, and a past is *possible* if all those that count are true of it.
+The rules are in site/src/rules. Their claims are about *pasts*, which are all the ways that the works and photographs might really have been dated and ordered. pasts.stet says when an observation is true of one, and promises.stet has the other words that the claims use. An observation *counts* unless it's set aside or in a contradiction, and a past is *possible* if all those that count are true of it.
 
 These hold for every survey, however large and however it's numbered, and are proved of the functions that the page calls.
 
 | Rule | Where |
 |-|-|
-| **Hiding a link loses nothing.** Each hidden link follows from those that are drawn and undisputed, and none of those follows from the rest. The layout has a wire for every link that isn't hidden or set aside. | `analyze`, `lay_out` |
-| **Ranges narrow only as the evidence requires, and as far.** A year is in a work's range exactly when some possible past puts the work in that year. | `Analysis.years` |
+| **Hiding a link loses nothing.** Each hidden link follows from those that are drawn and undisputed, and none of those follows from the rest. So no sighting or date hides a link. The layout has a wire for every link that isn't hidden or set aside. | `analyze`, `lay_out` |
+| **Ranges narrow only as the evidence requires, and as far.** A year is in the range of a work or a photograph exactly when some possible past puts it in that year. | `Analysis.years` |
 | **Unordered means unordered.** Two works are unordered exactly when either could have come first. One is earlier exactly when it's earlier in every possible past. A work with no evidence is unordered with every other. | `Analysis.order` |
+| **A box is marked "there" or "not yet there"** exactly when its work comes before the photograph, or after it, in every possible past. | `Analysis.answer` |
+| **A photograph takes nothing away.** If nothing is contradicted once photographs, sightings and dates have been added, no work's range is wider, no order of two works is lost, and the very same links are drawn. | `photographs_only_narrow`, and `Survey`'s methods for adding each |
 | **Contradictions are real.** At least one is found exactly when the observations that aren't set aside can't all be true. Each one's observations can't all be true, and without any one of them the rest could be. | `analyze` |
+| **One slip is named.** With two or more contradictions, an observation is named exactly when the rest of those that aren't set aside could all be true. With fewer, none is. | `analyze` |
 | **No side is taken in a listed contradiction.** Whichever of its observations is the wrong one, all the rest are true of some possible past. So is each disputed observation, taken alone. | `analyze` |
 | **The reasons are enough.** The observations given for an order or a date all count, and force it by themselves. That doesn't say that each of them is needed. | `why_ordered`, `why_no_earlier`, `why_no_later` |
-| **Phases keep the order.** A work has a phase exactly when it has evidence. Anywhere up to the phase that it "fits as well", it's below every later work, and works built together share their phases. While nothing is disputed, no work is higher than it has to be, and "fits as well" goes as far as it can. A phase's years take in those of all its works. | `analyze`, `phase_years` |
+| **Phases keep the order.** A work has a phase exactly when it has evidence, and a photograph has none. Anywhere up to the phase that it "fits as well", it's below every later work, and works built together share their phases. While nothing is disputed, no work is higher than it has to be, and "fits as well" goes as far as it can. A phase's years take in those of all its works. | `analyze`, `phase_years` |
 | **A work is "certainly there" or "not yet there"** in a year exactly when that's so for its whole range. | `presence_after` |
 | **The analysis finishes, and doesn't panic,** given enough memory and stack. That doesn't say how soon, and doesn't cover the reasons or the layout. | `analyze` |
-| **A change to a survey does just what it says.** The other works and observations stay as they were, except that removing a work removes the observations that mention it. Every observation is about works that exist. A name or an observation is refused only if it's blank, makes no sense, is a repeat or is for something that's gone, and then nothing changes. No change brings in a repeat, which is the same finding from the same source, whether or not it's set aside. | `Survey`'s methods, before the check on other tabs that's described below |
-| **A file has to keep the forms' rules about names.** One that's opened has no blank or repeated name, and no change brings one in. A new work or observation always gets a number that's free, even if a file has set the count as high as it will go. | `read_file`, `Survey`, `free_number` |
+| **A change to a survey does just what it says.** The other works, photographs and observations stay as they were, except that removing a work or a photograph removes the observations that mention it. Every observation is about things that exist, and no link has a photograph at either end. A work has at most one sighting in each photograph, and giving the same answer again changes nothing. A name or an observation is refused only if it's blank, makes no sense, is a repeat or is for something that's gone, and then nothing changes. No change brings in a repeat, which is the same finding from the same source, or a second sighting of a work in one photograph, whether or not it's set aside. | `Survey`'s methods, before the check on other tabs that's described below |
+| **A file has to keep the forms' rules about names.** One that's opened has no blank or repeated name, and no change brings one in. A new work, photograph or observation always gets a number that's free, even if a file has set the count as high as it will go. | `read_file`, `Survey`, `free_number` |
 
 The proofs stop at the values that these functions return. They take Stet's libraries as given, including its JSON and what `unicode` calls blank or the same name.
 
 ## What's checked as it runs
 
-A file, or the browser's saved survey, is checked each time that it's read: its observations have to be about works that exist, and its years in order and of four figures. Asking for the years or the order of a work that isn't in the survey stops that view.
+A file, or the browser's saved survey, is checked each time that it's read: its observations have to be about works and photographs that exist, no work may have two sightings in one photograph, and its years have to be in order and of four figures. Asking for the years or the order of a work that isn't in the survey stops that view.
 
-Every change but Undo and Redo is checked against the survey that the person was looking at (rules/edits.stet). It's proved that a change which passes loses no box's name or notes, and no observation, that they haven't seen, and says nothing of a box that now has another name. It's also proved that the check passes if nobody else has touched the survey. It's only tested that it protects the viaduct's name and arches, and that each form and button gives it the right survey.
+Every change but Undo and Redo is checked against the survey that the person was looking at (rules/edits.stet). It's proved that a change which passes loses no name or notes of a box or a photograph, and no observation, that they haven't seen, and says nothing of one that now has another name. It's also proved that the check passes if nobody else has touched the survey. It's only tested that it protects the viaduct's name and arches, and that each form and button gives it the right survey.
 
 ## What's only tested
 
 - All that the page shows and does, including its forms, dragging, undo, files and two tabs at once. So it's only tested that a form records the link that was meant, and that a view shows the answer for the right work.
+- That a photograph's form saves just the answers that were changed, as one step for Undo, and that a changed sighting keeps its source.
+- That a survey from before there were photographs still opens.
 - Where the boxes and wires go, the wording of dates and sentences, and the order in which reasons are listed.
 - That disputed observations still hold their boxes in their phases, and that a phase's years are no wider than its works'.
 - That any survey which the page makes can be downloaded and opened again, that an unreadable save can be downloaded, and that a huge file leaves the saved survey alone (test/huge_file.mjs).
 
-The analysis is also compared with a search of all 37,625 histories of five works, which shares nothing with the rules or their claims, and with the example, worked out by hand.
+The analysis is also compared with a search of all 37,625 histories of five works, or of three works and two photographs, which shares nothing with the rules or their claims, and with the example, worked out by hand.
 
-Everything is worked out afresh at each change. By hand, that measured under 0.1 s with 100 works. With 300 it was 0.1 s, or 0.8 s with 24 contradictions. Long chains cost far more: a loop of 100 links took 0.2 s, and one of 300 took 18 s.
+Everything is worked out afresh at each change. By hand, a change to 300 works was on the screen in 0.2 s, or 0.6 s with 29 contradictions. Long chains cost far more: a loop of 100 links took 0.2 s, and one of 300 took 7 s, or minutes if its works had dates too.
+
+With 100 works and ten photographs of them all, a change is on the screen in 0.1 to 0.3 s, and test/many_sightings.mjs checks that it's under a second. A mistyped year there made 160 contradictions, and a change then took about 1.5 s.
 
 ## The code
 
