@@ -15,6 +15,7 @@ It opens with an invented viaduct, which has one contradiction to settle.
 - **Choose a box** to date it. Every other box is then marked earlier, later, together or unordered, and you can ask why of any order or date.
 - **Add a photograph,** or an inspection, to say of each work that it's "there" or "not yet there". No picture is stored. Choose it, in Dates or by its name in any sentence, to date it, to open its form again, and to have every box marked "there", "not yet there" or "can't tell" by all the evidence that counts.
 - **Sequence** is the diagram, with the oldest work at the bottom. **Dates** has the years open to each work and each photograph. **Viaduct** lets you mark where each one is, and shows what stood in any year. **Evidence** lists the observations.
+- **Show only,** above the diagram, keeps just the boxes whose names contain what's typed, such as "pier 3".
 - **Contradictions** are listed beside all of these. Correct an observation, set it aside or remove it. If there are two or more, each observation whose setting aside would alone leave none is named above them, or else the page says that more than one must be wrong. Nothing is concluded from that.
 
 The browser keeps one survey. The Survey menu downloads it, opens another or starts afresh. If the saved one can't be read, the page shows the example, and that menu offers the unreadable text from then on. Undo goes back 200 changes, until the page is reloaded or another tab changes the survey.
@@ -41,14 +42,25 @@ The brief leaves these open, and its owner has settled them as they stand.
 - **Each sighting is an observation,** and so is each date of a photograph. A work has at most one sighting in each photograph, counting any that's set aside. Removing a work or a photograph removes the observations that mention it.
 - **A photograph isn't a work.** It has no box or phase, and can't be linked. A sighting is evidence for its work, but isn't drawn and never makes a link implied.
 - While nothing is contradicted, adding a photograph never widens a range, loses an order or changes which links are drawn.
-
-The ticket leaves these open, so they're decisions that its owner may want to review.
-
 - Saving the form leaves an unchanged sighting as it was. **One whose answer is changed there is put back in use** if it was set aside, and keeps its source. One that's changed with its own Correct button stays set aside, as any observation does.
 - The form saves only the answers that were changed in it, so it doesn't undo what another tab has said of other works meanwhile.
 - Delete removes a chosen photograph, as it does a chosen box.
 
 A build from before there were photographs can't read a survey that has a sighting or a photograph's date, and drops a photograph that has neither.
+
+## How "Show only" works
+
+- **It never changes a date, an order, a phase, a contradiction or anything that's saved,** and emptying it brings back the whole diagram as it would have been. The side panel and the other views cover the whole survey.
+- A name has to contain the text, in whatever case, ignoring spaces at the text's ends. **A number must match whole,** so "pier 1" doesn't find "pier 13". A blank field shows everything.
+- The other boxes are left out, with the links that touch them and any row that's then empty. The rest close up, and the zoom resets. Phases keep their numbers and years, and a chosen box stays chosen. The switch for implied links counts just those that it would add.
+- While there's text, the page says how many boxes are shown, or that none matches, and has a button that empties the field.
+- The text stays while another view is open, but isn't saved and isn't a step for Undo. Opening a survey or starting afresh empties it, and so does adding or renaming a box that then wouldn't be shown.
+
+The ticket leaves these open, so they're decisions that its owner may want to review.
+
+- A number is a run of digits, so "pier 1" finds "pier 1a" and "pier 1.5". Accents count, as they do in telling names apart. A field with only spaces is blank.
+- A link is implied or not by the whole survey. One that's implied through a box that's left out stays behind the switch, which counts it.
+- Only a box's form empties the field for a box. Undo, Redo and another tab leave the text alone, even if they bring back or rename a box that isn't shown.
 
 ## What's proved
 
