@@ -16,9 +16,18 @@ const right_margin = 16.0
 const least_width = 880.0
 const least_rows = 5
 
-pub data Layout { width: F64, height: F64, boxes: Map<Int, Point>, wires: List<Wire> }
+// Where a phase is. With no phase, it's where the works that have no place yet begin.
+pub data Course { key row: Int, phase: Int? }
 
-// The top of a row, where the first phase is row 1.
+pub data Layout {
+  width: F64,
+  height: F64,
+  courses: List<Course>,
+  boxes: Map<Int, Point>,
+  wires: List<Wire>,
+}
+
+// The top of a row, where the lowest is row 1.
 pub fn Layout.top_of(self, row: Int) -> F64 { @height - F64(row) * row_height }
 
 pub fn Layout.work_at(self, point: Point) -> Int? {
@@ -33,34 +42,50 @@ pub fn Layout.work_at(self, point: Point) -> Int? {
 // A box, or a lane for a link that passes through a row, as a part of one of the items.
 data Stop { item: Size, offset: F64 = 0.0 }
 
-data Plan { items: List<Item> = [], ties: List<Tie> = [], stops: Map<Int, Stop> = Map() }
+data Plan {
+  row_count: Int = 0,
+  courses: List<Course> = [],
+  items: List<Item> = [],
+  ties: List<Tie> = [],
+  stops: Map<Int, Stop> = Map(),
+}
 
-pub fn lay_out(survey: Survey, found: Analysis, shows_implied: Bool) -> Layout {
-  // A link is left out only if it's set aside, or is implied and those aren't wanted.
+// Only the works that are `kept` get a box.
+pub fn lay_out(survey: Survey, found: Analysis, kept: Set<Int>, shows_implied: Bool) -> Layout {
+  // A link is left out only if one of its boxes is, or it's set aside, or it's implied and those
+  // aren't wanted.
   claim every id: Int {
-    result.wires.any(wire => wire.id == id) == is_shown(id, survey, found, shows_implied)
+    result.wires.any(wire => wire.id == id) == is_shown(id, survey, found, kept, shows_implied)
   }
 
   var plan = Plan {}
-  for phase in 1..=found.phase_count() { plan.add_row(phase, found.works_in(phase), found) }
-  for at, works in waiting_rows(found) { plan.add_row(found.phase_count() + 1 + at, works, found) }
+  phases =
+    List.filled_by(found.phase_count(), at => found.works_in(at + 1).filter(it => kept.has(it)))
+  for at, works in phases {
+    if not works.is_empty() { plan.add_course(at + 1, [works], found) }
+  }
+
+  waiting = found.works_in(none).filter(it => kept.has(it))
+  if not waiting.is_empty() { plan.add_course(none, waiting_rows(waiting, phases), found) }
 
   var paths = List<(Int, List<Stop>)>()
   for id, observation in survey.observations {
     invariant every other: Int {
       paths.any(path => path.0 == other)
-        == (is_shown(other, survey, found, shows_implied) and not _rest.has(other))
+        == (is_shown(other, survey, found, kept, shows_implied) and not _rest.has(other))
     }
 
     standing = found.standings[id]
     if standing == :set_aside or (standing == :implied and not shows_implied) { continue }
-    if observation.finding is :link(link) { paths.push((id, plan.add_path(link))) }
+    :link(link) = observation.finding else continue
+    if is_among(link, kept) { paths.push((id, plan.add_path(link))) }
   }
 
   (width, height, middles) = plan.placed()
   Layout {
     width,
     height,
+    courses: plan.courses,
     boxes: Map.of(plan.stops.keys(), work => (work, plan.stops[work].point(middles))),
     wires: wires.trace_all(paths.map(((id, stops)) => Route {
       id,
@@ -69,21 +94,53 @@ pub fn lay_out(survey: Survey, found: Analysis, shows_implied: Bool) -> Layout {
   }
 }
 
-spec fn is_shown(id: Int, survey: Survey, found: Analysis, shows_implied: Bool) -> Bool {
-  survey.observations.get(id)?.finding is some(:link(_)) and match found.standings.get(id) {
-    some(:in_use) | some(:disputed) => true
-    some(:implied) => shows_implied
-    some(:set_aside) | none => false
+// The ids of the links that showing the implied ones would add.
+pub fn implied_among(survey: Survey, found: Analysis, kept: Set<Int>) -> List<Int> {
+  claim every id: Int {
+    result.has(id)
+      == (is_shown(id, survey, found, kept, true) and not is_shown(id, survey, found, kept, false))
   }
+
+  survey.observations.keys().filter(
+    id => found.standings[id] == :implied
+      and survey.observations[id].finding is :link(link)
+      and is_among(link, kept)
+  )
+}
+
+fn is_among(link: Link, kept: Set<Int>) -> Bool { kept.has(link.subject) and kept.has(link.object) }
+
+spec fn is_shown(
+  id: Int,
+  survey: Survey,
+  found: Analysis,
+  kept: Set<Int>,
+  shows_implied: Bool,
+) -> Bool {
+  survey.observations.get(id)?.finding is some(:link(link))
+    and kept.has(link.subject)
+    and kept.has(link.object)
+    and match found.standings.get(id) {
+      some(:in_use) | some(:disputed) => true
+      some(:implied) => shows_implied
+      some(:set_aside) | none => false
+    }
 }
 
 // Someone may enter dozens of boxes before any link, and one long row would shrink them to specks.
-fn waiting_rows(found: Analysis) -> List<List<Int>> {
-  works = found.works_in(none)
-  widest_phase = List.filled_by(found.phase_count(), at => found.works_in(at + 1).size).max() else 0
+fn waiting_rows(works: [Int], phases: [List<Int>]) -> List<List<Int>> {
+  widest_phase = phases.map(phase => phase.size).max() else 0
   var row_size = max(4, widest_phase)
   while row_size * row_size < works.size { row_size += 1 }
   works.chunks(row_size).map(row => row.map(work => work))
+}
+
+fn Plan.add_course(edit self, phase: Int?, rows_of_works: [List<Int>], found: Analysis) {
+  @courses.push(Course { row: @row_count + 1, phase })
+  for works in rows_of_works {
+    @row_count += 1
+    @add_row(@row_count, works, found)
+  }
 }
 
 // Works that were built together are one item, so that they stay side by side.

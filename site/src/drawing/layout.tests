@@ -1,7 +1,11 @@
 import ../example { example_survey }
 import ../rules/analysis { analyze }
-import ../rules/helpers { Entry, survey_of }
+import ../rules/helpers { Entry, Truth, WorkNumber, made_true, nth_number, survey_of }
 import ../rules/survey { Work }
+
+fn all_but(survey: Survey, left_out: [WorkNumber]) -> Set<Int> {
+  Set.of(survey.works.keys().filter(work => left_out.all(nth => nth_number(nth) != work)))
+}
 
 fn is_on_edge(point: Point, middle: Point) -> Bool {
   (across, down) = ((point.x - middle.x).abs() * 2.0, (point.y - middle.y).abs() * 2.0)
@@ -10,12 +14,14 @@ fn is_on_edge(point: Point, middle: Point) -> Bool {
 
 test "boxes are on the sheet and apart, with earlier ones lower" (
   entries: List<Entry>,
+  left_out: List<WorkNumber>,
   shows_implied: Bool,
 ) {
   survey = survey_of(entries)
   found = analyze(survey)
-  layout = lay_out(survey, found, shows_implied)
-  expect layout.boxes.size == survey.works.size
+  kept = all_but(survey, left_out)
+  layout = lay_out(survey, found, kept, shows_implied)
+  expect Set.of(layout.boxes.keys()) == kept
   for work, at in layout.boxes {
     expect left_margin <= at.x - box_width / 2.0 and at.x + box_width / 2.0 <= layout.width
     expect 0.0 < at.y < layout.height and layout.work_at(at) == work
@@ -26,12 +32,16 @@ test "boxes are on the sheet and apart, with earlier ones lower" (
   }
 }
 
-test "each link runs from its subject's box to its object's" (entries: List<Entry>) {
+test "each link runs from its subject's box to its object's" (
+  entries: List<Entry>,
+  left_out: List<WorkNumber>,
+) {
   survey = survey_of(entries)
-  layout = lay_out(survey, analyze(survey), true)
+  kept = all_but(survey, left_out)
+  layout = lay_out(survey, analyze(survey), kept, true)
   for id, observation in survey.observations {
     :link(link) = observation.finding else continue
-    if observation.is_set_aside {
+    if observation.is_set_aside or not kept.has(link.subject) or not kept.has(link.object) {
       expect layout.wires.all(it => it.id != id)
       continue
     }
@@ -44,16 +54,47 @@ test "each link runs from its subject's box to its object's" (entries: List<Entr
   }
 }
 
+test "each box is in its phase's course, and the rows close up" (
+  entries: List<Entry>,
+  left_out: List<WorkNumber>,
+) {
+  survey = survey_of(entries)
+  found = analyze(survey)
+  layout = lay_out(survey, found, all_but(survey, left_out), false)
+  for work, at in layout.boxes {
+    course = layout.courses.last_where(it => at.y < layout.top_of(it.row - 1))
+      else panic("{work} is in no course")
+    expect course.phase == found.places.get(work)?.first
+  }
+
+  phases = Set.of(layout.boxes.keys().map(work => found.places.get(work)?.first))
+  expect layout.courses.size == phases.size
+  levels = Set.of(layout.boxes.values().map(at => "{at.y}"))
+  for row in 1..=levels.size { expect levels.has("{layout.top_of(row) + row_height / 2.0}") }
+}
+
+test "the implied links that are offered are just those that would be added" (
+  entries: List<Entry>,
+  truth: Truth,
+  left_out: WorkNumber,
+) {
+  survey = survey_of(entries.map(entry => made_true(entry, truth)))
+  (found, kept) = (analyze(survey), all_but(survey, [left_out]))
+  without = lay_out(survey, found, kept, false).wires.map(wire => wire.id)
+  all = lay_out(survey, found, kept, true).wires.map(wire => wire.id)
+  expect implied_among(survey, found, kept) == all.filter(id => not without.has(id))
+}
+
 test "implied links and those set aside are left out, and disputed ones are drawn" {
   var survey = example_survey()
   survey.set_aside(12, true)
-  drawn = lay_out(survey, analyze(survey), false).wires.map(wire => wire.id)
+  drawn = lay_out(survey, analyze(survey), all_but(survey, []), false).wires.map(wire => wire.id)
   expect drawn == [1, 3, 4, 5, 7, 9, 11, 14, 16, 18, 19, 20]
 }
 
 test "many boxes with no evidence wait in a block" {
   var survey = Survey("Just begun")
   for number in 1..=36 { survey.add_work(Work { name: "Patch {number}" }) }
-  boxes = lay_out(survey, analyze(survey), false).boxes.values()
+  boxes = lay_out(survey, analyze(survey), all_but(survey, []), false).boxes.values()
   expect Set.of(boxes.map(box => "{box.y}")).size == 6
 }

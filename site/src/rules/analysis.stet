@@ -503,7 +503,3 @@ pub fn Analysis.phase_years(self, phase: Int) -> Span {
 
   span_around(@works_in(phase).map(work => @years(work)))
 }
-
-pub fn Analysis.count(self, standing: Standing) -> Size {
-  @standings.count((_, it) => it == standing)
-}

@@ -1,6 +1,6 @@
 // The sequence: a box for each work, in courses from the oldest at the bottom to the newest.
 import extra/zoomable { Zoom, Zoomable }
-import ../drawing/layout { lay_out, row_height }
+import ../drawing/layout { implied_among, lay_out, row_height }
 import ../forms/forms
 import ../notebook
 import ../selection
@@ -10,7 +10,9 @@ import ./wire { Key, Line }
 
 var shows_implied = false
 
-live sheet = lay_out(notebook.survey, notebook.found, @shows_implied)
+live kept = Set.of(notebook.survey.works.keys())
+live sheet = lay_out(notebook.survey, notebook.found, @kept, @shows_implied)
+live implied = implied_among(notebook.survey, notebook.found, @kept)
 
 pub view Diagram() {
   var zoom = Zoom.new()
@@ -36,7 +38,7 @@ pub view Diagram() {
       <Key/>
       <label>
         <input type="checkbox" role="switch" checked={edit @shows_implied}/>
-        "Show {notebook.found.count(:implied).with_noun("implied link", "implied links")}"
+        "Show {@implied.size.with_noun("implied link", "implied links")}"
       </label>
     </footer>
     <LinkMenu/>
@@ -85,20 +87,21 @@ view Drawing() {
 }
 
 view Courses() {
-  count = notebook.found.phase_count()
+  count = @sheet.courses.count(course => course.phase is not none)
 
-  for phase in 1..=count {
-    years = notebook.found.phase_years(phase)
-    detail = if years.is_open() { "No limits yet" } else { years.label() }
-    <Course
-      row={phase}
-      name="Phase {phase}"
-      detail={detail}
-      class.shaded={(count - phase) % 2 == 0}
-    />
-  }
-  if not notebook.found.works_in(none).is_empty() {
-    <Course row={count + 1} name="Not placed" detail="No evidence yet"/>
+  for at, course in @sheet.courses {
+    if course.phase is some(phase) {
+      years = notebook.found.phase_years(phase)
+      detail = if years.is_open() { "No limits yet" } else { years.label() }
+      <Course
+        row={course.row}
+        name="Phase {phase}"
+        detail={detail}
+        class.shaded={(count - at) % 2 == 1}
+      />
+    } else {
+      <Course row={course.row} name="Not placed" detail="No evidence yet"/>
+    }
   }
 }
 
