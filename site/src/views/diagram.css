@@ -1,4 +1,4 @@
-.diagram { display: grid; grid-template: minmax(0, 1fr) auto / minmax(0, 1fr); height: 100%; background: var(--paper); }
+.diagram { display: grid; grid-template: auto minmax(0, 1fr) auto / minmax(0, 1fr); height: 100%; background: var(--paper); }
 .frame { position: relative; min-height: 0; }
 .empty { align-content: center; justify-content: center; height: 100%; border: 0; }
 #sequence { width: 100%; height: 100%; overflow: visible; user-select: none; touch-action: none; }

@@ -4,30 +4,35 @@ import ../drawing/layout { implied_among, lay_out, row_height }
 import ../forms/forms
 import ../notebook
 import ../selection
+import ../show_only
 import ./box { WorkBox }
 import ./linking { LinkMenu, Thread }
+import ./show_only_bar { ShowOnlyBar }
 import ./wire { Key, Line }
 
 var shows_implied = false
 
-live kept = Set.of(notebook.survey.works.keys())
+live kept = Set.of(show_only.works)
 live sheet = lay_out(notebook.survey, notebook.found, @kept, @shows_implied)
 live implied = implied_among(notebook.survey, notebook.found, @kept)
 
 pub view Diagram() {
   var zoom = Zoom.new()
 
-  // A new box would otherwise appear out of sight.
+  // A new box, or those that the field leaves, would otherwise appear out of sight.
   task show_all {
-    restart on notebook.survey.works.size
+    restart on show_only.works.size, show_only.text
 
     @zoom = Zoom.new()
   }
 
   <div class="diagram">
+    <ShowOnlyBar/>
     <div class="frame">
       if notebook.survey.works.is_empty() {
         <Welcome/>
+      } else if show_only.works.is_empty() {
+        <NoMatch/>
       } else {
         <Zoomable label="Sequence diagram" fills={true} most={24.0} zoom={edit @zoom}>
           <Drawing/>
@@ -53,6 +58,13 @@ view Welcome() {
   </div>
 }
 
+view NoMatch() {
+  <div class="empty">
+    <h2>"No box matches"</h2>
+    <p>"Try a shorter part of its name. A number has to be typed whole."</p>
+  </div>
+}
+
 view Drawing() {
   <svg id="sequence" viewBox="0 0 {@sheet.width} {@sheet.height}">
     <rect id="sheet" width={@sheet.width} height={@sheet.height} fill="none"/>
@@ -68,7 +80,7 @@ view Drawing() {
         />
       }
     }
-    for number in notebook.survey.works.keys() {
+    for number in show_only.works {
       <WorkBox
         number={number}
         at={@sheet.boxes[number]}

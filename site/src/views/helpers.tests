@@ -51,6 +51,29 @@ pub fn wall() -> Survey {
   survey
 }
 
+// Eight boxes on three piers, numbered in the order that they're listed.
+pub fn piers() -> Survey {
+  var survey = with_boxes([
+    "Ashlar, pier 1", "Patch, pier 1", "Tie, pier 1", "Ashlar, pier 3", "Patch, pier 3",
+    "Tie, pier 3", "Plug, pier 3", "Patch, pier 13",
+  ])
+  for finding in [
+    dating(1, exactly(1862)),
+    link(2, :overlies, 1),
+    link(3, :cuts, 2),
+    dating(3, exactly(1891)),
+    link(4, :built_with, 1),
+    link(5, :overlies, 4),
+    link(6, :cuts, 5),
+    link(6, :cuts, 4),
+    dating(6, exactly(1920)),
+    link(7, :overlies, 4),
+    dating(7, exactly(1950)),
+  ] { survey.observe(finding) }
+
+  survey
+}
+
 // Each answer is a choice in the form, such as "Patch: there". The photograph is left chosen.
 pub fn add_photograph(tab: BrowserTab, name: Str, answers: [Str], year: Str? = none) {
   tab.click("Add a photograph")

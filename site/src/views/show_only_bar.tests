@@ -1,0 +1,125 @@
+import test_tabs { BrowserTab, css, open_blank_tab, open_tab, role, wait }
+import ../rules/survey { link }
+import ./helpers { box, box_years, open_with, piers, with_boxes }
+
+with test_tabs
+
+fn count(tab: BrowserTab) -> Text { tab.texts(css(".show-only .count")).join("") }
+
+fn links(tab: BrowserTab) -> Int { tab.count(css("#sequence .wire")) }
+
+fn names(tab: BrowserTab) -> List<Text> { tab.texts(css(".box .name")) }
+
+test "one pier's boxes keep their years and phases, and the empty rows go" {
+  typed = each("pier 3", " PIER 3 ", "3")
+  tab = open_with(piers())
+  tab.type("Show only", typed)
+  expect count(tab) == "4 of 8 boxes" and tab.value("Show only") == typed
+  expect names(tab) == ["Ashlar, pier 3", "Patch, pier 3", "Tie, pier 3", "Plug, pier 3"]
+  expect box_years(tab) == ["1862", "1862–1920", "1920", "1950"]
+  expect tab.texts(css(".course-name")) == ["Phase 1", "Phase 2", "Phase 4", "Phase 5"]
+  expect tab.texts(css(".shaded .course-name")) == ["Phase 2", "Phase 5"]
+  expect links(tab) == 3
+  tab.click("Show 1 implied link")
+  expect links(tab) == 4
+}
+
+test "each box is drawn in the course of its phase, with no gap between them" {
+  tab = open_with(piers())
+  tab.type("Show only", "pier 3")
+  wait(1s)
+  for (number, phase) in [(4, 1), (5, 2), (6, 4), (7, 5)] {
+    face = tab.bounding_box(box(number))
+    name = tab.bounding_box(css(".course-name", text: "Phase {phase}"))
+    expect face.y < name.y < face.y + face.height
+  }
+
+  tops = [4, 5, 6].map(number => tab.bounding_box(box(number)).y)
+  expect ((tops[0] - tops[1]) - (tops[1] - tops[2])).abs() < 1.0
+}
+
+test "a number matches whole, and a phase is headed by the years of all its works" {
+  tab = open_with(piers())
+  tab.type("Show only", "pier 1")
+  expect box_years(tab) == ["1862", "1862–1891", "1891"] and links(tab) == 2
+  expect tab.texts(css(".course-years")) == ["1862", "1862–1920", "1891"]
+  expect tab.is_visible("Show 0 implied links")
+
+  tab.type("Show only", "pier 13")
+  expect names(tab) == ["Patch, pier 13"] and tab.texts(css(".course-name")) == ["Not placed"]
+  expect count(tab) == "1 of 8 boxes"
+  tab.type("Show only", "pier")
+  expect count(tab) == "8 of 8 boxes"
+}
+
+test "if nothing matches the page says so, and the button brings everything back" {
+  tab = open_with(piers())
+  tab.type("Show only", "pier 2")
+  expect tab.is_visible("No box matches") and tab.count(css("#sequence")) == 0
+  expect count(tab) == "0 of 8 boxes"
+  tab.click("Clear")
+  expect tab.count(css(".box")) == 8 and links(tab) == 6 and tab.value("Show only") == ""
+  expect not tab.is_visible("No box matches") and tab.is_focused(css(".show-only"))
+
+  for blank in ["", "  "] {
+    tab.type("Show only", blank)
+    expect tab.count(css(".box")) == 8 and count(tab) == "" and not tab.is_visible("Clear")
+  }
+}
+
+test "a link that's implied through a box that's left out is still offered" {
+  var survey = with_boxes(["West wall", "Patch", "West tie"])
+  for finding in [link(2, :overlies, 1), link(3, :cuts, 2), link(3, :cuts, 1)] {
+    survey.observe(finding)
+  }
+
+  tab = open_with(survey)
+  tab.type("Show only", "west")
+  expect links(tab) == 0
+  tab.click("Show 1 implied link")
+  expect tab.attribute(css("#sequence .wire"), "data-link") == "3-1"
+}
+
+test "a survey with no boxes still asks for the first" {
+  tab = open_with(with_boxes([]))
+  tab.type("Show only", "pier")
+  expect tab.is_visible("Nothing surveyed yet") and count(tab) == "0 of 0 boxes"
+}
+
+test "typing resets the zoom, even if as many boxes are left" {
+  tab = open_with(piers())
+  tab.type("Show only", "pier 1")
+  whole = tab.bounding_box(css("#sequence")).width
+  tab.click("Zoom in")
+  wait(1s)
+  expect tab.bounding_box(css("#sequence")).width > whole
+  tab.type("Show only", "patch")
+  wait(1s)
+  expect tab.bounding_box(css("#sequence")).width == whole
+}
+
+test "a chosen box stays chosen when it's left out, and the field keeps its own keys" {
+  tab = open_with(piers())
+  tab.click(box(5))
+  panel = tab.texts(css("aside"))
+  tab.type("Show only", "pier 1")
+  expect tab.texts(css(".mark text")) == ["earlier", "unordered", "unordered"]
+  for key in ["delete", "n"] { tab.press_in("Show only", key) }
+  expect tab.value("Show only") == "pier 1n" and tab.count(css("dialog")) == 0
+  expect tab.texts(css("aside")) == panel and tab.is_disabled("Undo")
+  tab.click("Clear")
+  expect tab.attribute(box(5), "aria-pressed") == "true"
+}
+
+test "typing drops a link that's half drawn" {
+  tab = open_blank_tab()
+  tab.add_touch_screen()
+  tab.visit("/")
+  tab.tap(box(7))
+  tab.finger_down(box(7), 40.0, 20.0)
+  tab.finger_move(box(5), 40.0, 20.0)
+  expect tab.count(css(".thread")) == 1
+  tab.focus("Show only")
+  tab.press("n")
+  expect tab.is_visible(box(7)) and tab.count(css(".thread, .target")) == 0
+}
