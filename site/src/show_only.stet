@@ -2,7 +2,7 @@
 // so it isn't saved or undone, and nothing that's worked out depends on it.
 import unicode
 import ./notebook
-import ./rules/matching { works_matching }
+import ./rules/matching { matches, works_matching }
 
 pub var text = ""
 
@@ -12,3 +12,8 @@ pub live works = works_matching(notebook.survey, @text)
 pub fn set_text(typed: Str) { @text = typed }
 
 pub fn clear() { @text = "" }
+
+// A box that has just been given this name mustn't seem to be lost.
+pub fn clear_if_it_hides(name: Str) {
+  if not matches(name, @text) { clear() }
+}

@@ -7,6 +7,7 @@ import ./forms/forms
 import ./notebook
 import ./rules/survey { Survey, read_file }
 import ./selection
+import ./show_only
 
 pub fn download() {
   text = json.encode(notebook.survey)
@@ -54,5 +55,7 @@ fn replace_with(next: Survey) -> Bool {
   }
 
   selection.choose(none)
-  notebook.put_in_place(seen, next)
+  is_replaced = notebook.put_in_place(seen, next)
+  if is_replaced { show_only.clear() }
+  is_replaced
 }

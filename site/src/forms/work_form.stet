@@ -2,6 +2,7 @@ import unicode
 import ../notebook
 import ../rules/survey { Material, Work }
 import ../selection
+import ../show_only
 import ./forms { Frame, submit }
 
 // With no number, it adds a work.
@@ -52,7 +53,10 @@ fn first_draft(number: Int?) -> Work {
 fn store(work: Work, number: Int?) {
   if number is some(changed) {
     notebook.change(forms.seen, survey => survey.change_work(changed, work))
+    if forms.seen.works.get(changed)?.name == work.name { return }
   } else {
     selection.choose(notebook.change(forms.seen, survey => survey.add_work(work)))
   }
+
+  show_only.clear_if_it_hides(work.name)
 }
