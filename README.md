@@ -59,6 +59,7 @@ A build from before there were photographs can't read a survey that has a sighti
 The ticket leaves these open, so they're decisions that its owner may want to review.
 
 - A number is a run of digits, so "pier 1" finds "pier 1a" and "pier 1.5". Accents count, as they do in telling names apart. A field with only spaces is blank.
+- While some boxes are left out, a phase that still has more than four is folded into rows of three, so that their names can be read. That's only done if the view then has no more than five rows, and works that were built together stay side by side.
 - A link is implied or not by the whole survey. One that's implied through a box that's left out stays behind the switch, which counts it.
 - Only a box's form empties the field for a box. Undo, Redo and another tab leave the text alone, even if they bring back or rename a box that isn't shown.
 

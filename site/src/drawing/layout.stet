@@ -16,8 +16,13 @@ const right_margin = 16.0
 const least_width = 880.0
 const least_rows = 5
 
-// Where a phase is. With no phase, it's where the works that have no place yet begin.
-pub data Course { key row: Int, phase: Int? }
+// A row of `long_row` boxes is still about full size. A folded row is shorter, since the links of
+// its phase's other rows have to get past it.
+const long_row = 4
+const short_row = 3
+
+// The rows of a phase, from `row` up. With no phase, they hold the works that have no place yet.
+pub data Course { key row: Int, row_count: Int, phase: Int? }
 
 pub data Layout {
   width: F64,
@@ -58,15 +63,12 @@ pub fn lay_out(survey: Survey, found: Analysis, kept: Set<Int>, shows_implied: B
     result.wires.any(wire => wire.id == id) == is_shown(id, survey, found, kept, shows_implied)
   }
 
-  var plan = Plan {}
-  phases =
-    List.filled_by(found.phase_count(), at => found.works_in(at + 1).filter(it => kept.has(it)))
-  for at, works in phases {
-    if not works.is_empty() { plan.add_course(at + 1, [works], found) }
+  var plan = plan_for(found, kept, false)
+  if kept.size < survey.works.size {
+    // A few boxes of one phase would be too small to read, on a sheet that has rows to spare.
+    folded = plan_for(found, kept, true)
+    if folded.row_count <= least_rows { plan = folded }
   }
-
-  waiting = found.works_in(none).filter(it => kept.has(it))
-  if not waiting.is_empty() { plan.add_course(none, waiting_rows(waiting, phases), found) }
 
   var paths = List<(Int, List<Stop>)>()
   for id, observation in survey.observations {
@@ -127,16 +129,43 @@ spec fn is_shown(
     }
 }
 
+fn plan_for(found: Analysis, kept: Set<Int>, folds: Bool) -> Plan {
+  var plan = Plan {}, widest = 0
+  for phase in 1..=found.phase_count() {
+    works = found.works_in(phase).filter(it => kept.has(it))
+    if works.is_empty() { continue }
+    course = if folds and works.size > long_row { short_rows(works, found) } else { [works] }
+    for row in course { widest = max(widest, row.size) }
+    plan.add_course(phase, course, found)
+  }
+
+  waiting = found.works_in(none).filter(it => kept.has(it))
+  if not waiting.is_empty() { plan.add_course(none, waiting_rows(waiting, widest), found) }
+  plan
+}
+
+// It never parts works that were built together, however many they are.
+fn short_rows(works: [Int], found: Analysis) -> List<List<Int>> {
+  var full = List<List<Int>>(), row = List<Int>()
+  for work in works {
+    group = works.filter(other => found.order(work, other) == :together)
+    if group[0] != work { continue }
+    if not row.is_empty() and row.size + group.size > short_row { full.push(replace(edit row, [])) }
+    row.extend(group)
+  }
+
+  full + [row]
+}
+
 // Someone may enter dozens of boxes before any link, and one long row would shrink them to specks.
-fn waiting_rows(works: [Int], phases: [List<Int>]) -> List<List<Int>> {
-  widest_phase = phases.map(phase => phase.size).max() else 0
-  var row_size = max(4, widest_phase)
+fn waiting_rows(works: [Int], widest_phase: Int) -> List<List<Int>> {
+  var row_size = max(long_row, widest_phase)
   while row_size * row_size < works.size { row_size += 1 }
   works.chunks(row_size).map(row => row.map(work => work))
 }
 
 fn Plan.add_course(edit self, phase: Int?, rows_of_works: [List<Int>], found: Analysis) {
-  @courses.push(Course { row: @row_count + 1, phase })
+  @courses.push(Course { row: @row_count + 1, row_count: rows_of_works.size, phase })
   for works in rows_of_works {
     @row_count += 1
     @add_row(@row_count, works, found)

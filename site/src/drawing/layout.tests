@@ -1,7 +1,8 @@
 import ../example { example_survey }
 import ../rules/analysis { analyze }
 import ../rules/helpers { Entry, Truth, WorkNumber, made_true, nth_number, survey_of }
-import ../rules/survey { Work }
+import ../rules/survey { Work, dating, link }
+import ../rules/years { Span }
 
 fn all_but(survey: Survey, left_out: [WorkNumber]) -> Set<Int> {
   Set.of(survey.works.keys().filter(work => left_out.all(nth => nth_number(nth) != work)))
@@ -28,6 +29,7 @@ test "boxes are on the sheet and apart, with earlier ones lower" (
     for other, other_at in layout.boxes {
       if other != work and at.y == other_at.y { expect (at.x - other_at.x).abs() > box_width }
       if found.order(work, other) == :earlier { expect at.y > other_at.y }
+      if found.order(work, other) == :together { expect at.y == other_at.y }
     }
   }
 }
@@ -65,6 +67,7 @@ test "each box is in its phase's course, and the rows close up" (
     course = layout.courses.last_where(it => at.y < layout.top_of(it.row - 1))
       else panic("{work} is in no course")
     expect course.phase == found.places.get(work)?.first
+    expect at.y > layout.top_of(course.row + course.row_count - 1)
   }
 
   phases = Set.of(layout.boxes.keys().map(work => found.places.get(work)?.first))
@@ -97,4 +100,22 @@ test "many boxes with no evidence wait in a block" {
   for number in 1..=36 { survey.add_work(Work { name: "Patch {number}" }) }
   boxes = lay_out(survey, analyze(survey), all_but(survey, []), false).boxes.values()
   expect Set.of(boxes.map(box => "{box.y}")).size == 6
+}
+
+test "a wide phase is folded only if some boxes are left out, and the sheet has rows to spare" {
+  var survey = Survey("One phase")
+  for number in 1..=22 {
+    survey.observe(dating(survey.add_work(Work { name: "Patch {number}" }), Span { from: 1900 }))
+  }
+
+  survey.observe(link(3, :built_with, 5))
+  for (count, rows_taken) in [(4, 1), (5, 2), (7, 3), (14, 5), (15, 1), (22, 1)] {
+    kept = Set.of(survey.works.keys()[..count])
+    layout = lay_out(survey, analyze(survey), kept, false)
+    expect layout.courses == [Course { row: 1, row_count: rows_taken, phase: 1 }]
+    if count > 4 { expect layout.boxes[3].y == layout.boxes[5].y }
+  }
+
+  for number in 8..=22 { survey.remove(number) }
+  expect lay_out(survey, analyze(survey), all_but(survey, []), false).courses[0].row_count == 1
 }

@@ -107,20 +107,33 @@ view Courses() {
       detail = if years.is_open() { "No limits yet" } else { years.label() }
       <Course
         row={course.row}
+        row_count={course.row_count}
         name="Phase {phase}"
         detail={detail}
         class.shaded={(count - at) % 2 == 1}
       />
     } else {
-      <Course row={course.row} name="Not placed" detail="No evidence yet"/>
+      <Course
+        row={course.row}
+        row_count={course.row_count}
+        name="Not placed"
+        detail="No evidence yet"
+      />
     }
   }
 }
 
-view Course(row: Int, name: Str, detail: Str, ...g) {
+view Course(row: Int, row_count: Int, name: Str, detail: Str, ...g) {
+  height = F64(row_count) * row_height
+
   <g class="course" transform="translate(0 {@sheet.top_of(row)})" ...>
     // It runs past the sheet's edges, to fill a frame that's wider.
-    <rect x={-2.0 * @sheet.height} width={@sheet.width + 4.0 * @sheet.height} height={row_height}/>
+    <rect
+      x={-2.0 * @sheet.height}
+      y={row_height - height}
+      width={@sheet.width + 4.0 * @sheet.height}
+      height={height}
+    />
     <text class="course-name" x="18" y="54">{name}</text>
     <text class="course-years" x="18" y="72">{detail}</text>
   </g>

@@ -1,5 +1,6 @@
-import test_tabs { BrowserTab, css, open_blank_tab, open_tab, role, wait }
-import ../rules/survey { link }
+import json
+import test_tabs { BrowserTab, css, open_blank_tab, wait }
+import ../rules/survey { Survey, Work, link }
 import ./helpers { box, box_years, open_with, piers, with_boxes }
 
 with test_tabs
@@ -122,4 +123,56 @@ test "typing drops a link that's half drawn" {
   tab.focus("Show only")
   tab.press("n")
   expect tab.is_visible(box(7)) and tab.count(css(".thread, .target")) == 0
+}
+
+// Eight piers of seven works each. `over` says which of a pier's works each of the last six
+// overlies, counting from 0.
+fn eight_piers(over: [Int]) -> Survey {
+  var survey = Survey("Eight piers")
+  for pier in 1..=8 {
+    first = survey.add_work(Work { name: "Ashlar, pier {pier}" })
+    for at, kind in ["Lime mortar", "Brick patch", "Iron tie", "Crack", "Plug", "Cope"] {
+      number = survey.add_work(Work { name: "{kind}, pier {pier}" })
+      survey.observe(link(number, :overlies, first + over[at]))
+    }
+  }
+
+  survey
+}
+
+test "one pier of 56 works can be read without zooming, whether it's tall or wide" {
+  set_time_limit(2m)
+  over = each([0, 1, 2, 3, 4, 5], [0, 0, 1, 1, 2, 2], [0, 0, 0, 0, 0, 0], [0, 0, 0, 0, 0, 5])
+  tab = open_with(eight_piers(over))
+  tab.resize(1280, 800)
+  tab.type("Show only", "pier 3")
+  wait(1s)
+  expect count(tab) == "7 of 56 boxes"
+  frame = tab.bounding_box(css(".frame"))
+  for face in tab.bounding_boxes(css(".box .face")) {
+    // A name's letters are 13.5 high, in a box that's 184 wide. At full size, the smallest
+    // words in the diagram are 10 high.
+    expect 13.5 * face.width / 184.0 >= 10.0
+    expect frame.x < face.x and face.x + face.width < frame.x + frame.width
+    expect frame.y < face.y and face.y + face.height < frame.y + frame.height
+  }
+}
+
+test "the field can be used on a phone" {
+  tab = open_blank_tab()
+  tab.add_touch_screen()
+  tab.resize(360, 720)
+  tab.visit("/")
+  tab.store(:unsent, "survey", json.encode(eight_piers([0, 0, 1, 1, 2, 2])))
+  tab.tap("Show only")
+  for key in "pier".chars { tab.press("{key}") }
+  expect count(tab) == "56 of 56 boxes" and not tab.overflows_horizontally(css(".show-only"))
+  expect tab.bounding_box("Show only").width >= 80.0
+  tab.press("space")
+  tab.press("3")
+  wait(1s)
+  tab.tap(box(15))
+  expect tab.texts(css("aside h2")) == ["Ashlar, pier 3"] and count(tab) == "7 of 56 boxes"
+  tab.tap("Clear")
+  expect tab.count(css(".box")) == 56
 }
