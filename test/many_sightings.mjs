@@ -1,6 +1,7 @@
 #!/usr/bin/env node
 // With 100 works and ten photographs that each have a sighting of every work, a change shows within
-// a second. A page test's clock is simulated, so this times the built page.
+// a second, and so does each letter in "Show only". A page test's clock is simulated, so this times
+// the built page.
 import { close, in_new_tab, open_survey } from "./support/chromium.mjs";
 
 // Work n was made in 1860 + n, and the photographs were taken ten years apart.
@@ -54,10 +55,28 @@ async function time_changes() {
   return { years, sightings: document.querySelectorAll(".observations li").length, times };
 }
 
+// So does this, for each text that the field has as "patch 10" is typed and then taken back.
+async function time_letters() {
+  const field = await find(".show-only input"), letters = [];
+  (await find(".box[data-work='50']")).dispatchEvent(new MouseEvent("click", { bubbles: true }));
+  for (const size of [1, 2, 3, 4, 5, 6, 7, 8, 7, 6, 0]) {
+    const start = performance.now();
+    field.value = "patch 10".slice(0, size);
+    field.dispatchEvent(new Event("input", { bubbles: true }));
+    await new Promise(drawn => requestAnimationFrame(() => setTimeout(drawn)));
+    const time = Math.round(performance.now() - start);
+    letters.push({ time, boxes: document.querySelectorAll(".box").length });
+  }
+
+  return letters;
+}
+
 await in_new_tab(open_survey, large_survey());
+const letters = await in_new_tab(time_letters);
 const { years, sightings, times } = await in_new_tab(time_changes);
-console.log({ years, sightings, times });
+console.log({ years, sightings, times, letters });
 
 await close();
-const is_quick = Object.values(times).every(time => time < 1000);
-process.exit(years === "1900–1920" && sightings === 100 && is_quick ? 0 : 1);
+const is_quick = [...Object.values(times), ...letters.map(it => it.time)].every(time => time < 1000);
+const is_narrowed = letters.map(it => it.boxes).join() === "100,100,100,100,100,100,1,1,1,100,100";
+process.exit(years === "1900–1920" && sightings === 100 && is_narrowed && is_quick ? 0 : 1);
