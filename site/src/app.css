@@ -2,7 +2,6 @@
 
 header {
   display: flex;
-  flex-wrap: wrap;
   align-items: center;
   gap: 0.25rem 2rem;
   padding: 0.5rem 1.25rem;
@@ -10,11 +9,17 @@ header {
 }
 
 hgroup { display: block; min-width: 0; }
+hgroup > * { overflow: hidden; text-overflow: ellipsis; white-space: nowrap; }
 hgroup p { font-size: 0.7rem; letter-spacing: 0.1em; text-transform: uppercase; }
-h1 { font-size: 1.4rem; line-height: 1.2; overflow: hidden; text-overflow: ellipsis; white-space: nowrap; }
+h1 { font-size: 1.4rem; line-height: 1.2; }
+nav { flex: none; }
+
+@media (width < 1024px) {
+  header { column-gap: 1.5rem; }
+}
 
 @media (width < 760px) {
-  header { gap: 0.25rem 0.5rem; padding: 0.5rem 0.75rem 0; }
+  header { flex-wrap: wrap; gap: 0.25rem 0.5rem; padding: 0.5rem 0.75rem 0; }
   hgroup { flex: 1; }
   hgroup p { display: none; }
   h1 { font-size: 1.15rem; }

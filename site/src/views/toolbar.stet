@@ -22,8 +22,8 @@ pub view Toolbar() {
       on.click={perform(:redo)}
     />
     <SurveyMenu/>
-    <button class="ghost" aria-label="Add a photograph" on.click={perform(:add_photograph)}>
-      <Icon name={icons.camera}/><span class="wide-only">"Add a photograph"</span>
+    <button class="ghost" aria-label="Add a photograph" data-tip="Add a photograph" on.click={perform(:add_photograph)}>
+      <Icon name={icons.camera}/><span class="long-label">"Add a photograph"</span>
     </button>
     <button class="primary" aria-label="Add a box" on.click={perform(:add_work)}>
       <Icon name={icons.plus}/><span class="wide-only">"Add a box"</span>
