@@ -47,6 +47,7 @@ view Works() {
 
   <data_table.Toolbar table={@listing}/>
   <Rows listing={@listing} label="Dates" empty="Add a box, and its dates will be worked out here."/>
+  <data_table.Footer table={@listing}/>
 }
 
 view Photographs() {
@@ -58,7 +59,13 @@ view Photographs() {
     default_sort: "earliest,latest",
   )
 
-  <div class="photographs"><Rows listing={@listing} label="Photographs"/></div>
+  // The controls stay once a longer page is chosen, so that it can be shortened again.
+  live has_pages = @listing.page_count > 1 or @listing.records.size > data_table.Query {}.page_size
+
+  <div class="photographs">
+    <Rows listing={@listing} label="Photographs"/>
+    if @has_pages { <data_table.Footer table={@listing}/> }
+  </div>
 }
 
 view Rows(listing: data_table.table<Row>, label: Str, empty: Str = "") {
@@ -72,7 +79,6 @@ view Rows(listing: data_table.table<Row>, label: Str, empty: Str = "") {
       }
     }
   </data_table.Table>
-  <data_table.Footer table={listing}/>
 }
 
 fn row_for(number: Int) -> Row {

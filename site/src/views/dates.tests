@@ -1,4 +1,5 @@
 import test_tabs { css, open_tab, role }
+import ../rules/survey { Photograph }
 import ./helpers { add_photograph, open_with, wall }
 
 with test_tabs
@@ -62,4 +63,24 @@ test "photographs are listed apart from the works, and one that's chosen sorts t
     == ["Wall is dated 1862", "Patch overlies Wall", "Patch is there in Postcard"]
   tab.click(role(:tab, "Sequence"))
   expect tab.texts(css(".mark text")) == ["there", "there", "can't tell", "not yet there"]
+}
+
+test "the photographs have page controls only if there are more than a page of them" {
+  count = each(4, 25, 26)
+  var survey = wall()
+  for number in 1..=count { survey.add_photograph(Photograph { name: "View {number}" }) }
+  tab = open_with(survey)
+  tab.click(role(:tab, "Dates"))
+  expect tab.count(css(".photographs .work")) == min(count, 25)
+  expect tab.has_text(css(".photographs"), "Rows per page") == (count > 25)
+  expect (tab.count(css(".photographs nav")) > 0) == (count > 25)
+  expect tab.count(css(".listing nav")) == tab.count(css(".photographs nav")) + 1
+  if count <= 25 { return }
+
+  page_size = css(".photographs select:has(option[value='50'])")
+  tab.type(page_size, "50")
+  expect tab.count(css(".photographs .work")) == 26
+  tab.type(page_size, "25")
+  tab.click(css(".photographs [aria-label='Next page']"))
+  expect tab.texts(css(".photographs .work")) == ["View 26"]
 }
