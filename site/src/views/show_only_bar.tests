@@ -176,3 +176,17 @@ test "the field can be used on a phone" {
   tab.tap("Clear")
   expect tab.count(css(".box")) == 56
 }
+
+test "once a box is clicked the keys are the page's again, and the browser doesn't undo the typing" {
+  tab = open_with(piers())
+  tab.click("Show only")
+  tab.press("3")
+  wait(1s)
+  tab.point_at(box(7), 40.0, 20.0)
+  tab.pointer_down()
+  tab.pointer_up()
+  tab.press("delete")
+  expect count(tab) == "3 of 7 boxes"
+  for _ in 0..2 { tab.press("ctrl+z") }
+  expect count(tab) == "4 of 8 boxes" and tab.value("Show only") == "3"
+}
