@@ -69,7 +69,9 @@ pub fn piers() -> Survey {
     dating(6, exactly(1920)),
     link(7, :overlies, 4),
     dating(7, exactly(1950)),
-  ] { survey.observe(finding) }
+  ] {
+    survey.observe(finding)
+  }
 
   survey
 }

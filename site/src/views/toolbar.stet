@@ -22,7 +22,12 @@ pub view Toolbar() {
       on.click={perform(:redo)}
     />
     <SurveyMenu/>
-    <button class="ghost" aria-label="Add a photograph" data-tip="Add a photograph" on.click={perform(:add_photograph)}>
+    <button
+      class="ghost"
+      aria-label="Add a photograph"
+      data-tip="Add a photograph"
+      on.click={perform(:add_photograph)}
+    >
       <Icon name={icons.camera}/><span class="long-label">"Add a photograph"</span>
     </button>
     <button class="primary" aria-label="Add a box" on.click={perform(:add_work)}>
