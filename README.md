@@ -71,7 +71,9 @@ These hold for every survey, however large and however it's numbered, and are pr
 
 | Rule | Where |
 |-|-|
-| **Hiding a link loses nothing.** Each hidden link follows from those that are drawn and undisputed, and none of those follows from the rest. So no sighting or date hides a link. The layout has a wire for every link that isn't hidden or set aside. | `analyze`, `lay_out` |
+| **Hiding a link loses nothing.** Each hidden link follows from those that are drawn and undisputed, and none of those follows from the rest. So no sighting or date hides a link. That's of the whole diagram, before "Show only" leaves any box out. | `analyze` |
+| **The layout has a wire for just the right links,** which are those between two boxes that "Show only" keeps, and that aren't hidden or set aside. The switch counts exactly the links that it would add. | `lay_out`, `implied_among` |
+| **"Show only" keeps exactly the works whose names contain the text** at some place that cuts no number in two, once `unicode` has dropped the case and the outer spaces of both. With nothing left of the text, it keeps every work, in the survey's order. Giving each of those a box is only tested. | `works_matching`, `has_whole` |
 | **Ranges narrow only as the evidence requires, and as far.** A year is in the range of a work or a photograph exactly when some possible past puts it in that year. | `Analysis.years` |
 | **Unordered means unordered.** Two works are unordered exactly when either could have come first. One is earlier exactly when it's earlier in every possible past. A work with no evidence is unordered with every other. | `Analysis.order` |
 | **A box is marked "there" or "not yet there"** exactly when its work comes before the photograph, or after it, in every possible past. | `Analysis.answer` |
@@ -86,7 +88,9 @@ These hold for every survey, however large and however it's numbered, and are pr
 | **A change to a survey does just what it says.** The other works, photographs and observations stay as they were, except that removing a work or a photograph removes the observations that mention it. Every observation is about things that exist, and no link has a photograph at either end. A work has at most one sighting in each photograph, and giving the same answer again changes nothing. A name or an observation is refused only if it's blank, makes no sense, is a repeat or is for something that's gone, and then nothing changes. No change brings in a repeat, which is the same finding from the same source, or a second sighting of a work in one photograph, whether or not it's set aside. | `Survey`'s methods, before the check on other tabs that's described below |
 | **A file has to keep the forms' rules about names.** One that's opened has no blank or repeated name, and no change brings one in. A new work, photograph or observation always gets a number that's free, even if a file has set the count as high as it will go. | `read_file`, `Survey`, `free_number` |
 
-The proofs stop at the values that these functions return. They take Stet's libraries as given, including its JSON and what `unicode` calls blank or the same name.
+The proofs stop at the values that these functions return. They take Stet's libraries as given, including its JSON and what `unicode` calls blank, a digit or the same name.
+
+The compiler also checks that the field "Show only" and its button never reach the browser's storage, which every change to the survey goes through.
 
 ## What's checked as it runs
 
@@ -98,6 +102,7 @@ Every change but Undo and Redo is checked against the survey that the person was
 
 - All that the page shows and does, including its forms, dragging, undo, files and two tabs at once. So it's only tested that a form records the link that was meant, and that a view shows the answer for the right work.
 - That a photograph's form saves just the answers that were changed, as one step for Undo, and that a changed sighting keeps its source.
+- That typing in "Show only" leaves each box's years, each phase's heading and the side panel as they were, that emptying it brings back the same diagram, and when it's emptied for you.
 - That a survey from before there were photographs still opens.
 - Where the boxes and wires go, the wording of dates and sentences, and the order in which reasons are listed.
 - That disputed observations still hold their boxes in their phases, and that a phase's years are no wider than its works'.
@@ -107,10 +112,12 @@ The analysis is also compared with a search of all 37,625 histories of five work
 
 Everything is worked out afresh at each change. By hand, a change to 300 works was on the screen in 0.2 s, or 0.6 s with 29 contradictions. Long chains cost far more: a loop of 100 links took 0.2 s, and one of 300 took 7 s, or minutes if its works had dates too.
 
-With 100 works and ten photographs of them all, a change is on the screen in 0.1 to 0.3 s, and test/many_sightings.mjs checks that it's under a second. A mistyped year there made 160 contradictions, and a change then took about 1.5 s.
+With 100 works and ten photographs of them all, a change is on the screen in 0.1 to 0.3 s, and test/many_sightings.mjs checks that it's under a second. A mistyped year there made 160 contradictions, and a change then took about 1.5 s. A letter in "Show only" takes about 0.1 s at most, since nothing is worked out again but the layout, and that script times it too.
+
+At 1280 by 800, seven boxes that "Show only" leaves have names about 10 to 14 pixels high. Six or seven that were all built together stay in one row, and are nearer 8.
 
 ## The code
 
-In site/src, rules/ and drawing/ have no vars or views, and rules/proofs/ has only lemmas and what they need. notebook.stet holds the open survey, and forms/ and views/ have the rest of the page.
+In site/src, rules/ and drawing/ have no vars or views, and rules/proofs/ has only lemmas and what they need. notebook.stet holds the open survey, show_only.stet the field's text, and forms/ and views/ have the rest of the page.
 
-It uses Stet's look, data_table, panes, zoomable, undo, uploads, icons, dialog, toasts, tabs, menus, tooltips, shortcuts and combobox. The `graph` library was left, since the proofs need order and dates in one structure.
+It uses Stet's look, data_table, panes, zoomable, undo, uploads, icons, dialog, toasts, tabs, menus, tooltips, shortcuts and combobox. The `graph` library was left, since the proofs need order and dates in one structure. "Show only" is a plain field, since a combobox picks one item and data_table's search needs a table.
