@@ -71,32 +71,34 @@ These hold for every survey, however large and however it's numbered, and are pr
 
 | Rule | Where |
 |-|-|
-| **Hiding a link loses nothing.** Each hidden link follows from those that are drawn and undisputed, and none of those follows from the rest. So no sighting or date hides a link. That's of the whole diagram, before "Show only" leaves any box out. | `analyze` |
-| **The layout has a wire for just the right links,** which are those between two boxes that "Show only" keeps, and that aren't hidden or set aside. The switch counts exactly the links that it would add. | `lay_out`, `implied_among` |
-| **"Show only" keeps exactly the works whose names contain the text** at some place that cuts no number in two, once `unicode` has dropped the case and the outer spaces of both. With nothing left of the text, it keeps every work, in the survey's order. Giving each of those a box is only tested. | `works_matching`, `has_whole` |
+| **Hiding a link loses nothing.** Each hidden link follows from those that are drawn and undisputed, and none of those follows from the rest. So no sighting or date hides a link. This is about the whole diagram: "Show only" may leave out the links that a hidden one follows from. | `analyze` |
+| **The diagram has a line for just the right links:** those between two boxes that "Show only" keeps, unless they're hidden or set aside. The switch counts exactly the links that it would add. | `lay_out`, `implied_among` |
+| **"Show only" keeps exactly the works whose names contain the text,** with no number cut in two. A blank field keeps every work. The search is proved, but ignoring case and outer spaces is only tested, and so is giving each work that's kept a box. | `works_matching`, `has_whole` |
 | **Ranges narrow only as the evidence requires, and as far.** A year is in the range of a work or a photograph exactly when some possible past puts it in that year. | `Analysis.years` |
 | **Unordered means unordered.** Two works are unordered exactly when either could have come first. One is earlier exactly when it's earlier in every possible past. A work with no evidence is unordered with every other. | `Analysis.order` |
 | **A box is marked "there" or "not yet there"** exactly when its work comes before the photograph, or after it, in every possible past. | `Analysis.answer` |
 | **A photograph takes nothing away.** If nothing is contradicted once photographs, sightings and dates have been added, no work's range is wider, no order of two works is lost, and the very same links are drawn. | `photographs_only_narrow`, and `Survey`'s methods for adding each |
-| **Contradictions are real.** At least one is found exactly when the observations that aren't set aside can't all be true. Each one's observations can't all be true, and without any one of them the rest could be. | `analyze` |
-| **One slip is named.** With two or more contradictions, an observation is named exactly when the rest of those that aren't set aside could all be true. With fewer, none is. | `analyze` |
-| **No side is taken in a listed contradiction.** Whichever of its observations is the wrong one, all the rest are true of some possible past. So is each disputed observation, taken alone. | `analyze` |
+| **Contradictions are real.** At least one is found exactly when the observations that aren't set aside can't all be true. Each one's observations can't all be true, and without any one of them the rest could be. The list may not have every contradiction. | `analyze` |
+| **One slip is named.** With two or more contradictions, an observation is named exactly when setting it aside would leave none. With fewer, none is. | `analyze` |
+| **No side is taken in a listed contradiction.** Whichever of its observations is the wrong one, no date or order that's given rules out the rest of them. Nor is any one disputed observation ruled out. | `analyze` |
 | **The reasons are enough.** The observations given for an order or a date all count, and force it by themselves. That doesn't say that each of them is needed. | `why_ordered`, `why_no_earlier`, `why_no_later` |
-| **Phases keep the order.** A work has a phase exactly when it has evidence, and a photograph has none. Anywhere up to the phase that it "fits as well", it's below every later work, and works built together share their phases. While nothing is disputed, no work is higher than it has to be, and "fits as well" goes as far as it can. A phase's years take in those of all its works. | `analyze`, `phase_years` |
+| **Phases keep the order.** A work has a phase exactly when it has evidence, and a photograph has none. A work is below every later work, and still would be in any phase where the page says that it "fits as well". Works built together share their phases. While nothing is disputed, no work is higher than it has to be, and "fits as well" goes as far as it can. A phase's years take in those of all its works. | `analyze`, `phase_years` |
 | **A work is "certainly there" or "not yet there"** in a year exactly when that's so for its whole range. | `presence_after` |
 | **The analysis finishes, and doesn't panic,** given enough memory and stack. That doesn't say how soon, and doesn't cover the reasons or the layout. | `analyze` |
-| **A change to a survey does just what it says.** The other works, photographs and observations stay as they were, except that removing a work or a photograph removes the observations that mention it. Every observation is about things that exist, and no link has a photograph at either end. A work has at most one sighting in each photograph, and giving the same answer again changes nothing. A name or an observation is refused only if it's blank, makes no sense, is a repeat or is for something that's gone, and then nothing changes. No change brings in a repeat, which is the same finding from the same source, or a second sighting of a work in one photograph, whether or not it's set aside. | `Survey`'s methods, before the check on other tabs that's described below |
+| **A change to a survey does just what it says.** The other works, photographs and observations stay as they were, except that removing a work or a photograph removes the observations that mention it. | `Survey`'s methods |
+| **No observation is left dangling or entered twice.** Each is about things that exist, and no link has a photograph at either end. No change brings in a repeat, which is the same finding from the same source, or a second sighting of a work in one photograph, even if the first is set aside. Giving the same answer again changes nothing. | `Survey` and its methods |
+| **Nothing is refused without cause.** A name or an observation is refused only if it's blank, makes no sense, is a repeat or is for something that's gone, and then nothing changes. The check on other tabs, below, can refuse it too. | `Survey`'s methods |
 | **A file has to keep the forms' rules about names.** One that's opened has no blank or repeated name, and no change brings one in. A new work, photograph or observation always gets a number that's free, even if a file has set the count as high as it will go. | `read_file`, `Survey`, `free_number` |
 
-The proofs stop at the values that these functions return. They take Stet's libraries as given, including its JSON and what `unicode` calls blank, a digit or the same name.
+The proofs stop at the values that these functions return. They take Stet's libraries as given, including its JSON and what `unicode` calls a digit or the same name. What counts as a blank name, or as an observation that makes no sense, such as a date with no year, is only tested, since the claims use the code's own definitions.
 
-The compiler also checks that the field "Show only" and its button never reach the browser's storage, which every change to the survey goes through.
+The compiler also checks that the field "Show only" and its button never reach the browser's storage, which every change to the survey goes through. That nothing else saves the field's text is only tested.
 
 ## What's checked as it runs
 
 A file, or the browser's saved survey, is checked each time that it's read: its observations have to be about works and photographs that exist, no work may have two sightings in one photograph, and its years have to be in order and of four figures. Asking for the years or the order of a work that isn't in the survey stops that view.
 
-Every change but Undo and Redo is checked against the survey that the person was looking at (rules/edits.stet). It's proved that a change which passes loses no name or notes of a box or a photograph, and no observation, that they haven't seen, and says nothing of one that now has another name. It's also proved that the check passes if nobody else has touched the survey. It's only tested that it protects the viaduct's name and arches, and that each form and button gives it the right survey.
+Every change but Undo and Redo is checked against the survey that the person was looking at (rules/edits.stet). It's proved that a change which passes loses no name or notes of a box or a photograph, and no observation, that they haven't seen, and says nothing of one that now has another name. It's also proved that the check passes if nobody else has touched the survey. It's only tested that a change which passes is then made and saved, that the check protects the viaduct's name and arches, and that each form and button gives it the right survey.
 
 ## What's only tested
 
