@@ -49,17 +49,47 @@ function call(method, params, sessionId) {
   return Promise.race([new Promise(finish => calls.set(id, { finish, sessionId })), sleep(60_000)]);
 }
 
+// Opens the page in a window of its own.
+export async function open_window() {
+  const options = { url: "about:blank", newWindow: true, width: 1280, height: 900 };
+  const { targetId } = await call("Target.createTarget", options);
+  const { sessionId } = await call("Target.attachToTarget", { targetId, flatten: true });
+  const send = (method, params) => call(method, params, sessionId);
+  await send("Inspector.enable");
+  const load = () => send("Page.navigate", { url: `http://127.0.0.1:${server.address().port}/` });
+  await load();
+
+  // Runs `steps` in the page. Returns undefined if it crashes or hangs.
+  async function run(steps, argument) {
+    const expression = `${find}; (${steps})(${JSON.stringify(argument)})`;
+    const evaluation = { expression, awaitPromise: true, returnByValue: true };
+    return (await send("Runtime.evaluate", evaluation))?.result.value;
+  }
+
+  // Finds a control, and returns a function that clicks there with the mouse. A busy page hears
+  // such a click ahead of other news, as it does a person's.
+  async function aim_at(selector, text = "") {
+    const place = await run(async ([selector, text]) => {
+      const { x, y, width, height } = (await find(selector, text)).getBoundingClientRect();
+      return { x: x + width / 2, y: y + height / 2 };
+    }, [selector, text]);
+    const mouse = type => send("Input.dispatchMouseEvent", { type, button: "left", clickCount: 1, ...place });
+    return () => Promise.all([mouse("mousePressed"), mouse("mouseReleased")]);
+  }
+
+  return {
+    send, run, aim_at, reload: load,
+    click: async (selector, text) => (await aim_at(selector, text))(),
+    type: text => send("Input.insertText", { text }),
+    close: () => call("Target.closeTarget", { targetId }),
+  };
+}
+
 // Runs `steps` in a new tab. Returns undefined if the tab crashes or hangs.
 export async function in_new_tab(steps, argument) {
-  const { targetId } = await call("Target.createTarget", { url: "about:blank" });
-  const { sessionId } = await call("Target.attachToTarget", { targetId, flatten: true });
-  await call("Inspector.enable", {}, sessionId);
-  await call("Page.navigate", { url: `http://127.0.0.1:${server.address().port}/` }, sessionId);
-  const expression = `${find}; (${steps})(${JSON.stringify(argument)})`;
-  const evaluation = { expression, awaitPromise: true, returnByValue: true };
-  const reply = await call("Runtime.evaluate", evaluation, sessionId);
-  await call("Target.closeTarget", { targetId });
-  return reply?.result.value;
+  const tab = await open_window(), answer = await tab.run(steps, argument);
+  await tab.close();
+  return answer;
 }
 
 // These two run in the page.
