@@ -20,7 +20,15 @@ It opens with an invented viaduct, which has one contradiction to settle.
 
 The browser keeps one survey. The Survey menu downloads it, opens another or starts afresh. If the saved one can't be read, the page shows the example, and that menu offers the unreadable text from then on. Undo goes back 200 changes, until the page is reloaded or another tab changes the survey.
 
-Several tabs can be open at once. If another has changed what a form or a button was about, or the viaduct's name, the change is refused with a message. The form keeps what was typed, but has to be opened again.
+Several tabs can be open at once. They save in turn, each on top of the last, so a change is kept however long any of them is busy. It may have to wait for a busy tab. Its form then stays open, even if it's canceled, and the browser asks before the tab is closed.
+
+If another tab has changed or removed what a form or a button was about, or changed the viaduct's name, the change is refused with a message. The form keeps what was typed, but has to be opened again. An Undo that another tab's change has overtaken gets the same message. There's a message too if the browser has no room for a change.
+
+**A change can still be lost without a message in these cases,** which a page can't guard:
+
+- It's still waiting, so it hasn't been shown yet, and the browser is killed or closes the tab without asking, as a phone's may.
+- Two tabs save within a few hundredths of a second, and the page isn't served over https or from the same computer. Only there does a browser give it a lock. A tab that's still running an older build takes no lock either.
+- Another tab saves within that instant of the first one's being closed, or of the page's opening after a crash.
 
 ## How it reads the evidence
 
@@ -102,6 +110,7 @@ Every change but Undo and Redo is checked against the survey that the person was
 
 ## What's only tested
 
+- That tabs take turns, and lose nothing however their busy spells fall (test/two_windows.mjs, test/busy_windows.mjs).
 - All that the page shows and does, including its forms, dragging, undo, files and two tabs at once. So it's only tested that a form records the link that was meant, and that a view shows the answer for the right work.
 - That a photograph's form saves just the answers that were changed, as one step for Undo, and that a changed sighting keeps its source.
 - That typing in "Show only" leaves each box's years, each phase's heading and the side panel as they were, that emptying it brings back the same diagram, and when it's emptied for you.
@@ -120,6 +129,6 @@ At 1280 by 800, seven boxes that "Show only" leaves have names about 10 to 14 pi
 
 ## The code
 
-In site/src, rules/ and drawing/ have no vars or views, and rules/proofs/ has only lemmas and what they need. notebook.stet holds the open survey, show_only.stet the field's text, and forms/ and views/ have the rest of the page.
+In site/src, rules/ and drawing/ have no vars or views, and rules/proofs/ has only lemmas and what they need. notebook.stet holds the open survey, turns.stet has the tabs save one at a time, show_only.stet the field's text, and forms/ and views/ have the rest of the page.
 
 It uses Stet's look, data_table, panes, zoomable, undo, uploads, icons, dialog, toasts, tabs, menus, tooltips, shortcuts and combobox. The `graph` library was left, since the proofs need order and dates in one structure. "Show only" is a plain field, since a combobox picks one item and data_table's search needs a table.

@@ -25,16 +25,18 @@ pub fn perform(chosen: Action) {
     :add_photograph => forms.open(:photograph(none))
     :remove => remove_chosen()
     :deselect => selection.choose(none)
-    :undo => notebook.step_back()
-    :redo => notebook.step_forward()
+    :undo => notebook.step(:back)
+    :redo => notebook.step(:forward)
   }
 }
 
-fn remove_chosen() {
+action remove_chosen() {
+  overlap if running
+
   number = selection.chosen else return
   count = notebook.survey.observations.count((_, it) => it.finding.mentions(number))
   removed = "{notebook.survey.name_of(number)} and {count.with_noun("observation", "observations")}"
-  if notebook.change_shown(survey => survey.remove(number)) {
+  if await notebook.change_shown(survey => survey.remove(number)) {
     toasts.show("Removed {removed}. You can undo that.")
   }
 }

@@ -7,12 +7,19 @@ import ./example { example_survey }
 import ./rules/analysis { analyze }
 import ./rules/edits { Outdated, change_as_seen }
 import ./rules/survey { Survey }
+import ./turns { in_turn }
 
 var history = undo.History<Survey>.new(max_steps: 200)
+var outside_changes = 0
+
+live store =
+  storage.slot("survey", example_survey(), area: :unsent, on.outside_change: end_history())
 
 // Undo would erase another tab's work, so a change from there ends the history.
-live store =
-  storage.slot("survey", example_survey(), area: :unsent, on.outside_change: @history.clear())
+fn end_history() {
+  @history.clear()
+  @outside_changes += 1
+}
 
 pub live survey = @store.value
 pub live found = analyze(@survey)
@@ -31,20 +38,22 @@ pub fn change<R: Owned, E>(
   make_change: pure fn(edit Survey) -> R fails E,
   continues: Bool = false,
 ) -> R fails E | Outdated {
-  @store.read_again()
-  before = copy @survey
-  answer = @store.change(newest => change_as_seen(edit newest, seen, make_change))
-  if @survey != before and not continues { @history.record(before) }
-  answer
+  await in_turn(() => {
+    @store.read_again()
+    before = copy @survey
+    answer = @store.change(newest => change_as_seen(edit newest, seen, make_change))
+    if @survey != before and not continues { @history.record(before) }
+    answer
+  })
 }
 
 // Returns false, and says why, if it's refused.
 fn try_change(
   seen: Survey,
-  make_change: pure fn(edit Survey),
+  make_change: pure fn(edit Survey) fails Outdated,
   continues: Bool = false,
 ) -> ignorable Bool {
-  change(seen, make_change, continues: continues) catch Outdated(_) {
+  await change(seen, make_change, continues: continues) catch _ {
     toasts.show(outdated, kind: :error)
     return false
   }
@@ -53,15 +62,18 @@ fn try_change(
 }
 
 // For a button, which is always about the survey that's showing.
-pub fn change_shown(make_change: pure fn(edit Survey), continues: Bool = false) -> ignorable Bool {
-  try_change(copy @survey, make_change, continues: continues)
+pub fn change_shown(
+  make_change: pure fn(edit Survey) fails Outdated,
+  continues: Bool = false,
+) -> ignorable Bool {
+  await try_change(copy @survey, make_change, continues: continues)
 }
 
 pub fn put_in_place(seen: Survey, next: Survey) -> Bool {
   // A survey that's too large to work out has to crash the tab before it's saved. Afterward, it
   // would do so at every visit.
   _ = analyze(next)
-  try_change(seen, survey => survey = copy next)
+  await try_change(seen, survey => survey = copy next)
 }
 
 // A save that couldn't be read. The slot moves it to a second key when it next saves.
@@ -69,14 +81,21 @@ pub fn unreadable_text() -> Text? {
   Storage.get(:unsent, if @is_unreadable { "survey" } else { "survey.unread" })
 }
 
-pub fn step_back() {
-  @store.read_again()
-  var restored = copy @survey
-  if @history.undo(edit restored) { @store.set(restored) }
-}
+pub type Direction = back | forward
 
-pub fn step_forward() {
-  @store.read_again()
-  var restored = copy @survey
-  if @history.redo(edit restored) { @store.set(restored) }
+pub action step(direction: Direction) {
+  overlap if running
+
+  heard = @outside_changes
+  await in_turn(() => {
+    @store.read_again()
+    if @outside_changes != heard { return toasts.show(outdated, kind: :error) }
+    var restored = copy @survey
+    has_moved = match direction {
+      :back => @history.undo(edit restored)
+      :forward => @history.redo(edit restored)
+    }
+
+    if has_moved { @store.set(restored) }
+  })
 }

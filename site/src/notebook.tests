@@ -1,8 +1,8 @@
 import json
-import test_tabs { BrowserTab, css, open_tab, role }
+import test_tabs { BrowserTab, css, open_tab, role, wait }
 import ./rules/survey { Spot, Work, dating, link }
 import ./rules/years { Span }
-import ./views/helpers { add_box, box }
+import ./views/helpers { add_box, box, open_with }
 
 with test_tabs
 
@@ -28,12 +28,12 @@ test "two tabs add to one survey, and neither can undo the other's work" {
   expect two.is_disabled("Undo")
 }
 
-test "Undo leaves alone a save that this tab hasn't heard of yet" {
+test "Undo leaves alone a save that this tab hasn't heard of yet, and says so" {
   tab = open_tab("/")
   add_box(tab, "Mine")
   tab.store(:unsent, "survey", json.encode(Survey("Theirs")), is_heard: false)
   tab.click("Undo")
-  expect tab.texts(css("h1")) == ["Theirs"]
+  expect tab.texts(css("h1")) == ["Theirs"] and tab.has_text(css(".toast"), outdated)
 }
 
 test "a save that has a blank name is still read, so that it can be mended" {
@@ -172,4 +172,81 @@ test "a change is made beside another tab's, or else refused, and never spoils i
   } else {
     expect saved == after_mine(after_theirs(theirs), mine)
   }
+}
+
+// Until the count arrives, the tab can't tell that it has heard of the other's save.
+fn behind_another_tab() -> BrowserTab {
+  (tab, other) = (open_tab("/"), open_tab("/"))
+  add_box(other, "Cope")
+  tab.store(:local, "turns", "0")
+  tab
+}
+
+test "a change waits for the news of another tab's save, and is made on top of it" {
+  tab = behind_another_tab()
+  add_box(tab, "Drip")
+  wait(2s)
+  expect tab.count(css("dialog")) == 1 and tab.count(css(".box")) == 13
+
+  tab.store(:unsent, "survey", json.encode(with_box(Work { name: "Quoin" })))
+  tab.store(:local, "turns", "1")
+  wait(50ms)
+  expect tab.count(css("dialog")) == 0 and tab.texts(css(".box .name"))[12..] == ["Quoin", "Drip"]
+}
+
+test "it doesn't wait for ever, and the next doesn't wait at all" {
+  tab = behind_another_tab()
+  add_box(tab, "Drip")
+  wait(6s)
+  add_box(tab, "Quoin")
+  expect tab.texts(css(".box .name"))[12..] == ["Cope", "Drip", "Quoin"]
+}
+
+test "the browser asks before a waiting change is left, and at no other time" {
+  tab = behind_another_tab()
+  add_box(tab, "Drip")
+  is_waiting = each(true, false)
+  if not is_waiting { wait(6s) }
+  tab.reload()
+  expect tab.browser_messages() == if is_waiting { ["Leave site?"] } else { [] }
+}
+
+test "a form stays while its Save waits, so that it can show a refusal" {
+  tab = behind_another_tab()
+  add_box(tab, "Cope")
+  tab.press("escape")
+  tab.click("Cancel")
+  tab.store(:local, "turns", "1")
+  wait(50ms)
+  expect tab.has_text(css("dialog .alert"), "Another box has that name.")
+  tab.click("Cancel")
+  expect tab.count(css("dialog")) == 0
+}
+
+test "presses that wait are all carried out, in order" {
+  tab = open_with(with_box(cope))
+  add_box(open_tab("/"), "Drip")
+  tab.store(:local, "turns", "0")
+  tab.click(role(:tab, "Viaduct"))
+  for key in ["right", "right", "down", "right", "ctrl+z"] { tab.press_in("Mark of Cope", key) }
+  tab.store(:local, "turns", "1")
+  wait(50ms)
+  expect tab.attribute("Mark of Cope", "transform") == "translate(70 60)"
+}
+
+test "a button for something that another tab has just removed says so" {
+  mine = each(Mine.set_aside, :unmark)
+  tab = open_with(with_box(cope))
+  tab.click(box(13))
+  last_button = begin(tab, mine)
+  tab.store(:unsent, "survey", json.encode(example_survey()), is_heard: false)
+  tab.click(last_button)
+  expect tab.has_text(css(".toast"), outdated)
+}
+
+test "a change that the browser has no room for is reported" {
+  tab = open_tab("/")
+  tab.set_storage_full(true)
+  add_box(tab, "Cope")
+  expect tab.has_text(role(:alert), "save")
 }

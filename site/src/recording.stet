@@ -8,7 +8,7 @@ const contradicts = "Recorded, but it contradicts other evidence."
 
 // With an `id`, it corrects that observation. Returns the reason if the survey refuses it.
 pub fn record(seen: Survey, finding: Finding, source: Str = "", id: Int? = none) -> Text? {
-  saved = notebook.change(seen, survey => {
+  saved = await notebook.change(seen, survey => {
     corrected = id else return survey.observe(finding, source: source)
     survey.correct(corrected, finding, source)
     corrected
@@ -36,7 +36,7 @@ pub fn record_photograph(
   photograph: Photograph,
   answers: Map<Int, Answer>,
 ) -> Int {
-  saved = notebook.change(seen, survey => {
+  saved = await notebook.change(seen, survey => {
     if number is some(changed) { survey.change_photograph(changed, photograph) }
     taken = number else survey.add_photograph(photograph)
     for work, answer in answers { survey.give_answer(work, answer, taken) }

@@ -55,7 +55,7 @@ fn replace_with(next: Survey) -> Bool {
   }
 
   selection.choose(none)
-  is_replaced = notebook.put_in_place(seen, next)
+  is_replaced = await notebook.put_in_place(seen, next)
   if is_replaced { show_only.clear() }
   is_replaced
 }

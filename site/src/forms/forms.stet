@@ -62,8 +62,17 @@ pub view OpenForm() {
 
 // A stray click outside doesn't close it, since that would lose what was typed.
 pub view Frame(title: Str, problem: Str, on.save, children: view()) {
-  <dialog.AlertDialog aria-label={title} on.close={close()}>
-    <form on.submit={on.save()}>
+  var is_saving = false
+
+  // A Save may have to wait for another tab. The form stays meanwhile, in case it's refused.
+  fn save() {
+    @is_saving = true
+    await on.save()
+    @is_saving = false
+  }
+
+  <dialog.AlertDialog aria-label={title} on.close={if not @is_saving { close() }}>
+    <form on.submit={await save()}>
       <h2>{title}</h2>
       children()
       if not problem.is_empty() { <p class="alert danger" role="alert">{problem}</p> }
@@ -77,7 +86,7 @@ pub view Frame(title: Str, problem: Str, on.save, children: view()) {
 
 // Closes the form once it's stored, or else returns the reason that it wasn't.
 pub fn submit(store: fn() fails NameRefusal | Refusal | Outdated) -> Text {
-  store() catch problem {
+  await store() catch problem {
     return match problem {
       NameRefusal(refusal) => explain(refusal, @current is some(:photograph(_)))
       Refusal(refusal) => recording.explain(refusal)
@@ -109,7 +118,7 @@ pub view ObservationFrame(noun: Str, id: Int?, entry: Entry, hint: Str, children
   fn save() {
     @problem = match entry {
       :ready(finding) =>
-        recording.record(@seen, finding, source: @source.trim(), id: id) else return close()
+        await recording.record(@seen, finding, source: @source.trim(), id: id) else return close()
       :mistake(mistake) => mistake
     }
   }
@@ -117,7 +126,7 @@ pub view ObservationFrame(noun: Str, id: Int?, entry: Entry, hint: Str, children
   <Frame
     title={if id is none { "Add a {noun}" } else { "Correct this {noun}" }}
     problem={@problem}
-    on.save={save()}
+    on.save={await save()}
   >
     children()
     <label>"Source" <input value={edit @source} placeholder={hint} autocomplete="off"/></label>

@@ -16,15 +16,17 @@ pub view PhotographForm(number: Int?) {
 
     // Another tab may have changed the rest meanwhile, and they're left as it has them.
     changed = @answers.filter((work, answer) => answer != first_answer(work, number))
-    @problem = submit(
-      () => selection.choose(recording.record_photograph(forms.seen, number, photograph, changed))
+    @problem = await submit(
+      () => selection.choose(
+        await recording.record_photograph(forms.seen, number, photograph, changed)
+      )
     )
   }
 
   <Frame
     title={if number is none { "Add a photograph" } else { "Edit this photograph" }}
     problem={@problem}
-    on.save={save()}
+    on.save={await save()}
   >
     <label>
       "Name"

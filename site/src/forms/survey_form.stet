@@ -11,10 +11,12 @@ pub view SurveyForm() {
   fn save() {
     title: Text = unicode.trim(@typed_title)
     arches = @typed_arches
-    @problem = submit(() => notebook.change(forms.seen, survey => survey.describe(title, arches)))
+    @problem = await submit(
+      () => await notebook.change(forms.seen, survey => survey.describe(title, arches))
+    )
   }
 
-  <Frame title="About this viaduct" problem={@problem} on.save={save()}>
+  <Frame title="About this viaduct" problem={@problem} on.save={await save()}>
     <label>"Name" <input value={edit @typed_title} autocomplete="off" autofocus/></label>
     <label>"Arches" <input inputmode="numeric" required value={edit @typed_arches}/></label>
   </Frame>

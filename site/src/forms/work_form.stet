@@ -12,13 +12,13 @@ pub view WorkForm(number: Int?) {
 
   fn save() {
     work = Work { ..@draft, name: unicode.trim(@draft.name), note: unicode.trim(@draft.note) }
-    @problem = submit(() => store(work, number))
+    @problem = await submit(() => await store(work, number))
   }
 
   <Frame
     title={if number is none { "Add a box" } else { "Edit this box" }}
     problem={@problem}
-    on.save={save()}
+    on.save={await save()}
   >
     <label>
       "Name"
@@ -52,10 +52,10 @@ fn first_draft(number: Int?) -> Work {
 
 fn store(work: Work, number: Int?) {
   if number is some(changed) {
-    notebook.change(forms.seen, survey => survey.change_work(changed, work))
+    await notebook.change(forms.seen, survey => survey.change_work(changed, work))
     if forms.seen.works.get(changed)?.name == work.name { return }
   } else {
-    selection.choose(notebook.change(forms.seen, survey => survey.add_work(work)))
+    selection.choose(await notebook.change(forms.seen, survey => survey.add_work(work)))
   }
 
   show_only.clear_if_it_hides(work.name)

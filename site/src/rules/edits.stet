@@ -2,7 +2,7 @@
 // may even give a number to a different work. So a change has to say which survey it was meant for.
 import ./survey { Finding, Observation, Survey, Work }
 
-pub type Outdated {}
+pub data Outdated {}
 
 // Makes a change that was decided on while looking at `seen`, unless it touches something that's no
 // longer as it was there.

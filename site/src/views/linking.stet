@@ -84,11 +84,11 @@ pub view LinkMenu() {
 }
 
 view Choice(finding: Finding) {
-  <menus.MenuItem
-    on.click={
-      if recording.record(copy notebook.survey, finding) is some(refusal) { toasts.show(refusal) }
-    }
-  >
-    {notebook.survey.sentence(finding)}
-  </menus.MenuItem>
+  <menus.MenuItem on.click={record(finding)}>{notebook.survey.sentence(finding)}</menus.MenuItem>
+}
+
+action record(finding: Finding) {
+  overlap if running
+
+  if await recording.record(copy notebook.survey, finding) is some(refusal) { toasts.show(refusal) }
 }

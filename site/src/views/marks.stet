@@ -2,6 +2,7 @@
 import page
 import ../drawing/elevation { nearest_spot, springing, width }
 import ../notebook
+import ../rules/edits { Outdated }
 import ../rules/survey { Spot, Work }
 import ../rules/years { Presence }
 import ../selection
@@ -13,12 +14,27 @@ const key_step = 10
 const slack = 4.0
 
 pub fn add_mark(number: Int) {
-  move_mark(number, Spot { x: width(notebook.survey.arches) / 2, y: springing })
+  await move_mark(number, Spot { x: width(notebook.survey.arches) / 2, y: springing })
   Window.focus("mark-{number}")
 }
 
-pub fn move_mark(number: Int, spot: Spot?, continues: Bool = false) {
-  notebook.change_shown(survey => survey.move_mark(number, spot), continues: continues)
+pub fn move_mark(number: Int, spot: Spot?) {
+  await notebook.change_shown(survey => {
+    if not survey.works.has(number) { fail Outdated {} }
+    survey.move_mark(number, spot)
+  })
+}
+
+// It starts from where the mark is when its turn comes, so that quick presses add up. A key that's
+// held is one step for Undo, as a drag is.
+action nudge(number: Int, right: Int, down: Int, is_held: Bool) {
+  overlap if running
+
+  await notebook.change_shown(survey => {
+    saved = survey.works.get(number)?.spot else fail Outdated {}
+    spot = nearest_spot(saved.x, saved.y, survey.arches)
+    survey.move_mark(number, nearest_spot(spot.x + right, spot.y + down, survey.arches))
+  }, continues: is_held)
 }
 
 fn moved(spot: Spot, right: Int, down: Int) -> Spot {
@@ -50,18 +66,22 @@ pub view Mark(number: Int, work: Work, saved_spot: Spot, presence: Presence) {
 
   fn let_go() { (@press, @dragged_to) = (none, none) }
 
-  // A key that's held is one step for Undo, as a drag is.
-  fn nudge(right: Int, down: Int, key: KeyEvent) {
-    move_mark(number, moved(@spot, right, down), continues: key.repeat)
+  // It stays where it was dropped until that's saved, so that it doesn't jump back meanwhile.
+  action drop() {
+    overlap if running
+
+    @press = none
+    await move_mark(number, @dragged_to else return)
+    if @press is none { @dragged_to = none }
   }
 
   fn hear(key: KeyEvent) {
     match key.key {
       "Enter" | " " => selection.choose(number)
-      "ArrowLeft" => nudge(-key_step, 0, key)
-      "ArrowRight" => nudge(key_step, 0, key)
-      "ArrowUp" => nudge(0, -key_step, key)
-      "ArrowDown" => nudge(0, key_step, key)
+      "ArrowLeft" => nudge(number, -key_step, 0, key.repeat)
+      "ArrowRight" => nudge(number, key_step, 0, key.repeat)
+      "ArrowUp" => nudge(number, 0, -key_step, key.repeat)
+      "ArrowDown" => nudge(number, 0, key_step, key.repeat)
       "Escape" if @press is not none => let_go()
       else => return
     }
@@ -79,13 +99,10 @@ pub view Mark(number: Int, work: Work, saved_spot: Spot, presence: Presence) {
     transform="translate({@shown.x} {@shown.y})"
     on.pointerdown={
       event.stop_propagation()
-      if event.button == 0 { @press = event }
+      if event.button == 0 { (@press, @dragged_to) = (event, none) }
     }
     on.pointermove={follow(event)}
-    on.pointerup={
-      if @dragged_to is not none { move_mark(number, @dragged_to) }
-      let_go()
-    }
+    on.pointerup={if @press is not none { drop() }}
     on.pointercancel={let_go()}
     on.click={selection.choose(number)}
     on.keydown={hear(event)}

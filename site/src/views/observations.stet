@@ -3,6 +3,7 @@ import icons
 import ../forms/forms
 import ../notebook
 import ../rules/analysis { Standing }
+import ../rules/edits { Outdated }
 import ../rules/survey { Finding }
 import ../selection
 import ./icon_button { IconButton }
@@ -94,14 +95,29 @@ pub view ObservationButtons(id: Int) {
       icon={if is_aside { icons.archive_restore } else { icons.archive }}
       tip={toggle}
       label="{toggle}: {sentence}"
-      on.click={notebook.change_shown(survey => survey.set_aside(id, not is_aside))}
+      on.click={set_aside(id, not is_aside)}
     />
     <IconButton
       class="small"
       icon={icons.trash_2}
       tip="Remove"
       label="Remove: {sentence}"
-      on.click={notebook.change_shown(survey => survey.remove_observation(id))}
+      on.click={remove(id)}
     />
   </div>
+}
+
+action set_aside(id: Int, is_set_aside: Bool) {
+  overlap if running
+
+  await notebook.change_shown(survey => {
+    if not survey.observations.has(id) { fail Outdated {} }
+    survey.set_aside(id, is_set_aside)
+  })
+}
+
+action remove(id: Int) {
+  overlap if running
+
+  await notebook.change_shown(survey => survey.remove_observation(id))
 }

@@ -64,9 +64,9 @@ view YearSlider() {
 view MarkButton() {
   if selection.work is some(number) {
     if notebook.survey.works[number].spot is none {
-      <button class="small" on.click={add_mark(number)}>"Add its mark"</button>
+      <button class="small" on.click={await add_mark(number)}>"Add its mark"</button>
     } else {
-      <button class="small" on.click={move_mark(number, none)}>"Remove its mark"</button>
+      <button class="small" on.click={await move_mark(number, none)}>"Remove its mark"</button>
     }
   } else {
     <small class="muted">"Choose a work to mark it, and drag the mark into place."</small>
