@@ -1,6 +1,6 @@
 import json
-import test_tabs { BrowserTab, css, open_blank_tab, wait }
-import ../rules/survey { Survey, Work, link }
+import test_tabs { BrowserTab, css, open_blank_tab, role, wait }
+import ../rules/survey { Finding, Survey, Work, link }
 import ./helpers { box, box_years, open_with, piers, with_boxes }
 
 with test_tabs
@@ -68,17 +68,75 @@ test "if nothing matches the page says so, and the button brings everything back
   }
 }
 
-test "a link that's implied through a box that's left out is still offered" {
-  var survey = with_boxes(["West wall", "Patch", "West tie"])
-  for finding in [link(2, :overlies, 1), link(3, :cuts, 2), link(3, :cuts, 1)] {
-    survey.observe(finding)
-  }
+fn open_linked(names: [Str], links: [Finding]) -> BrowserTab {
+  var survey = with_boxes(names)
+  for finding in links { survey.observe(finding) }
+  open_with(survey)
+}
 
-  tab = open_with(survey)
-  tab.type("Show only", "west")
-  expect links(tab) == 0
+// Each is written as its subject's number and its object's.
+fn draws_just(tab: BrowserTab, drawn: [Str], offered: Int) -> Bool {
+  links(tab) == drawn.size
+    and drawn.all(it => tab.count(css(".wire.in_use[data-link='{it}']")) == 1)
+    and tab.is_visible("Show {offered.with_noun("implied link", "implied links")}")
+}
+
+fn patched_wall() -> BrowserTab {
+  open_linked(
+    ["North wall", "Patch", "North tie"],
+    [link(2, :overlies, 1), link(3, :cuts, 2), link(3, :cuts, 1)],
+  )
+}
+
+test "a link that's implied only through a box that's left out is drawn" {
+  tab = patched_wall()
+  expect draws_just(tab, ["2-1", "3-2"], 1)
+  tab.type("Show only", "north")
+  expect tab.count(css(".box")) == 2 and draws_just(tab, ["3-1"], 0)
+
+  // The side panel and Evidence still go by the whole survey.
+  tab.click(box(1))
+  expect tab.texts(css("aside .badge")) == ["Implied by others"]
+  tab.click(role(:tab, "Evidence"))
+  expect tab.texts(css("td .badge")) == ["In use", "In use", "Implied by others"]
+  tab.click(role(:tab, "Sequence"))
+  tab.click("Clear")
+  expect draws_just(tab, ["2-1", "3-2"], 1)
+}
+
+test "none is made up for an order that only the missing box gives" {
+  tab = patched_wall()
+  tab.click(box(1))
+  tab.click("{each("Remove", "Set aside")}: North tie cuts through North wall")
+  tab.type("Show only", "north")
+  expect draws_just(tab, [], 0) and tab.texts(css(".mark text")) == ["later"]
+}
+
+test "a link is drawn if it's implied only through a missing box that was built with its own" {
+  tab = open_linked(
+    ["North wall", "Buttress", "North tie"],
+    [link(2, :built_with, 1), link(3, :cuts, 2), link(3, :cuts, 1)],
+  )
+  tab.type("Show only", "north")
+  expect draws_just(tab, ["3-1"], 0)
+}
+
+test "a link that's drawn only in this view hides those that it implies" {
+  tab = open_linked(
+    ["North wall", "Patch", "North plug", "North tie"],
+    [
+      link(2, :overlies, 1),
+      link(3, :overlies, 2),
+      link(3, :overlies, 1),
+      link(4, :cuts, 3),
+      link(4, :cuts, 1),
+    ],
+  )
+  expect draws_just(tab, ["2-1", "3-2", "4-3"], 2)
+  tab.type("Show only", "north")
+  expect draws_just(tab, ["3-1", "4-3"], 1)
   tab.click("Show 1 implied link")
-  expect tab.attribute(css("#sequence .wire"), "data-link") == "3-1"
+  expect links(tab) == 3 and tab.attribute(css("#sequence .implied"), "data-link") == "4-1"
 }
 
 test "a survey with no boxes still asks for the first" {
