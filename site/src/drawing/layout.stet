@@ -1,6 +1,6 @@
 // Where each box and link of the diagram goes. Phases are rows, laid like courses of stone with
 // the oldest at the bottom. Works that have no place yet wait in rows above them all.
-import ../rules/analysis { Analysis }
+import ../rules/analysis { Analysis, analyze }
 import ../rules/survey { Link, Survey }
 import ./rows { Item, Tie }
 import ./wires { Point, Route, Wire, box_height, box_width }
@@ -63,6 +63,14 @@ pub fn lay_out(survey: Survey, found: Analysis, kept: Set<Int>, shows_implied: B
     result.wires.any(wire => wire.id == id) == is_shown(id, survey, found, kept, shows_implied)
   }
 
+  // In any view, hiding a link loses nothing, and no link that the others imply is left in sight.
+  claim if identical(found, analyze(survey)) and not shows_implied {
+    found.are_just_enough(
+      result.wires.map(wire => wire.id),
+      survey.observations.keys().filter(id => is_between(id, survey, kept)),
+    )
+  }
+
   var plan = plan_for(found, kept, false)
   if kept.size < survey.works.size {
     // A few boxes of one phase would be too small to read, on a sheet that has rows to spare.
@@ -112,6 +120,12 @@ pub fn implied_among(survey: Survey, found: Analysis, kept: Set<Int>) -> List<In
 
 fn is_among(link: Link, kept: Set<Int>) -> Bool { kept.has(link.subject) and kept.has(link.object) }
 
+spec fn is_between(id: Int, survey: Survey, kept: Set<Int>) -> Bool {
+  survey.observations.get(id)?.finding is some(:link(link))
+    and kept.has(link.subject)
+    and kept.has(link.object)
+}
+
 spec fn is_shown(
   id: Int,
   survey: Survey,
@@ -119,14 +133,11 @@ spec fn is_shown(
   kept: Set<Int>,
   shows_implied: Bool,
 ) -> Bool {
-  survey.observations.get(id)?.finding is some(:link(link))
-    and kept.has(link.subject)
-    and kept.has(link.object)
-    and match found.standings.get(id) {
-      some(:in_use) | some(:disputed) => true
-      some(:implied) => shows_implied
-      some(:set_aside) | none => false
-    }
+  is_between(id, survey, kept) and match found.standings.get(id) {
+    some(:in_use) | some(:disputed) => true
+    some(:implied) => shows_implied
+    some(:set_aside) | none => false
+  }
 }
 
 fn plan_for(found: Analysis, kept: Set<Int>, folds: Bool) -> Plan {

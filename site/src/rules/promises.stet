@@ -88,6 +88,33 @@ pub spec fn Analysis.hides_every_implied_link(self) -> Bool {
   }
 }
 
+// The undisputed links in `drawn` give the same order as those in `all` do, and each of them could
+// be false while the others are true.
+pub spec fn Analysis.are_just_enough(self, drawn: [Int], all: [Int]) -> Bool {
+  (every past: Past {
+    @fits_links(past, drawn, none) == @fits_links(past, all, none)
+  })
+    and every id in drawn {
+      if @is_undisputed_link(id) {
+        any past: Past {
+          @fits_links(past, drawn, id) and not @fits_links(past, drawn, none)
+        }
+      }
+    }
+}
+
+pub spec fn Analysis.is_undisputed_link(self, id: Int) -> Bool {
+  @counts(id) and @survey.observations.get(id)?.finding is some(:link(_))
+}
+
+spec fn Analysis.fits_links(self, past: Past, ids: [Int], skipped: Int?) -> Bool {
+  covers(past, @survey) and every id, observation in @survey.observations {
+    if ids.has(id) and @is_undisputed_link(id) and id != skipped {
+      bears_out(past, observation.finding)
+    }
+  }
+}
+
 // Nothing but the survey's links, and their order of entry, has a say in which of them are drawn.
 pub spec fn Analysis.draws_by_links_alone(self) -> Bool {
   links = links_among(@trusted, @work_count)
