@@ -61,14 +61,11 @@ A build from before there were photographs can't read a survey that has a sighti
 - **It never changes a date, an order, a phase, a contradiction or anything that's saved,** and emptying it brings back the whole diagram as it would have been. The side panel and the other views cover the whole survey.
 - A name has to contain the text, in whatever case, ignoring spaces at the text's ends. **A number must match whole,** so "pier 1" doesn't find "pier 13". A blank field shows everything.
 - The other boxes are left out, with the links that touch them and any row that's then empty. The rest close up, and the zoom resets. Phases keep their numbers and years, and a chosen box stays chosen. The switch for implied links counts just those that it would add.
+- **An undisputed link goes behind the switch exactly when the other undisputed links that are drawn in that view imply it.** So one that's implied only through a box that's left out is drawn. Only recorded links are drawn, and none that's set aside, so two boxes can still be ordered with no line between them. Evidence and the side panel call a link implied by the whole survey.
 - While there's text, the page says how many boxes are shown, or that none matches, and has a button that empties the field.
 - The text stays while another view is open, but isn't saved and isn't a step for Undo. Opening a survey or starting afresh empties it, and so does adding or renaming a box that then wouldn't be shown.
-
-The ticket leaves these open, so they're decisions that its owner may want to review.
-
 - A number is a run of digits, so "pier 1" finds "pier 1a" and "pier 1.5". Accents count, as they do in telling names apart. A field with only spaces is blank.
 - While some boxes are left out, a phase that still has more than four is folded into rows of three, so that their names can be read. That's only done if the view then has no more than five rows, and works that were built together stay side by side.
-- A link is implied or not by the whole survey. One that's implied through a box that's left out stays behind the switch, which counts it.
 - Only a box's form empties the field for a box. Undo, Redo and another tab leave the text alone, even if they bring back or rename a box that isn't shown.
 
 ## What's proved
@@ -79,8 +76,8 @@ These hold for every survey, however large and however it's numbered, and are pr
 
 | Rule | Where |
 |-|-|
-| **Hiding a link loses nothing.** Each hidden link follows from those that are drawn and undisputed, and none of those follows from the rest. So no sighting or date hides a link. This is about the whole diagram: "Show only" may leave out the links that a hidden one follows from. | `analyze` |
-| **The diagram has a line for just the right links:** those between two boxes that "Show only" keeps, unless they're hidden or set aside. The switch counts exactly the links that it would add. | `lay_out`, `implied_among` |
+| **Hiding a link loses nothing, in any view.** The undisputed links that are drawn give the same order as all the undisputed links between the view's boxes, and none of those that are drawn follows from the rest. So no sighting or date hides a link. The same holds of the links that Evidence calls implied, over the whole survey. That the whole diagram hides those very ones is only tested. | `lay_out`, `analyze` |
+| **The diagram has a line for just the right links:** those between two boxes that "Show only" keeps, unless they're hidden or set aside. No disputed link is hidden. The switch counts exactly the links that it would add. | `lay_out` |
 | **"Show only" keeps exactly the works whose names contain the text,** with no number cut in two. A blank field keeps every work. The search is proved, but ignoring case and outer spaces is only tested, and so is giving each work that's kept a box. | `works_matching`, `has_whole` |
 | **Ranges narrow only as the evidence requires, and as far.** A year is in the range of a work or a photograph exactly when some possible past puts it in that year. | `Analysis.years` |
 | **Unordered means unordered.** Two works are unordered exactly when either could have come first. One is earlier exactly when it's earlier in every possible past. A work with no evidence is unordered with every other. | `Analysis.order` |
@@ -123,7 +120,7 @@ The analysis is also compared with a search of all 37,625 histories of five work
 
 Everything is worked out afresh at each change. By hand, a change to 300 works was on the screen in 0.2 s, or 0.6 s with 29 contradictions. Long chains cost far more: a loop of 100 links took 0.2 s, and one of 300 took 7 s, or minutes if its works had dates too.
 
-With 100 works and ten photographs of them all, a change is on the screen in 0.1 to 0.3 s, and test/many_sightings.mjs checks that it's under a second. A mistyped year there made 160 contradictions, and a change then took about 1.5 s. A letter in "Show only" takes about 0.1 s at most, since nothing is worked out again but the layout, and that script times it too.
+With 100 works and ten photographs of them all, a change is on the screen in 0.1 to 0.3 s, and test/many_sightings.mjs checks that it's under a second. A mistyped year there made 160 contradictions, and a change then took about 1.5 s. A letter in "Show only" takes about 0.1 s at most, since nothing is worked out again but the layout and the links to draw, and that script times it too.
 
 At 1280 by 800, seven boxes that "Show only" leaves have names about 10 to 14 pixels high. Six or seven that were all built together stay in one row, and are nearer 8.
 

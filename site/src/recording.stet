@@ -3,6 +3,7 @@ import widgets/toasts
 import ./notebook
 import ./rules/edits { Outdated }
 import ./rules/survey { Answer, Finding, Photograph, Refusal, Survey }
+import ./show_only
 
 const contradicts = "Recorded, but it contradicts other evidence."
 
@@ -20,8 +21,10 @@ pub fn record(seen: Survey, finding: Finding, source: Str = "", id: Int? = none)
   }
 
   match notebook.found.standings[saved] {
-    :implied =>
-      toasts.show("Recorded. Other links already imply it, so it needs no line of its own.")
+    :implied => {
+      place = if show_only.has_text { " in the whole diagram" } else { "" }
+      toasts.show("Recorded. Other links already imply it, so it needs no line of its own{place}.")
+    }
     :disputed => toasts.show(contradicts)
     :in_use | :set_aside => {}
   }

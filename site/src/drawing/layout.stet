@@ -30,6 +30,8 @@ pub data Layout {
   courses: List<Course>,
   boxes: Map<Int, Point>,
   wires: List<Wire>,
+  // The ids of the links that the others in this view imply, whether or not they have wires.
+  implied: Set<Int>,
 }
 
 // The top of a row, where the lowest is row 1.
@@ -60,15 +62,21 @@ pub fn lay_out(survey: Survey, found: Analysis, kept: Set<Int>, shows_implied: B
   // A link is left out only if one of its boxes is, or it's set aside, or it's implied and those
   // aren't wanted.
   claim every id: Int {
-    result.wires.any(wire => wire.id == id) == is_shown(id, survey, found, kept, shows_implied)
+    result.wires.any(wire => wire.id == id)
+      == (is_in_view(id, survey, found, kept) and (shows_implied or not result.implied.has(id)))
+  }
+
+  // So the switch counts just the links that it would add, and none of them is disputed.
+  claim result.implied == Set.of(found.implied_among(links_between(survey, kept)))
+  claim if identical(found, analyze(survey)) {
+    every id in result.implied {
+      is_in_view(id, survey, found, kept) and found.is_undisputed_link(id)
+    }
   }
 
   // In any view, hiding a link loses nothing, and no link that the others imply is left in sight.
   claim if identical(found, analyze(survey)) and not shows_implied {
-    found.are_just_enough(
-      result.wires.map(wire => wire.id),
-      survey.observations.keys().filter(id => is_between(id, survey, kept)),
-    )
+    found.are_just_enough(result.wire_ids(), links_between(survey, kept))
   }
 
   var plan = plan_for(found, kept, false)
@@ -78,21 +86,25 @@ pub fn lay_out(survey: Survey, found: Analysis, kept: Set<Int>, shows_implied: B
     if folded.row_count <= least_rows { plan = folded }
   }
 
+  between = links_between(survey, kept)
+  hidden = found.implied_among(between)
+  implied = Set.of(hidden)
   var paths = List<(Int, List<Stop>)>()
   for id, observation in survey.observations {
     invariant every other: Int {
       paths.any(path => path.0 == other)
-        == (is_shown(other, survey, found, kept, shows_implied) and not _rest.has(other))
+        == (is_in_view(other, survey, found, kept)
+          and (shows_implied or not implied.has(other))
+          and not _rest.has(other))
     }
 
-    standing = found.standings[id]
-    if standing == :set_aside or (standing == :implied and not shows_implied) { continue }
+    if found.standings[id] == :set_aside or (implied.has(id) and not shows_implied) { continue }
     :link(link) = observation.finding else continue
     if is_among(link, kept) { paths.push((id, plan.add_path(link))) }
   }
 
   (width, height, middles) = plan.placed()
-  Layout {
+  layout = Layout {
     width,
     height,
     courses: plan.courses,
@@ -101,24 +113,34 @@ pub fn lay_out(survey: Survey, found: Analysis, kept: Set<Int>, shows_implied: B
       id,
       points: stops.map(it => it.point(middles)),
     })),
+    implied,
   }
+
+  prove every id: Int { layout.wire_ids().has(id) == paths.any(path => path.0 == id) }
+  prove if identical(found, analyze(survey)) {
+    every id in between {
+      if found.is_undisputed_link(id) { is_in_view(id, survey, found, kept) }
+    }
+  }
+
+  prove if identical(found, analyze(survey)) and not shows_implied {
+    found.leaves_out(layout.wire_ids(), between, hidden)
+  }
+
+  layout
 }
 
-// The ids of the links that showing the implied ones would add.
-pub fn implied_among(survey: Survey, found: Analysis, kept: Set<Int>) -> List<Int> {
-  claim every id: Int {
-    result.has(id)
-      == (is_shown(id, survey, found, kept, true) and not is_shown(id, survey, found, kept, false))
-  }
+// The ids of the links between these works.
+fn links_between(survey: Survey, kept: Set<Int>) -> List<Int> {
+  claim every id: Int { result.has(id) == is_between(id, survey, kept) }
 
-  survey.observations.keys().filter(
-    id => found.standings[id] == :implied
-      and survey.observations[id].finding is :link(link)
-      and is_among(link, kept)
-  )
+  survey.observations.keys()
+    .filter(id => survey.observations[id].finding is :link(link) and is_among(link, kept))
 }
 
 fn is_among(link: Link, kept: Set<Int>) -> Bool { kept.has(link.subject) and kept.has(link.object) }
+
+spec fn Layout.wire_ids(self) -> [Int] { @wires.map(wire => wire.id) }
 
 spec fn is_between(id: Int, survey: Survey, kept: Set<Int>) -> Bool {
   survey.observations.get(id)?.finding is some(:link(link))
@@ -126,18 +148,10 @@ spec fn is_between(id: Int, survey: Survey, kept: Set<Int>) -> Bool {
     and kept.has(link.object)
 }
 
-spec fn is_shown(
-  id: Int,
-  survey: Survey,
-  found: Analysis,
-  kept: Set<Int>,
-  shows_implied: Bool,
-) -> Bool {
-  is_between(id, survey, kept) and match found.standings.get(id) {
-    some(:in_use) | some(:disputed) => true
-    some(:implied) => shows_implied
-    some(:set_aside) | none => false
-  }
+spec fn is_in_view(id: Int, survey: Survey, found: Analysis, kept: Set<Int>) -> Bool {
+  is_between(id, survey, kept)
+    and found.standings.get(id) is some(standing)
+    and standing != :set_aside
 }
 
 fn plan_for(found: Analysis, kept: Set<Int>, folds: Bool) -> Plan {

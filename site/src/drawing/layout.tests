@@ -85,7 +85,36 @@ test "the implied links that are offered are just those that would be added" (
   (found, kept) = (analyze(survey), all_but(survey, [left_out]))
   without = lay_out(survey, found, kept, false).wires.map(wire => wire.id)
   all = lay_out(survey, found, kept, true).wires.map(wire => wire.id)
-  expect implied_among(survey, found, kept) == all.filter(id => not without.has(id))
+  for shows_implied in [false, true] {
+    expect lay_out(survey, found, kept, shows_implied).implied
+      == Set.of(all.filter(id => not without.has(id)))
+  }
+}
+
+test "a view hides the links that a survey of just its own undisputed links would" (
+  entries: List<Entry>,
+  truth: Truth?,
+  left_out: List<WorkNumber>,
+) {
+  survey = survey_of(entries.map(entry => made_true(entry, truth else return entry)))
+  (found, kept) = (analyze(survey), all_but(survey, left_out[..min(2, left_out.size)]))
+  var own = copy survey
+  for id, observation in survey.observations {
+    if observation.finding is not :link(_) or found.standings[id] == :disputed {
+      own.remove_observation(id)
+    }
+  }
+
+  for work, _ in survey.works {
+    if not kept.has(work) { own.remove(work) }
+  }
+
+  expect lay_out(survey, found, kept, false).implied == implied_in(analyze(own))
+  expect lay_out(survey, found, all_but(survey, []), false).implied == implied_in(found)
+}
+
+fn implied_in(found: Analysis) -> Set<Int> {
+  Set.of(found.standings.filter((_, it) => it == :implied).keys())
 }
 
 test "implied links and those set aside are left out, and disputed ones are drawn" {

@@ -365,6 +365,37 @@ pub fn Analysis.order(self, work: Int, other: Int) -> Order {
   compare(@known, @positions[work], @positions[other])
 }
 
+// Of the undisputed links that have these ids, those that a view with no other links should hide.
+pub fn Analysis.implied_among(self, ids: [Int]) -> List<Int> {
+  claim every id in result { ids.has(id) and @is_undisputed_link(id) }
+  claim every rest: List<Int> {
+    if @leaves_out(rest, ids, result) { @are_just_enough(rest, ids) }
+  }
+
+  wanted = Set.of(ids)
+  links = links_among(@trusted, @work_count).filter(it => wanted.has(it.id))
+  proof some_links_can_hold(self, links)
+  proof sightings_are_not_links(self)
+  prove every id: Int {
+    has_id(links, id) == (ids.has(id) and @is_undisputed_link(id))
+  }
+
+  drawn = drawn_links(@work_count, links) else never
+  drawn_ids = Set.of(drawn.map(it => it.id))
+  hidden = links.map(it => it.id).filter(id => not drawn_ids.has(id))
+  prove every id: Int {
+    hidden.has(id) == (has_id(links, id) and not has_id(drawn, id))
+  }
+
+  prove every rest: List<Int> {
+    if @leaves_out(rest, ids, hidden) { @are_just_enough(rest, ids) }
+  } by {
+    if @leaves_out(rest, ids, hidden) { rest_are_just_enough(self, ids, links, drawn, rest) }
+  }
+
+  hidden
+}
+
 // What the photograph must show of the work, by all the evidence that counts.
 pub fn Analysis.answer(self, work: Int, photograph: Int) -> Answer {
   require @has(work) and @has(photograph)

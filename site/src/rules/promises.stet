@@ -103,6 +103,13 @@ pub spec fn Analysis.are_just_enough(self, drawn: [Int], all: [Int]) -> Bool {
     }
 }
 
+// As far as undisputed links go, `rest` is what `all` has without those that are `hidden`.
+pub spec fn Analysis.leaves_out(self, rest: [Int], all: [Int], hidden: [Int]) -> Bool {
+  every id: Int {
+    if @is_undisputed_link(id) { rest.has(id) == (all.has(id) and not hidden.has(id)) }
+  }
+}
+
 pub spec fn Analysis.is_undisputed_link(self, id: Int) -> Bool {
   @counts(id) and @survey.observations.get(id)?.finding is some(:link(_))
 }

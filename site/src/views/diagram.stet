@@ -1,8 +1,9 @@
 // The sequence: a box for each work, in courses from the oldest at the bottom to the newest.
 import extra/zoomable { Zoom, Zoomable }
-import ../drawing/layout { implied_among, lay_out, row_height }
+import ../drawing/layout { lay_out, row_height }
 import ../forms/forms
 import ../notebook
+import ../rules/analysis { Standing }
 import ../selection
 import ../show_only
 import ./box { WorkBox }
@@ -14,7 +15,6 @@ var shows_implied = false
 
 live kept = Set.of(show_only.works)
 live sheet = lay_out(notebook.survey, notebook.found, @kept, @shows_implied)
-live implied = implied_among(notebook.survey, notebook.found, @kept)
 
 pub view Diagram() {
   var zoom = Zoom.new()
@@ -43,7 +43,7 @@ pub view Diagram() {
       <Key/>
       <label>
         <input type="checkbox" role="switch" checked={edit @shows_implied}/>
-        "Show {@implied.size.with_noun("implied link", "implied links")}"
+        "Show {@sheet.implied.size.with_noun("implied link", "implied links")}"
       </label>
     </footer>
     <LinkMenu/>
@@ -74,7 +74,7 @@ view Drawing() {
         <Line
           wire={wire}
           contact={link.contact}
-          standing={notebook.found.standings[wire.id]}
+          standing={standing_in_view(wire.id)}
           class.reason={selection.reasons.has(wire.id)}
           data-link="{link.subject}-{link.object}"
         />
@@ -96,6 +96,12 @@ view Drawing() {
     }
     <Thread sheet={@sheet}/>
   </svg>
+}
+
+// A link that the whole survey implies may still be needed here.
+fn standing_in_view(id: Int) -> Standing {
+  if notebook.found.standings[id] == :disputed { return :disputed }
+  if @sheet.implied.has(id) { :implied } else { :in_use }
 }
 
 view Courses() {

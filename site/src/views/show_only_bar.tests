@@ -1,7 +1,7 @@
 import json
 import test_tabs { BrowserTab, css, open_blank_tab, role, wait }
 import ../rules/survey { Finding, Survey, Work, link }
-import ./helpers { box, box_years, open_with, piers, with_boxes }
+import ./helpers { add_link, box, box_years, open_with, piers, with_boxes }
 
 with test_tabs
 
@@ -102,6 +102,18 @@ test "a link that's implied only through a box that's left out is drawn" {
   tab.click(role(:tab, "Sequence"))
   tab.click("Clear")
   expect draws_just(tab, ["2-1", "3-2"], 1)
+}
+
+test "the notice about a new link that's implied doesn't deny the line that this view gives it" {
+  tab = open_linked(
+    ["North wall", "Patch", "North tie"],
+    [link(2, :overlies, 1), link(3, :cuts, 2)],
+  )
+  tab.type("Show only", "north")
+  tab.click(box(3))
+  add_link(tab, "cuts through", "North wall")
+  expect draws_just(tab, ["3-1"], 0)
+  expect tab.has_text(css(".toast"), "needs no line of its own in the whole diagram.")
 }
 
 test "none is made up for an order that only the missing box gives" {

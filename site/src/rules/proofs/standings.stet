@@ -133,3 +133,68 @@ proof fn hiding_is_exact(found: Analysis, drawn: [Statement]) {
     }
   }
 }
+
+proof fn some_links_can_hold(found: Analysis, links: [Statement]) {
+  require every link in links {
+    found.trusted.has(link) and link.fact.is_among(found.work_count)
+  }
+
+  claim any history: History {
+    history.size == found.work_count and all_true(links, history)
+  }
+
+  chronology.has_a_history(found.known)
+  links_can_hold(found.known, found.trusted, links, found.work_count)
+}
+
+// The same for a view that has only some of the links.
+proof fn rest_are_just_enough(
+  found: Analysis,
+  all: [Int],
+  links: [Statement],
+  drawn: [Statement],
+  rest: [Int],
+) {
+  require every link in links {
+    found.trusted.has(link) and link.fact.is_among(found.work_count)
+  }
+
+  require are_essential(drawn, links, found.work_count)
+  require every id: Int {
+    has_id(links, id) == (all.has(id) and found.is_undisputed_link(id))
+  }
+
+  require every id: Int {
+    has_id(drawn, id) == (rest.has(id) and found.is_undisputed_link(id))
+  }
+
+  claim found.are_just_enough(rest, all)
+
+  stay_essential(drawn, links, found.work_count, found.known)
+  statements_carry_over(found.survey, found.positions, found.trusted)
+  prove every link in drawn { found.trusted.has(link) }
+  prove every past: Past {
+    every history: History {
+      if agree(past, history, found.survey, found.trusted) {
+        found.fits_links(past, rest, none) == all_true(drawn, history)
+          and found.fits_links(past, all, none) == all_true(links, history)
+      }
+    }
+  }
+
+  prove every at, link in drawn {
+    any past: Past {
+      found.fits_links(past, rest, link.id) and not found.fits_links(past, rest, none)
+    }
+  } by {
+    prove is_needed(found.known.size(), drawn, at)
+    prove every past: Past {
+      every history: History {
+        if agree(past, history, found.survey, found.trusted)
+            and (every other, it in drawn { it.fact.is_true_of(history) == (other != at) }) {
+          found.fits_links(past, rest, link.id) and not found.fits_links(past, rest, none)
+        }
+      }
+    }
+  }
+}
