@@ -120,7 +120,9 @@ The analysis is also compared with a search of all 37,625 histories of five work
 
 Everything is worked out afresh at each change. By hand, a change to 300 works was on the screen in 0.2 s, or 0.6 s with 29 contradictions. Long chains cost far more: a loop of 100 links took 0.2 s, and one of 300 took 7 s, or minutes if its works had dates too.
 
-With 100 works and ten photographs of them all, a change is on the screen in 0.1 to 0.3 s, and test/many_sightings.mjs checks that it's under a second. A mistyped year there made 160 contradictions, and a change then took about 1.5 s. A letter in "Show only" takes about 0.1 s at most, since nothing is worked out again but the layout and the links to draw, and that script times it too.
+With 100 works and ten photographs of them all, a change is on the screen in 0.1 to 0.3 s, and test/many_sightings.mjs checks that it's under a second. A letter in "Show only" takes about 0.1 s at most, since nothing is worked out again but the layout and the links to draw, and that script times it too.
+
+One wrong observation there can make 200 contradictions, and a change then takes 0.2 to 0.4 s. With 200 works and twenty photographs it can make 750, and a change takes 1 to 2 s. Opening that survey takes 2 to 3 s with a mistyped year, and up to 8 s with the worst sighting that was tried. test/mistyped_year.mjs and test/any_slip.mjs check the limits of one second and ten. The speed comes from a quick guess (rules/timeline.stet), whose answer is checked on every call, and a proved search takes over if it's wrong. That it never is, is only tested.
 
 At 1280 by 800, seven boxes that "Show only" leaves have names about 10 to 14 pixels high. Six or seven that were all built together stay in one row, and are nearer 8.
 

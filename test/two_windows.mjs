@@ -3,7 +3,7 @@
 // out the change before. A page test's tabs are never busy, so this drives Chromium itself.
 import { setTimeout as sleep } from "node:timers/promises";
 import { close, open_survey, open_window } from "./support/chromium.mjs";
-import { smaller } from "./support/surveys.mjs";
+import { larger, smaller } from "./support/surveys.mjs";
 
 // This runs in the page. It waits a while for all three changes, and returns those that it has.
 async function read_changes() {
@@ -48,9 +48,9 @@ async function keeps_all(survey, gap, order) {
 }
 
 let is_kept = true;
-for (const gap of [1000, 300]) {
+for (const [survey, gap] of [[smaller, 1000], [smaller, 300], [larger, 1000], [larger, 300]]) {
   for (const order of [["second", "third", "save"], ["second", "save", "third"]]) {
-    is_kept = await keeps_all(smaller, gap, order) && is_kept;
+    is_kept = await keeps_all(survey, gap, order) && is_kept;
   }
 }
 

@@ -54,8 +54,8 @@ fn replace_with(next: Survey) -> Bool {
     }
   }
 
-  selection.choose(none)
   is_replaced = await notebook.put_in_place(seen, next)
+  selection.choose(none)
   if is_replaced { show_only.clear() }
   is_replaced
 }

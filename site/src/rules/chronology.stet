@@ -44,6 +44,10 @@ pub fn Chronology.new(count: Size) -> Chronology {
   Chronology { order: Precedence(count), spans: List.filled(count, Span {}) }
 }
 
+pub spec fn Chronology.knows_nothing(self) -> Bool {
+  every history: History { @allows(history) == (history.size == @size()) }
+}
+
 pub fn Chronology.size(self) -> Size { @spans.size }
 
 // All that's known of the first `count` works, including what was learned by way of the others.

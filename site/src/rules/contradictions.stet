@@ -4,13 +4,14 @@ import ./chronology { Chronology }
 import ./facts { History }
 import ./statements {
   Statement, all_true, are_among, can_all_be_true, can_hold, can_hold_without, find_clash,
-  given_all, is_minimal_clash,
+  find_clash_quickly, is_minimal_clash,
 }
 
 pub data Sifted { trusted: List<Statement>, contradictions: List<List<Statement>> = [] }
 
 pub fn sift(blank: Chronology, evidence: [Statement]) -> Sifted {
   require are_among(evidence, blank.size())
+  proved require blank.knows_nothing()
   claim result.accounts_for(blank, evidence)
   claim can_hold(blank, result.trusted)
 
@@ -31,7 +32,7 @@ pub fn sift(blank: Chronology, evidence: [Statement]) -> Sifted {
     decreases sifted.trusted.size
 
     prove any statement in sifted.trusted { clash.has(statement) }
-    sifted.hold_back(clash)
+    sifted.hold_back(clash, sifted.contradictions.size)
   }
 
   // If a second record agrees with one side of a contradiction, the loop above leaves it standing,
@@ -47,7 +48,9 @@ pub fn sift(blank: Chronology, evidence: [Statement]) -> Sifted {
     decreases 2 * sifted.trusted.size + sifted.contradictions.size - tried
 
     if further_clash(blank, sifted.trusted, listed) is some(clash) {
-      sifted.hold_back(clash)
+      // Short ones are tried first, since a long one hands its length on to those that it finds.
+      shorter = sifted.contradictions[tried..].count(it => it.size <= clash.size)
+      sifted.hold_back(clash, tried + shorter)
     } else {
       tried += 1
     }
@@ -118,6 +121,7 @@ proof fn each_can_join(blank: Chronology, trusted: [Statement], clash: [Statemen
 // `listed`, if there is one.
 fn further_clash(blank: Chronology, trusted: [Statement], listed: [Statement]) -> List<Statement>? {
   require are_among(trusted, blank.size()) and are_among(listed, blank.size())
+  proved require blank.knows_nothing()
   proved require can_hold(blank, trusted) and is_minimal_clash(blank, listed)
   claim (result is none) == leaves_open(blank, trusted, listed)
   claim if result is some(clash) {
@@ -126,14 +130,12 @@ fn further_clash(blank: Chronology, trusted: [Statement], listed: [Statement]) -
       and any statement in trusted { clash.has(statement) }
   }
 
-  // This is worked out once, which makes each try quick.
-  known = given_all(blank, trusted)
   for wrong in 0..listed.size {
-    invariant every done in 0..wrong { can_hold_without(known, listed, done) }
+    invariant every done in 0..wrong { can_join_without(blank, trusted, listed, done) }
 
     rest = listed[..wrong] + listed[wrong + 1..]
     prove can_hold_without(blank, listed, wrong) and can_hold(blank, rest)
-    if find_clash(known, rest) is not none { return find_clash(blank, trusted + rest) }
+    if find_clash_quickly(blank, trusted + rest) is some(clash) { return clash }
   }
 
   none
@@ -176,7 +178,9 @@ pub spec fn Sifted.accounts_for(self, blank: Chronology, evidence: [Statement]) 
     }
 }
 
-fn Sifted.hold_back(edit self, take clash: List<Statement>) {
+fn Sifted.hold_back(edit self, take clash: List<Statement>, place: Size) {
+  require place <= @contradictions.size
+
   @trusted.retain(statement => not clash.has(statement))
-  @contradictions.push(clash)
+  @contradictions.insert(place, clash)
 }

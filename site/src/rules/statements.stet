@@ -1,6 +1,7 @@
 // Facts that remember which observation they came from, and the search for those that clash.
 import ./chronology { Chronology, has_a_history }
 import ./facts { Fact, History, Time }
+import ./timeline { guess }
 
 pub data Statement { id: Int, fact: Fact }
 
@@ -49,6 +50,24 @@ pub fn find_clash(known: Chronology, statements: [Statement]) -> List<Statement>
   others + [last]
 }
 
+// The same with nothing known, though it may pick another clash. `find_clash` works out the whole
+// order for each statement of its answer, so here it's only given the few that a guess suspects.
+pub fn find_clash_quickly(blank: Chronology, statements: [Statement]) -> List<Statement>? {
+  require are_among(statements, blank.size())
+  proved require blank.knows_nothing()
+  claim (result is none) == can_hold(blank, statements)
+  claim if result is some(clash) {
+    is_minimal_clash(blank, clash) and every statement in clash { statements.has(statement) }
+  }
+
+  match guess(blank.size(), statements) {
+    :fits(history) => if statements.all(it => it.fact.is_true_of(history)) { return none }
+    :clashes(suspects) => if find_clash(blank, suspects) is some(clash) { return clash }
+  }
+
+  find_clash(blank, statements)
+}
+
 pub fn can_all_be_true(known: Chronology, statements: [Statement]) -> Bool {
   require are_among(statements, known.size())
   claim result == can_hold(known, statements)
@@ -75,27 +94,6 @@ fn longest_agreement(start: Chronology, statements: [Statement]) -> Size {
 
   proof has_a_history(known)
   statements.size
-}
-
-// Rules out exactly the histories in which one of the statements is false.
-pub fn given_all(start: Chronology, statements: [Statement]) -> Chronology {
-  require are_among(statements, start.size())
-  proved require can_hold(start, statements)
-  claim result.size() == start.size()
-  claim every history: History {
-    result.allows(history) == (start.allows(history) and all_true(statements, history))
-  }
-
-  var known = start
-  for at, statement in statements {
-    invariant every history: History {
-      known.allows(history) == (start.allows(history) and all_true(statements[..at], history))
-    }
-
-    known = known.given(statement.fact)
-  }
-
-  known
 }
 
 // Returns the ids of a chain or a loop of statements, arranged so that each leads on to the next.
