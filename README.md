@@ -18,6 +18,8 @@ It opens with an invented viaduct, which has one contradiction to settle.
 - **Show only,** above the diagram, keeps just the boxes whose names contain what's typed, such as "pier 3".
 - **Contradictions** are listed beside all of these. Correct an observation, set it aside or remove it. If there are two or more, each observation whose setting aside would alone leave none is named above them, or else the page says that more than one must be wrong. Nothing is concluded from that.
 
+**Escape** closes a form at once if its fields are as they were when it opened, and otherwise asks whether to discard the changes. "Keep editing", or Escape again, returns to the form. Cancel doesn't ask. In an open list of choices, Escape closes just the list.
+
 The browser keeps one survey. The Survey menu downloads it, opens another or starts afresh. If the saved one can't be read, the page shows the example, and that menu offers the unreadable text from then on. Undo goes back 200 changes, until the page is reloaded or another tab changes the survey.
 
 Several tabs can be open at once. They save in turn, each on top of the last, so a change is kept however long any of them is busy. It may have to wait for a busy tab. Its form then stays open, even if it's canceled, and the browser asks before the tab is closed.
@@ -130,4 +132,4 @@ At 1280 by 800, seven boxes that "Show only" leaves have names about 10 to 14 pi
 
 In site/src, rules/ and drawing/ have no vars or views, and rules/proofs/ has only lemmas and what they need. notebook.stet holds the open survey, turns.stet has the tabs save one at a time, show_only.stet the field's text, and forms/ and views/ have the rest of the page.
 
-It uses Stet's look, data_table, panes, zoomable, undo, uploads, icons, dialog, toasts, tabs, menus, tooltips, shortcuts and combobox. The `graph` library was left, since the proofs need order and dates in one structure. "Show only" is a plain field, since a combobox picks one item and data_table's search needs a table.
+It uses Stet's look, data_table, panes, zoomable, undo, uploads, icons, dialog, toasts, tabs, menus, tooltips, shortcuts and combobox. The `graph` library was left, since the proofs need order and dates in one structure. "Show only" is a plain field, since a combobox picks one item and data_table's search needs a table. The question about discarding is an AlertDialog of its own, since `dialog.confirm` leaves Escape to the browser, which after a few presses sends it to the form too.

@@ -20,6 +20,7 @@ pub view DatingForm(id: Int?, subject: Int, first_years: Span) {
   <ObservationFrame
     noun="date"
     id={id}
+    fields={(@wording, @year, @last_year)}
     entry={entry_for(subject, @wording, @year, @last_year)}
     hint="A ledger, a datestone or a photograph"
   >

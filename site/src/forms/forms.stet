@@ -60,9 +60,23 @@ pub view OpenForm() {
   }
 }
 
-// A stray click outside doesn't close it, since that would lose what was typed.
-pub view Frame(title: Str, problem: Str, on.save, children: view()) {
+// `fields` has all that the form's fields hold, so that Escape can tell whether they've changed. A
+// stray click outside doesn't close it, since that would lose what was typed.
+pub view Frame<T: Copy + Equal + Owned>(
+  title: Str,
+  fields: T,
+  problem: Str,
+  on.save,
+  children: view(),
+) {
+  var first_fields = copy fields
   var is_saving = false
+  var is_asking = false
+
+  fn escape() {
+    if @is_saving { return }
+    if fields == @first_fields { close() } else { @is_asking = true }
+  }
 
   // A Save may have to wait for another tab. The form stays meanwhile, in case it's refused.
   fn save() {
@@ -71,7 +85,7 @@ pub view Frame(title: Str, problem: Str, on.save, children: view()) {
     @is_saving = false
   }
 
-  <dialog.AlertDialog aria-label={title} on.close={if not @is_saving { close() }}>
+  <Layer title={title} on.escape={escape()}>
     <form on.submit={await save()}>
       <h2>{title}</h2>
       children()
@@ -81,6 +95,29 @@ pub view Frame(title: Str, problem: Str, on.save, children: view()) {
         <button class="primary">"Save"</button>
       </footer>
     </form>
+  </Layer>
+  if @is_asking {
+    <Layer title="Discard your changes?" on.escape={@is_asking = false}>
+      <h2>"Discard your changes?"</h2>
+      <footer>
+        <button autofocus on.click={@is_asking = false}>"Keep editing"</button>
+        <button class="danger" on.click={close()}>"Discard"</button>
+      </footer>
+    </Layer>
+  }
+}
+
+// It takes the key itself. Left to the browser, a few presses running close every dialog at once.
+view Layer(title: Str, on.escape, children: view()) {
+  <dialog.AlertDialog
+    aria-label={title}
+    on.close={on.escape()}
+    on.keydown.escape={
+      event.prevent_default()
+      if not event.repeat { on.escape() }
+    }
+  >
+    children()
   </dialog.AlertDialog>
 }
 
@@ -111,7 +148,14 @@ table explain(refusal: NameRefusal, is_of_photograph: Bool) -> Str {
 // What an observation's fields add up to so far.
 pub type Entry = ready(Finding) | mistake(Text)
 
-pub view ObservationFrame(noun: Str, id: Int?, entry: Entry, hint: Str, children: view()) {
+pub view ObservationFrame<T: Copy + Equal + Owned>(
+  noun: Str,
+  id: Int?,
+  fields: T,
+  entry: Entry,
+  hint: Str,
+  children: view(),
+) {
   var source = source_of(id)
   var problem = ""
 
@@ -125,6 +169,7 @@ pub view ObservationFrame(noun: Str, id: Int?, entry: Entry, hint: Str, children
 
   <Frame
     title={if id is none { "Add a {noun}" } else { "Correct this {noun}" }}
+    fields={(copy fields, copy @source)}
     problem={@problem}
     on.save={await save()}
   >

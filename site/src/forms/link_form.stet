@@ -15,6 +15,7 @@ pub view LinkForm(id: Int?, first_subject: Int, first_contact: Contact, first_ob
   <ObservationFrame
     noun="link"
     id={id}
+    fields={(@subject, @contact, @object)}
     entry={entry_for(@subject, @contact, @object)}
     hint="Who saw it, and how"
   >

@@ -25,6 +25,7 @@ pub view PhotographForm(number: Int?) {
 
   <Frame
     title={if number is none { "Add a photograph" } else { "Edit this photograph" }}
+    fields={(@draft, @answers)}
     problem={@problem}
     on.save={await save()}
   >

@@ -8,6 +8,7 @@ pub view SightingForm(id: Int, first: Sighting) {
   <ObservationFrame
     noun="sighting"
     id={id}
+    fields={@answer}
     entry={:ready(sighting(first.work, @answer == :there, first.photograph))}
     hint="Who saw it, and where in the picture"
   >

@@ -17,6 +17,7 @@ pub view WorkForm(number: Int?) {
 
   <Frame
     title={if number is none { "Add a box" } else { "Edit this box" }}
+    fields={@draft}
     problem={@problem}
     on.save={await save()}
   >
