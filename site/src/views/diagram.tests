@@ -1,5 +1,5 @@
-import test_tabs { css, open_tab, wait }
-import ./helpers { add_box, box }
+import test_tabs { css, open_tab, role, wait }
+import ./helpers { add_box, box, open_with, with_boxes }
 
 with test_tabs
 
@@ -52,4 +52,37 @@ test "a link's tip touches the work that's cut, and not the one that cuts" {
   tab = open_tab("/")
   tip = tab.bounding_box(css("[data-link='5-3'] .tip"))
   expect tip.overlaps(tab.bounding_box(box(3))) and not tip.overlaps(tab.bounding_box(box(5)))
+}
+
+const long_names = [
+  "Lime repointing, north face, pier 13",
+  "Lime repointing, north face, pier 14",
+  "Lime repointing, south face, pier 14",
+]
+
+fn name_part(number: Int) -> Text { css(".box[data-work='{number}'] .name") }
+
+test "long names keep their ends, and stay inside their boxes" {
+  tab = open_with(with_boxes(long_names + ["Patch, pier 3"]))
+  expect List.filled_by(4, at => tab.texts(name_part(at + 1))) == [
+    ["Lime repointing,", "north fa… pier 13"],
+    ["Lime repointing,", "north fa… pier 14"],
+    ["Lime repointing,", "south fa… pier 14"],
+    ["Patch, pier 3"],
+  ]
+  for number in 1..=4 {
+    face = tab.bounding_box(css(".box[data-work='{number}'] .face"))
+    for line in tab.bounding_boxes(name_part(number)) {
+      expect face.x < line.x and line.x + line.width < face.x + face.width
+    }
+  }
+}
+
+test "pointing at a box shows its whole name" {
+  tab = open_with(with_boxes(long_names))
+  for at, name in long_names {
+    tab.hover(box(at + 1))
+    wait(1s)
+    expect tab.texts(role(:tooltip)) == [name]
+  }
 }
