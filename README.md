@@ -15,6 +15,7 @@ It opens with an invented viaduct, which has one contradiction to settle.
 - **Choose a box** to date it. Every other box is then marked earlier, later, together or unordered, and you can ask why of any order or date.
 - **Add a photograph,** or an inspection, to say of each work that it's "there" or "not yet there". No picture is stored. Choose it, in Dates or by its name in any sentence, to date it, to open its form again, and to have every box marked "there", "not yet there" or "can't tell" by all the evidence that counts.
 - **Sequence** is the diagram, with the oldest work at the bottom. **Dates** has the years open to each work and each photograph. **Viaduct** lets you mark where each one is, and shows what stood in any year. **Evidence** lists the observations.
+- **Point at a box** to see its whole name. A name that doesn't fit on the box's two lines keeps its start and its last two words, with "…" for what's dropped just before them. If those two don't fit on a line, it keeps as much of the end as does. Names that differ only in the dropped part still look alike.
 - **Show only,** above the diagram, keeps just the boxes whose names contain what's typed, such as "pier 3".
 - **Contradictions** are listed beside all of these. Correct an observation, set it aside or remove it. If there are two or more, each observation whose setting aside would alone leave none is named above them, or else the page says that more than one must be wrong. Nothing is concluded from that.
 

@@ -18,6 +18,7 @@ pub view WorkBox(number: Int, at: Point, ...g) {
     tabindex="0"
     aria-label="{work.name}, {years}"
     aria-pressed={selection.work == number}
+    data-tip={work.name}
     data-work="{number}"
     style.translate="{at.x - box_width / 2.0}px {at.y - box_height / 2.0}px"
     on.keydown.enter={selection.choose(number)}
