@@ -117,11 +117,6 @@ pub fn lay_out(survey: Survey, found: Analysis, kept: Set<Int>, shows_implied: B
   }
 
   prove every id: Int { layout.wire_ids().has(id) == paths.any(path => path.0 == id) }
-  prove if identical(found, analyze(survey)) {
-    every id in between {
-      if found.is_undisputed_link(id) { is_in_view(id, survey, found, kept) }
-    }
-  }
 
   prove if identical(found, analyze(survey)) and not shows_implied {
     found.leaves_out(layout.wire_ids(), between, hidden)

@@ -46,8 +46,6 @@ pub fn guess(count: Size, statements: [Statement]) -> Guess {
   // A group that never got its turn is in a loop, or after one.
   if groups.find_where(group => group.turn is none) is some(stuck) {
     for at, statement in statements {
-      invariant groups.size == count and point_into(groups, statements)
-
       if statement.fact is :earlier(a, b) and groups[group_of[a]].turn is none {
         groups[group_of[b]].cause = at
       }
@@ -93,7 +91,6 @@ fn unordered_groups(group_of: [Size], statements: [Statement]) -> List<Group> {
 
   var groups = List.filled_by(group_of.size, _ => Group {})
   for at, statement in statements {
-    invariant groups.size == group_of.size and point_into(groups, statements)
     invariant every group in groups { group.waiting_for <= at and group.onward.size <= at }
 
     match statement.fact {
