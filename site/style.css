@@ -28,3 +28,6 @@ h1, h2 { font-family: var(--font-heading); }
 .order-later { --order: light-dark(#22628f, #86bfe8); }
 .order-together { --order: light-dark(#3d7035, #9bcf8d); }
 .order-unordered { --order: var(--faint-ink); }
+
+/* A box's name may cover the next box, which has to stay within reach. */
+.app:has(#sequence:hover) :is(.hint, .hint *) { pointer-events: none; }

@@ -60,6 +60,6 @@ view Page() {
     <OpenForm/>
     <ConfirmDialog/>
     <ToastList/>
-    <Tooltips/>
+    <Tooltips popup_class="hint"/>
   </div>
 }

@@ -1,4 +1,5 @@
 import test_tabs { css, open_tab, role, wait }
+import ../rules/survey { Work, link }
 import ./helpers { add_box, box, open_with, with_boxes }
 
 with test_tabs
@@ -85,4 +86,19 @@ test "pointing at a box shows its whole name" {
     wait(1s)
     expect tab.texts(role(:tooltip)) == [name]
   }
+}
+
+test "the name doesn't get in the way of the box that it covers" {
+  var survey = with_boxes([])
+  for nth in 1..=20 { survey.add_work(Work { name: "Course {nth}" }) }
+  for work in 2..=20 { survey.observe(link(work, :overlies, work - 1)) }
+  tab = open_with(survey)
+  wait(1s)
+  tab.hover(box(10))
+  wait(1s)
+  expect tab.bounding_box(role(:tooltip)).overlaps(tab.bounding_box(box(9)))
+  tab.point_at(box(9), 10.0, 2.0)
+  tab.pointer_down()
+  tab.pointer_up()
+  expect tab.attribute(box(9), "aria-pressed") == "true"
 }
