@@ -40,18 +40,28 @@ async function time_changes() {
     return Math.round(performance.now() - start);
   }
 
+  // A change waits its turn, so it may not be in the next frame. It's drawn once it's saved.
+  async function change(selector, text) {
+    const saved = () => localStorage[Object.keys(localStorage).find(key => key.endsWith("/survey"))];
+    const before = saved(), start = performance.now();
+    await click(selector, text);
+    while (saved() === before) await new Promise(resume => setTimeout(resume));
+    await new Promise(drawn => requestAnimationFrame(() => setTimeout(drawn)));
+    return Math.round(performance.now() - start);
+  }
+
   times.choose_work = await click(".box[data-work='50']");
-  times.set_aside = await click("[aria-label='Set aside: Patch 50 is there in View 5']");
+  times.set_aside = await change("[aria-label='Set aside: Patch 50 is there in View 5']");
   const years = (await find(".span")).textContent;
   times.choose_photograph = await click(".observations button", "View 5");
-  times.remove_photograph = await click("[aria-label='Remove this photograph']");
-  times.undo = await click("[aria-label='Undo']");
+  times.remove_photograph = await change("[aria-label='Remove this photograph']");
+  times.undo = await change("[aria-label='Undo']");
   times.open_form = await click("[aria-label='Add a photograph']");
   const name = await find("dialog input");
   name.value = "Inspection";
   name.dispatchEvent(new Event("input", { bubbles: true }));
   await click("dialog button", "Set all");
-  times.save_form = await click("dialog button", "Save");
+  times.save_form = await change("dialog button", "Save");
   return { years, sightings: document.querySelectorAll(".observations li").length, times };
 }
 
