@@ -4,6 +4,7 @@ A web page that turns scattered observations of an old viaduct, and a few dated 
 
     stet run --watch    # serves it at http://127.0.0.1:8080
     stet test --scripts
+    stet build && SITE=site/tmp/site slow/two_windows.mjs
     stet prove
     stet release        # writes the site to site/dist
 
@@ -25,13 +26,14 @@ The browser keeps one survey. The Survey menu downloads it, opens another or sta
 
 Several tabs can be open at once. They save in turn, each on top of the last, so a change is kept however long any of them is busy. It may have to wait for a busy tab. Its form then stays open, even if it's canceled, and the browser asks before the tab is closed.
 
-If another tab has changed or removed what a form or a button was about, or changed the viaduct's name, the change is refused with a message. The form keeps what was typed, but has to be opened again. An Undo that another tab's change has overtaken gets the same message. There's a message too if the browser has no room for a change.
+If another tab has changed or removed what a form or a button was about, or changed the viaduct's name, the change is refused with a message. The form keeps what was typed, but has to be opened again. An Undo that another tab's change has overtaken gets the same message. There's a message too if the browser has no room for a change. If two tabs move the same mark, the later move stands.
 
 **A change can still be lost without a message in these cases,** which a page can't guard:
 
 - It's still waiting, so it hasn't been shown yet, and the browser is killed or closes the tab without asking, as a phone's may.
 - Two tabs save within a few hundredths of a second, and the page isn't served over https or from the same computer. Only there does a browser give it a lock. A tab that's still running an older build takes no lock either.
-- Another tab saves within that instant of the first one's being closed, or of the page's opening after a crash.
+- A tab is closed within that instant of saving, just as another saves. Or the change is made in the instant after a crashed browser opens the page, before the survey has been put back.
+- The browser takes more than five seconds to tell an idle tab of another's save. The tab then stops waiting, since the storage may have been emptied.
 
 ## How it reads the evidence
 
@@ -110,7 +112,8 @@ Every change but Undo and Redo is checked against the survey that the person was
 
 ## What's only tested
 
-- That tabs take turns, and lose nothing however their busy spells fall (test/two_windows.mjs, test/busy_windows.mjs).
+- That tabs take turns, and lose nothing however their busy spells fall (test/two_windows.mjs, test/busy_windows.mjs, slow/two_windows.mjs).
+- When Escape asks, and what a box shows of a long name.
 - All that the page shows and does, including its forms, dragging, undo, files and two tabs at once. So it's only tested that a form records the link that was meant, and that a view shows the answer for the right work.
 - That a photograph's form saves just the answers that were changed, as one step for Undo, and that a changed sighting keeps its source.
 - That typing in "Show only" leaves each box's years, each phase's heading and the side panel as they were, that emptying it brings back the same diagram, and when it's emptied for you.
@@ -121,16 +124,16 @@ Every change but Undo and Redo is checked against the survey that the person was
 
 The analysis is also compared with a search of all 37,625 histories of five works, or of three works and two photographs, which shares nothing with the rules or their claims, and with the example, worked out by hand.
 
-Everything is worked out afresh at each change. By hand, a change to 300 works was on the screen in 0.2 s, or 0.6 s with 29 contradictions. Long chains cost far more: a loop of 100 links took 0.2 s, and one of 300 took 7 s, or minutes if its works had dates too.
+Everything is worked out afresh at each change. By hand, a change to 300 works was on the screen in 0.2 s, or 0.6 s with 29 contradictions. Long chains cost far more: a loop of 100 links took 0.2 s, and one of 300 took 2 s, or 4 s if ten of its works had dates too.
 
 With 100 works and ten photographs of them all, a change is on the screen in 0.1 to 0.3 s, and test/many_sightings.mjs checks that it's under a second. A letter in "Show only" takes about 0.1 s at most, since nothing is worked out again but the layout and the links to draw, and that script times it too.
 
-One wrong observation there can make 200 contradictions, and a change then takes 0.2 to 0.4 s. With 200 works and twenty photographs it can make 750, and a change takes 1 to 2 s. Opening that survey takes 2 to 3 s with a mistyped year, and up to 8 s with the worst sighting that was tried. test/mistyped_year.mjs and test/any_slip.mjs check the limits of one second and ten. The speed comes from a quick guess (rules/timeline.stet), whose answer is checked on every call, and a proved search takes over if it's wrong. That it never is, is only tested.
+One wrong observation there can make 200 contradictions, and a change then takes 0.2 to 0.4 s. With 200 works and twenty photographs it can make 750, and a change takes 1 to 2 s. Opening that survey takes 2 to 3 s with a mistyped year, and up to 8 s with the worst sighting that was tried. test/mistyped_year.mjs and test/any_slip.mjs check the limits of one second and ten. The speed comes from a quick guess (rules/timeline.stet), whose answer is checked on every call, and a proved search takes over if it's wrong. It's only tested that the guess is always right.
 
 At 1280 by 800, seven boxes that "Show only" leaves have names about 10 to 14 pixels high. Six or seven that were all built together stay in one row, and are nearer 8.
 
 ## The code
 
-In site/src, rules/ and drawing/ have no vars or views, and rules/proofs/ has only lemmas and what they need. notebook.stet holds the open survey, turns.stet has the tabs save one at a time, show_only.stet the field's text, and forms/ and views/ have the rest of the page.
+In site/src, rules/ and drawing/ have no vars or views, and rules/proofs/ has only lemmas and what they need. notebook.stet holds the open survey, show_only.stet the field's text, turns.stet has the tabs save one at a time, and forms/ and views/ have the rest of the page.
 
 It uses Stet's look, data_table, panes, zoomable, undo, uploads, icons, dialog, toasts, tabs, menus, tooltips, shortcuts and combobox. The `graph` library was left, since the proofs need order and dates in one structure. "Show only" is a plain field, since a combobox picks one item and data_table's search needs a table. The question about discarding is an AlertDialog of its own, since `dialog.confirm` leaves Escape to the browser, which after a few presses sends it to the form too.
