@@ -3,9 +3,19 @@ import { spawn } from "node:child_process";
 import { once } from "node:events";
 import fs from "node:fs";
 import http from "node:http";
+import net from "node:net";
 import os from "node:os";
 import path from "node:path";
 import { setTimeout as sleep } from "node:timers/promises";
+
+// Scripts are started side by side, and one browser would spoil another's timings. So each waits
+// until it can listen under this name, which is free again however it ends. Only Linux has such names.
+while (process.platform === "linux") {
+  const turn = net.createServer().listen("\0masonry-scripts");
+  const problem = await once(turn, "listening").then(() => {}, error => error);
+  if (problem?.code !== "EADDRINUSE") break;
+  await sleep(200);
+}
 
 const types = { ".html": "text/html", ".js": "text/javascript", ".css": "text/css" };
 const server = http.createServer((request, response) => {
