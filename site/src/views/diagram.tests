@@ -37,6 +37,23 @@ test "showing the implied links adds just those, and changes no date" {
   expect tab.texts(css(".box .years")) == years
 }
 
+test "a link from two sources has one line, which is the second's once the first is set aside" {
+  var survey = with_boxes(["Wall", "Patch"])
+  for source in ["First visit", "Second visit"] {
+    survey.observe(link(2, :overlies, 1), source: source)
+  }
+
+  tab = open_with(survey)
+  expect tab.count(css("#sequence .wire")) == 1 and tab.is_visible("Show 1 implied link")
+  tab.click(role(:tab, "Evidence"))
+  expect tab.texts(css("tbody .badge")) == ["In use", "Implied by others"]
+
+  tab.click(css("tbody tr:first-child [aria-label^='Set aside']"))
+  expect tab.texts(css("tbody .badge")) == ["Set aside", "In use"]
+  tab.click(role(:tab, "Sequence"))
+  expect tab.count(css("#sequence .wire")) == 1 and tab.is_visible("Show 0 implied links")
+}
+
 test "a new box is brought into sight, but other changes leave the zoom alone" {
   tab = open_tab("/")
   whole = tab.bounding_box(css("#sequence")).width
@@ -79,6 +96,15 @@ test "long names keep their ends, and stay inside their boxes" {
   }
 }
 
+test "fewer capitals fit on a line, and an ending that's too long loses its start" {
+  tab = open_with(with_boxes([
+    "WROUGHT IRON TIE BAR, SOUTH SPANDREL, PIER 12",
+    "Blue engineering brick patch on the downstream cutwater",
+  ]))
+  expect tab.texts(name_part(1)) == ["WROUGHT IRON", "TIE… PIER 12"]
+  expect tab.texts(name_part(2)) == ["Blue engineering", "…nstream cutwater"]
+}
+
 test "pointing at a box shows its whole name" {
   tab = open_with(with_boxes(long_names))
   for at, name in long_names {
@@ -86,6 +112,21 @@ test "pointing at a box shows its whole name" {
     wait(1s)
     expect tab.texts(role(:tooltip)) == [name]
   }
+}
+
+test "Escape first hides a name that's showing, and only then lets go of the chosen box" {
+  tab = open_with(with_boxes(long_names))
+  tab.click(box(1))
+
+  // A box that had the focus would show its own name once a key was pressed.
+  tab.focus(css("aside"))
+  tab.hover(box(2))
+  wait(1s)
+  expect tab.count(role(:tooltip)) == 1
+  tab.press("escape")
+  expect tab.count(role(:tooltip)) == 0 and tab.attribute(box(1), "aria-pressed") == "true"
+  tab.press("escape")
+  expect tab.attribute(box(1), "aria-pressed") == "false"
 }
 
 test "the name doesn't get in the way of the box that it covers" {

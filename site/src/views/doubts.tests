@@ -1,5 +1,6 @@
 import test_tabs { css, open_tab }
-import ./helpers { add_date, add_link, box }
+import ../rules/survey { dating, link }
+import ./helpers { add_date, add_link, box, box_years, exactly, open_with, with_boxes }
 
 with test_tabs
 
@@ -71,4 +72,26 @@ test "an observation that would settle several contradictions is named above the
     == ["Cement pointing overlies Drain hole", "Drain hole is dated 1974"]
   tab.click(css(".suspects [aria-label='Set aside: Drain hole is dated 1974']"))
   expect tab.count(css(".doubts")) == 0
+}
+
+test "a link that clashes only with pieces of two contradictions is in use until one is settled" {
+  var survey = with_boxes(["Wall", "Patch"])
+  survey.observe(dating(1, exactly(1940)))
+  survey.observe(dating(1, exactly(1950)))
+  survey.observe(dating(2, exactly(1900)))
+  survey.observe(dating(2, exactly(1910)))
+  survey.observe(link(2, :overlies, 1))
+  tab = open_with(survey)
+  expect tab.texts(css(".doubts article > p"))
+    == List.filled(2, "These records have no year in common.")
+  expect tab.count(css(".doubts article .sentence")) == 4
+  expect tab.has_text(css(".suspects"), "more than one must be wrong")
+  expect box_years(tab) == ["Undated", "Undated"]
+  tab.click(box(1))
+  expect tab.texts(css(".mark text")) == ["later"]
+
+  tab.click("Set aside: Wall is dated 1950")
+  expect tab.texts(css(".mark text")) == ["unordered"]
+  tab.click("2 contradictions need another look")
+  expect tab.count(css(".doubts article .sentence", text: "Patch overlies Wall")) == 1
 }

@@ -1,7 +1,7 @@
 import json
 import test_tabs { BrowserTab, css, open_blank_tab, role, wait }
-import ../rules/survey { Finding, Survey, Work, link }
-import ./helpers { add_link, box, box_years, open_with, piers, with_boxes }
+import ../rules/survey { Finding, Survey, Work, dating, link }
+import ./helpers { add_link, box, box_years, exactly, open_with, piers, with_boxes }
 
 with test_tabs
 
@@ -149,6 +149,28 @@ test "a link that's drawn only in this view hides those that it implies" {
   expect draws_just(tab, ["3-1", "4-3"], 1)
   tab.click("Show 1 implied link")
   expect links(tab) == 3 and tab.attribute(css("#sequence .implied"), "data-link") == "4-1"
+}
+
+test "a disputed link is drawn, and hides no other until it's settled" {
+  tab = open_linked(
+    ["North wall", "North plug", "Patch", "North tie"],
+    [
+      link(2, :overlies, 1),
+      link(3, :overlies, 1),
+      link(4, :cuts, 2),
+      link(4, :cuts, 1),
+      dating(2, exactly(1950)),
+      dating(4, exactly(1900)),
+    ],
+  )
+  tab.type("Show only", "north")
+  expect box_years(tab) == ["Undated", "Undated", "Undated"] and links(tab) == 3
+  expect tab.attribute(css("#sequence .disputed"), "data-link") == "4-2"
+  expect tab.is_visible("Show 0 implied links")
+
+  tab.click("Set aside: North tie is dated 1900")
+  expect draws_just(tab, ["2-1", "4-2"], 1)
+  expect box_years(tab) == ["1950 or earlier", "1950", "1950 or later"]
 }
 
 test "a survey with no boxes still asks for the first" {

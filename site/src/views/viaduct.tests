@@ -56,6 +56,19 @@ test "a mark follows a drag, unless that's escaped" {
   }
 }
 
+test "if two tabs move one mark, the later move stands, with no message" {
+  (one, two) = (open_viaduct(), open_viaduct())
+  one.point_at(css("#mark-1 .sign"), 10.0, 10.0)
+  one.pointer_down()
+  one.point_at(css("#mark-5 .sign"), 10.0, 10.0)
+  two.press_in("Mark of Pier ashlar", "down")
+  expect two.attribute("Mark of Pier ashlar", "transform") == "translate(250 340)"
+  one.pointer_up()
+  expect one.attribute("Mark of Pier ashlar", "transform") == "translate(410 168)"
+  expect two.attribute("Mark of Pier ashlar", "transform") == "translate(410 168)"
+  expect one.count(css(".toast")) == 0
+}
+
 test "marks stay in sight on a shorter viaduct, and go back when it's lengthened" {
   tab = open_viaduct()
   for (arches, place) in [("2", "translate(480 120)"), ("21", "translate(770 120)")] {
@@ -87,6 +100,23 @@ test "one press of a key is one step to undo and redo, however long it's held" {
     expect tab.attribute("Mark of Pier ashlar", "transform")
       == "translate({250 + right * far} {330 + down * far})"
   }
+}
+
+test "Undo goes back 200 changes, and no further" {
+  set_time_limit(2m)
+  tab = open_viaduct()
+  tab.press_in("Mark of Pier ashlar", "down")
+  for _ in 0..100 {
+    for key in ["right", "left"] { tab.press(key) }
+  }
+
+  for _ in 0..200 {
+    expect not tab.is_disabled("Undo")
+    tab.click("Undo")
+  }
+
+  expect tab.is_disabled("Undo")
+  expect tab.attribute("Mark of Pier ashlar", "transform") == "translate(250 340)"
 }
 
 fn hold(tab: BrowserTab, key: Str, repeats: Int) {
