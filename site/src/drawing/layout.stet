@@ -67,7 +67,7 @@ pub fn lay_out(survey: Survey, found: Analysis, kept: Set<Int>, shows_implied: B
   }
 
   // So the switch counts just the links that it would add, and none of them is disputed.
-  claim result.implied == Set.of(found.implied_among(links_between(survey, kept)))
+  claim result.implied == found.implied_among(links_between(survey, kept))
   claim if identical(found, analyze(survey)) {
     every id in result.implied {
       is_in_view(id, survey, found, kept) and found.is_undisputed_link(id)
@@ -87,8 +87,7 @@ pub fn lay_out(survey: Survey, found: Analysis, kept: Set<Int>, shows_implied: B
   }
 
   between = links_between(survey, kept)
-  hidden = found.implied_among(between)
-  implied = Set.of(hidden)
+  implied = found.implied_among(between)
   var paths = List<(Int, List<Stop>)>()
   for id, observation in survey.observations {
     invariant every other: Int {
@@ -119,7 +118,7 @@ pub fn lay_out(survey: Survey, found: Analysis, kept: Set<Int>, shows_implied: B
   prove every id: Int { layout.wire_ids().has(id) == paths.any(path => path.0 == id) }
 
   prove if identical(found, analyze(survey)) and not shows_implied {
-    found.leaves_out(layout.wire_ids(), between, hidden)
+    found.leaves_out(layout.wire_ids(), between, layout.implied)
   }
 
   layout

@@ -76,8 +76,11 @@ pub fn analyze(survey: Survey) -> Analysis {
   }
 
   claim result.has_true_standings()
-  claim result.hides_only_implied_links() and result.hides_every_implied_link()
-  claim if is_sound(survey) { result.draws_by_links_alone() }
+  claim if is_sound(survey) { result.trusted_links().map(it => it.id) == survey.link_ids() }
+
+  // Evidence goes by the same rule as the diagram, as if it were a view that had every link.
+  claim result.calls_implied(result.implied_among(survey.observations.keys()))
+  claim result.are_just_enough(result.ids_in_use(), survey.observations.keys())
 
   claim every work: Int {
     result.places.has(work) == (survey.works.has(work) and has_evidence(survey, work))
@@ -94,9 +97,8 @@ pub fn analyze(survey: Survey) -> Analysis {
     else panic("what's trusted is consistent")
 
   work_count = survey.works.size
-  links = links_among(sifted.trusted, work_count)
-  proof links_can_hold(blank, sifted.trusted, links, work_count)
-  drawn = drawn_links(work_count, links) else panic("so are its links")
+  proof chronology.has_a_history(known)
+  implied = implied_links(sifted.trusted, work_count, survey.observations.keys())
   arranged = arrangement(known, evidence)
   arranged_works = arranged.of_first(work_count)
   contradictions = ids_of(sifted.contradictions)
@@ -115,7 +117,7 @@ pub fn analyze(survey: Survey) -> Analysis {
     survey: proof_only(survey),
     contradictions,
     suspects,
-    standings: standings_of(survey, sifted.trusted, drawn),
+    standings: standings_of(survey, sifted.trusted, implied),
     places: places_of(survey, positions, arranged_works),
     trusted: sifted.trusted,
     positions,
@@ -125,14 +127,13 @@ pub fn analyze(survey: Survey) -> Analysis {
 
   proof no_side_is_taken(found, blank, evidence)
   proof contradictions_are_left_open(found, blank, clashes)
-  proof standings_are_true(found, drawn)
-  proof hiding_is_exact(found, drawn)
+  proof standings_are_true(found, implied)
   proof places_are_right(found, evidence, arranged, arranged_works)
   found
 }
 
 // While nothing is contradicted, adding a photograph never widens a range, loses an order or
-// changes which links are drawn. The survey's methods claim `adds_no_link_to` of each step in
+// changes which links are implied. The survey's methods claim `adds_no_link_to` of each step in
 // adding one.
 pub proof fn photographs_only_narrow(was: Survey, now: Survey) {
   require now.adds_no_link_to(was) and is_sound(now)
@@ -152,11 +153,28 @@ pub proof fn photographs_only_narrow(was: Survey, now: Survey) {
     }
   }
 
-  claim every id: Int { after.draws(id) == before.draws(id) }
+  claim after.has_links_of(before)
+  claim every id: Int {
+    (after.standings.get(id) == :implied) == (before.standings.get(id) == :implied)
+  }
 
   stays_sound_with_less(was, now)
   allows_fewer_pasts(before, after)
   has_same_links(before, after)
+  calls_the_same_implied(before, after)
+}
+
+// Two views that have the same undisputed links hide the same ones, whatever else either has.
+pub proof fn same_links_hide_alike(found: Analysis, ids: [Int], other: Analysis, other_ids: [Int]) {
+  require other.has_links_of(found)
+  require every id: Int {
+    if found.is_undisputed_link(id) { ids.has(id) == other_ids.has(id) }
+  }
+
+  claim found.implied_among(ids) == other.implied_among(other_ids)
+
+  sightings_are_not_links(found)
+  filter_same(found.trusted_links(), it => ids.has(it.id), it => other_ids.has(it.id))
 }
 
 fn positions_of(survey: Survey) -> Map<Int, Size> {
@@ -229,11 +247,26 @@ fn links_among(statements: [Statement], work_count: Size) -> List<Statement> {
   statements.filter(it => is_link(it.fact, work_count))
 }
 
-// It's given nothing but the links, so no date or photograph has any say in which are drawn.
-fn drawn_links(work_count: Size, links: [Statement]) -> List<Statement>? {
+// Of the links that have these ids, those that the rest of them imply. This makes that choice for
+// Evidence and for every view of the diagram.
+fn implied_links(trusted: [Statement], work_count: Size, ids: [Int]) -> Set<Int> {
+  proved require any history: History { history.size >= work_count and all_true(trusted, history) }
+  claim are_left_over(result, links_with(ids, trusted, work_count), work_count)
+
+  wanted = Set.of(ids)
+  links = links_among(trusted, work_count).filter(it => wanted.has(it.id))
+  proof filter_same(links_among(trusted, work_count), it => wanted.has(it.id), it => ids.has(it.id))
+  proof links_can_hold(trusted, links, work_count)
+  needed = needed_links(work_count, links) else never
+  needed_ids = Set.of(needed.map(it => it.id))
+  Set.of(links.map(it => it.id).filter(id => not needed_ids.has(id)))
+}
+
+// It's given nothing but the links, so no date or photograph has any say in which are needed.
+fn needed_links(work_count: Size, links: [Statement]) -> List<Statement>? {
   require links.all(it => is_link(it.fact, work_count))
-  claim if result is some(drawn) {
-    are_essential(drawn, links, work_count)
+  claim if result is some(needed) {
+    are_essential(needed, links, work_count)
   } else {
     not any history: History { history.size == work_count and all_true(links, history) }
   }
@@ -241,18 +274,14 @@ fn drawn_links(work_count: Size, links: [Statement]) -> List<Statement>? {
   essential_links(try deduce(work_count, links.map(it => it.fact)), links)
 }
 
-fn standings_of(survey: Survey, trusted: [Statement], drawn: [Statement]) -> Map<Int, Standing> {
-  proved require every a in trusted {
-    every b in trusted { a.id != b.id or a == b }
-  }
-
-  claim every id: Int { result.get(id) == standing_of(id, survey, trusted, drawn) }
+fn standings_of(survey: Survey, trusted: [Statement], implied: Set<Int>) -> Map<Int, Standing> {
+  claim every id: Int { result.get(id) == standing_of(id, survey, trusted, implied) }
 
   var standings = Map<Int, Standing>()
   for id, observation in survey.observations {
     invariant every other: Int {
       standings.get(other)
-        == if _rest.has(other) { none } else { standing_of(other, survey, [], []) }
+        == if _rest.has(other) { none } else { standing_of(other, survey, [], implied) }
     }
 
     standings[id] = if observation.is_set_aside { :set_aside } else { :disputed }
@@ -260,22 +289,10 @@ fn standings_of(survey: Survey, trusted: [Statement], drawn: [Statement]) -> Map
 
   for at, statement in trusted {
     invariant every id: Int {
-      standings.get(id) == standing_of(id, survey, trusted[..at], [])
+      standings.get(id) == standing_of(id, survey, trusted[..at], implied)
     }
 
-    standings[statement.id] = if is_link(statement.fact, survey.works.size) {
-      :implied
-    } else {
-      :in_use
-    }
-  }
-
-  for at, link in drawn {
-    invariant every id: Int {
-      standings.get(id) == standing_of(id, survey, trusted, drawn[..at])
-    }
-
-    standings[link.id] = :in_use
+    standings[statement.id] = if implied.has(statement.id) { :implied } else { :in_use }
   }
 
   standings
@@ -366,34 +383,17 @@ pub fn Analysis.order(self, work: Int, other: Int) -> Order {
 }
 
 // Of the undisputed links that have these ids, those that a view with no other links should hide.
-pub fn Analysis.implied_among(self, ids: [Int]) -> List<Int> {
+pub fn Analysis.implied_among(self, ids: [Int]) -> Set<Int> {
   claim every id in result { ids.has(id) and @is_undisputed_link(id) }
   claim every rest: List<Int> {
     if @leaves_out(rest, ids, result) { @are_just_enough(rest, ids) }
-  }
-
-  wanted = Set.of(ids)
-  links = links_among(@trusted, @work_count).filter(it => wanted.has(it.id))
-  proof some_links_can_hold(self, links)
-  proof sightings_are_not_links(self)
-  prove every id: Int {
-    has_id(links, id) == (ids.has(id) and @is_undisputed_link(id))
-  }
-
-  drawn = drawn_links(@work_count, links) else never
-  drawn_ids = Set.of(drawn.map(it => it.id))
-  hidden = links.map(it => it.id).filter(id => not drawn_ids.has(id))
-  prove every id: Int {
-    hidden.has(id) == (has_id(links, id) and not has_id(drawn, id))
-  }
-
-  prove every rest: List<Int> {
-    if @leaves_out(rest, ids, hidden) { @are_just_enough(rest, ids) }
   } by {
-    if @leaves_out(rest, ids, hidden) { rest_are_just_enough(self, ids, links, drawn, rest) }
+    if @leaves_out(rest, ids, result) { hiding_is_exact(self, ids, result, rest) }
   }
 
-  hidden
+  proof chronology.has_a_history(@known)
+  proof sightings_are_not_links(self)
+  implied_links(@trusted, @work_count, ids)
 }
 
 // What the photograph must show of the work, by all the evidence that counts.

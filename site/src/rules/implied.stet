@@ -1,4 +1,4 @@
-// Chooses the links to draw, by leaving out those that the others imply.
+// Chooses the links that are needed, by leaving out those that the others imply.
 import ./chronology { Chronology, admits_just_the_possible }
 import ./facts { Fact, History, Time }
 import ./ordering { compare }

@@ -66,30 +66,16 @@ pub spec fn Analysis.has_true_standings(self) -> Bool {
     }
 }
 
-// Wherever the links that are drawn are true, so are those that are hidden.
-pub spec fn Analysis.hides_only_implied_links(self) -> Bool {
-  every past: Past {
-    every id, observation in @survey.observations {
-      if @standings.get(id) == :implied and @fits_drawn_links(past, none) {
-        bears_out(past, observation.finding)
-      }
-    }
-  }
+pub spec fn Analysis.calls_implied(self, ids: Set<Int>) -> Bool {
+  every id: Int { (@standings.get(id) == :implied) == ids.has(id) }
 }
 
-// Each link that's drawn could be false while all of the others are true.
-pub spec fn Analysis.hides_every_implied_link(self) -> Bool {
-  every id, observation in @survey.observations {
-    if @draws(id) {
-      any past: Past {
-        @fits_drawn_links(past, id) and not bears_out(past, observation.finding)
-      }
-    }
-  }
+pub spec fn Analysis.ids_in_use(self) -> [Int] {
+  @standings.keys().filter(id => @standings.get(id) == :in_use)
 }
 
-// The undisputed links in `drawn` give the same order as those in `all` do, and each of them could
-// be false while the others are true.
+// The rule for hiding links. The undisputed links in `drawn` give the same order as those in `all`
+// do, and each of them could be false while the others are true.
 pub spec fn Analysis.are_just_enough(self, drawn: [Int], all: [Int]) -> Bool {
   (every past: Past {
     @fits_links(past, drawn, none) == @fits_links(past, all, none)
@@ -104,7 +90,7 @@ pub spec fn Analysis.are_just_enough(self, drawn: [Int], all: [Int]) -> Bool {
 }
 
 // As far as undisputed links go, `rest` is what `all` has without those that are `hidden`.
-pub spec fn Analysis.leaves_out(self, rest: [Int], all: [Int], hidden: [Int]) -> Bool {
+pub spec fn Analysis.leaves_out(self, rest: [Int], all: [Int], hidden: Set<Int>) -> Bool {
   every id: Int {
     if @is_undisputed_link(id) { rest.has(id) == (all.has(id) and not hidden.has(id)) }
   }
@@ -122,25 +108,11 @@ spec fn Analysis.fits_links(self, past: Past, ids: [Int], skipped: Int?) -> Bool
   }
 }
 
-// Nothing but the survey's links, and their order of entry, has a say in which of them are drawn.
-pub spec fn Analysis.draws_by_links_alone(self) -> Bool {
-  links = links_among(@trusted, @work_count)
-  links.map(it => it.id) == @survey.link_ids()
-    and drawn_links(@work_count, links) is some(drawn)
-    and every id: Int { @draws(id) == has_id(drawn, id) }
-}
+// The undisputed links, in their order of entry. Nothing else has a say in which are implied.
+pub spec fn Analysis.trusted_links(self) -> [Statement] { links_among(@trusted, @work_count) }
 
-// Disputed links are drawn too, but in another color, and nothing is hidden on their account.
-spec fn Analysis.draws(self, id: Int) -> Bool {
-  @standings.get(id) == :in_use
-    and @survey.observations.get(id) is some(it)
-    and it.finding is :link(_)
-}
-
-spec fn Analysis.fits_drawn_links(self, past: Past, skipped: Int?) -> Bool {
-  covers(past, @survey) and every id, observation in @survey.observations {
-    if @draws(id) and id != skipped { bears_out(past, observation.finding) }
-  }
+pub spec fn Analysis.has_links_of(self, other: Analysis) -> Bool {
+  @work_count == other.work_count and @trusted_links() == other.trusted_links()
 }
 
 // Wherever in its range of phases a work is put, it's below all the works that are later.

@@ -35,3 +35,21 @@ proof fn has_same_links(before: Analysis, after: Analysis) {
 
   prove every at in 0..were.size { were[at] == are[at] }
 }
+
+proof fn calls_the_same_implied(before: Analysis, after: Analysis) {
+  spec were = before.survey.observations.keys()
+  spec are = after.survey.observations.keys()
+
+  require after.survey.adds_no_link_to(before.survey) and after.has_links_of(before)
+  require before.calls_implied(before.implied_among(were))
+  require after.calls_implied(after.implied_among(are))
+
+  claim every id: Int {
+    (after.standings.get(id) == :implied) == (before.standings.get(id) == :implied)
+  }
+
+  same_links_hide_alike(before, were, after, are)
+  prove every id: Int {
+    before.implied_among(were).has(id) == after.implied_among(are).has(id)
+  }
+}

@@ -2,11 +2,24 @@ part of analysis
 
 // What `essential_links` proves of statements is true of their observations.
 
-spec fn are_essential(drawn: [Statement], links: [Statement], count: Size) -> Bool {
-  (every link in drawn { links.has(link) })
-    and (every at in 0..drawn.size { is_needed(count, drawn, at) })
+spec fn are_essential(needed: [Statement], links: [Statement], count: Size) -> Bool {
+  (every link in needed { links.has(link) })
+    and (every at in 0..needed.size { is_needed(count, needed, at) })
     and every history: History {
-      if history.size == count and all_true(drawn, history) { all_true(links, history) }
+      if history.size == count and all_true(needed, history) { all_true(links, history) }
+    }
+}
+
+spec fn links_with(ids: [Int], trusted: [Statement], count: Size) -> [Statement] {
+  links_among(trusted, count).filter(it => ids.has(it.id))
+}
+
+// `hidden` has the ids of the links that `needed_links` passes over.
+spec fn are_left_over(hidden: Set<Int>, links: [Statement], count: Size) -> Bool {
+  links.all(it => is_link(it.fact, count))
+    and needed_links(count, links) is some(needed)
+    and every id: Int {
+      hidden.has(id) == (has_id(links, id) and not has_id(needed, id))
     }
 }
 
@@ -25,8 +38,8 @@ fn padded(history: [Time], known: Chronology) -> History {
   List.filled_by(known.size(), at => history.get(at) else Time { year: 0, turn: 0 })
 }
 
-proof fn links_can_hold(blank: Chronology, trusted: [Statement], links: [Statement], count: Size) {
-  require can_hold(blank, trusted) and count <= blank.size()
+proof fn links_can_hold(trusted: [Statement], links: [Statement], count: Size) {
+  require any history: History { history.size >= count and all_true(trusted, history) }
   require every link in links { trusted.has(link) and link.fact.is_among(count) }
   claim any history: History { history.size == count and all_true(links, history) }
 
@@ -39,46 +52,35 @@ proof fn links_can_hold(blank: Chronology, trusted: [Statement], links: [Stateme
   }
 }
 
-proof fn stay_essential(drawn: [Statement], links: [Statement], count: Size, known: Chronology) {
+proof fn stay_essential(needed: [Statement], links: [Statement], count: Size, known: Chronology) {
   require count <= known.size() and every link in links { link.fact.is_among(count) }
-  require are_essential(drawn, links, count)
-  claim are_essential(drawn, links, known.size())
+  require are_essential(needed, links, count)
+  claim are_essential(needed, links, known.size())
 
   prove every history: History {
-    if history.size == known.size() and all_true(drawn, history) { all_true(links, history) }
+    if history.size == known.size() and all_true(needed, history) { all_true(links, history) }
   } by {
     ignore_the_rest(links, history, count)
   }
 
-  prove every at in 0..drawn.size {
+  prove every at in 0..needed.size {
     every history: History {
       if history.size == count
-          and (every other, it in drawn { it.fact.is_true_of(history) == (other != at) }) {
-        is_needed(known.size(), drawn, at)
+          and (every other, it in needed { it.fact.is_true_of(history) == (other != at) }) {
+        is_needed(known.size(), needed, at)
       }
     }
   } by {
-    prove every other, it in drawn { it.fact.is_true_of(padded(history, known)) == (other != at) }
+    prove every other, it in needed { it.fact.is_true_of(padded(history, known)) == (other != at) }
   }
 }
 
-spec fn standing_of(
-  id: Int,
-  survey: Survey,
-  trusted: [Statement],
-  drawn: [Statement],
-) -> Standing? {
-  if has_id(drawn, id) { return :in_use }
-  if any it in trusted { it.id == id and is_link(it.fact, survey.works.size) } { return :implied }
-  if has_id(trusted, id) { return :in_use }
-  if (try survey.observations.get(id)).is_set_aside { :set_aside } else { :disputed }
-}
+spec fn standing_of(id: Int, survey: Survey, trusted: [Statement], implied: Set<Int>) -> Standing? {
+  if has_id(trusted, id) {
+    return if implied.has(id) { :implied } else { :in_use }
+  }
 
-spec fn Analysis.stands_on(self, drawn: [Statement]) -> Bool {
-  are_essential(drawn, @trusted.filter(it => is_link(it.fact, @work_count)), @work_count)
-    and every id: Int {
-      @standings.get(id) == standing_of(id, @survey, @trusted, drawn)
-    }
+  if (try survey.observations.get(id)).is_set_aside { :set_aside } else { :disputed }
 }
 
 proof fn sightings_are_not_links(found: Analysis) {
@@ -87,111 +89,66 @@ proof fn sightings_are_not_links(found: Analysis) {
   }
 }
 
-proof fn standings_are_true(found: Analysis, drawn: [Statement]) {
-  require found.stands_on(drawn)
-  claim found.has_true_standings()
+proof fn standings_are_true(found: Analysis, implied: Set<Int>) {
+  spec all = found.survey.observations.keys()
+
+  require are_left_over(implied, links_with(all, found.trusted, found.work_count), found.work_count)
+  require every id: Int {
+    found.standings.get(id) == standing_of(id, found.survey, found.trusted, implied)
+  }
+
+  claim found.has_true_standings() and found.calls_implied(implied)
+  claim found.are_just_enough(found.ids_in_use(), all)
 
   sightings_are_not_links(found)
+  prove found.calls_implied(implied)
+  prove found.leaves_out(found.ids_in_use(), all, implied)
+  hiding_is_exact(found, all, implied, found.ids_in_use())
 }
 
-proof fn hiding_is_exact(found: Analysis, drawn: [Statement]) {
-  require found.stands_on(drawn)
-  claim found.hides_only_implied_links()
-  claim found.hides_every_implied_link()
-  claim every id: Int { found.draws(id) == has_id(drawn, id) }
+proof fn hiding_is_exact(found: Analysis, all: [Int], hidden: Set<Int>, rest: [Int]) {
+  spec links = links_with(all, found.trusted, found.work_count)
 
-  spec links = found.trusted.filter(it => is_link(it.fact, found.work_count))
-  stay_essential(drawn, links, found.work_count, found.known)
-  sightings_are_not_links(found)
-  prove every link in drawn { found.trusted.has(link) }
-  prove every id: Int { found.draws(id) == has_id(drawn, id) }
-
-  statements_carry_over(found.survey, found.positions, found.trusted)
-  prove every past: Past {
-    every history: History {
-      if agree(past, history, found.survey, found.trusted) and found.fits_drawn_links(past, none) {
-        all_true(drawn, history)
-      }
-    }
-  }
-
-  prove every at, link in drawn {
-    any past: Past {
-      found.fits_drawn_links(past, link.id)
-        and not bears_out(past, found.survey.observations[link.id].finding)
-    }
-  } by {
-    prove is_needed(found.known.size(), drawn, at)
-    prove every past: Past {
-      every history: History {
-        if agree(past, history, found.survey, found.trusted)
-            and (every other, it in drawn { it.fact.is_true_of(history) == (other != at) }) {
-          found.fits_drawn_links(past, link.id)
-            and not bears_out(past, found.survey.observations[link.id].finding)
-        }
-      }
-    }
-  }
-}
-
-proof fn some_links_can_hold(found: Analysis, links: [Statement]) {
-  require every link in links {
-    found.trusted.has(link) and link.fact.is_among(found.work_count)
-  }
-
-  claim any history: History {
-    history.size == found.work_count and all_true(links, history)
-  }
-
-  chronology.has_a_history(found.known)
-  links_can_hold(found.known, found.trusted, links, found.work_count)
-}
-
-// The same for a view that has only some of the links.
-proof fn rest_are_just_enough(
-  found: Analysis,
-  all: [Int],
-  links: [Statement],
-  drawn: [Statement],
-  rest: [Int],
-) {
-  require every link in links {
-    found.trusted.has(link) and link.fact.is_among(found.work_count)
-  }
-
-  require are_essential(drawn, links, found.work_count)
-  require every id: Int {
-    has_id(links, id) == (all.has(id) and found.is_undisputed_link(id))
-  }
-
-  require every id: Int {
-    has_id(drawn, id) == (rest.has(id) and found.is_undisputed_link(id))
-  }
+  require are_left_over(hidden, links, found.work_count) and found.leaves_out(rest, all, hidden)
 
   claim found.are_just_enough(rest, all)
 
-  stay_essential(drawn, links, found.work_count, found.known)
+  spec needed = needed_links(found.work_count, links) else never
+  sightings_are_not_links(found)
+  prove every link in links {
+    found.trusted.has(link) and link.fact.is_among(found.work_count)
+  }
+
+  prove every id: Int {
+    has_id(links, id) == (all.has(id) and found.is_undisputed_link(id))
+  }
+
+  prove every id: Int {
+    has_id(needed, id) == (rest.has(id) and found.is_undisputed_link(id))
+  }
+
+  stay_essential(needed, links, found.work_count, found.known)
   statements_carry_over(found.survey, found.positions, found.trusted)
-  prove every link in drawn { found.trusted.has(link) }
+  prove every link in needed { found.trusted.has(link) }
   prove every past: Past {
     every history: History {
       if agree(past, history, found.survey, found.trusted) {
-        found.fits_links(past, rest, none) == all_true(drawn, history)
+        found.fits_links(past, rest, none) == all_true(needed, history)
           and found.fits_links(past, all, none) == all_true(links, history)
       }
     }
   }
 
-  prove every at, link in drawn {
+  prove every at, link in needed {
     any past: Past {
       found.fits_links(past, rest, link.id) and not found.fits_links(past, rest, none)
     }
   } by {
-    prove is_needed(found.known.size(), drawn, at)
+    prove is_needed(found.known.size(), needed, at)
     prove every past: Past {
       every history: History {
         if agree(past, history, found.survey, found.trusted)
-            and (every other, it in drawn { it.fact.is_true_of(history) == (other != at) }) {
+            and (every other, it in needed { it.fact.is_true_of(history) == (other != at) }) {
           found.fits_links(past, rest, link.id) and not found.fits_links(past, rest, none)
         }
       }
