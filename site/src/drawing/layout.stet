@@ -49,6 +49,10 @@ pub fn Layout.work_at(self, point: Point) -> Int? {
 // A box, or a lane for a link that passes through a row, as a part of one of the items.
 data Stop { item: Size, offset: F64 = 0.0 }
 
+// The stops of the link that has this id, from its subject's box to its object's.
+data LinkPath { id: Int, stops: List<Stop> }
+
+// What's in each row, before anything has a place along it.
 data Plan {
   row_count: Int = 0,
   courses: List<Course> = [],
@@ -62,90 +66,72 @@ pub fn lay_out(survey: Survey, found: Analysis, kept: Set<Int>, shows_implied: B
   // A link is left out only if one of its boxes is, or it's set aside, or it's implied and those
   // aren't wanted.
   claim every id: Int {
-    result.wires.any(wire => wire.id == id)
-      == (is_in_view(id, survey, found, kept) and (shows_implied or not result.implied.has(id)))
+    result.wire_ids().has(id)
+      == (is_in_view(id, survey, kept) and (shows_implied or not result.implied.has(id)))
   }
 
   // So the switch counts just the links that it would add, and none of them is disputed.
-  claim result.implied == found.implied_among(links_between(survey, kept))
-  claim if identical(found, analyze(survey)) {
-    every id in result.implied {
-      is_in_view(id, survey, found, kept) and found.is_undisputed_link(id)
-    }
+  claim result.implied == found.implied_among(links_in_view(survey, kept).keys())
+  claim every id in result.implied {
+    is_in_view(id, survey, kept) and found.is_undisputed_link(id)
   }
 
   // In any view, hiding a link loses nothing, and no link that the others imply is left in sight.
-  claim if identical(found, analyze(survey)) and not shows_implied {
-    found.are_just_enough(result.wire_ids(), links_between(survey, kept))
+  claim if not shows_implied {
+    found.are_just_enough(result.wire_ids(), links_in_view(survey, kept).keys())
   }
 
-  var plan = plan_for(found, kept, false)
-  if kept.size < survey.works.size {
-    // A few boxes of one phase would be too small to read, on a sheet that has rows to spare.
-    folded = plan_for(found, kept, true)
-    if folded.row_count <= least_rows { plan = folded }
-  }
+  links = links_in_view(survey, kept)
+  implied = found.implied_among(links.keys())
+  shown = links.filter((id, _) => shows_implied or not implied.has(id))
 
-  between = links_between(survey, kept)
-  implied = found.implied_among(between)
-  var paths = List<(Int, List<Stop>)>()
-  for id, observation in survey.observations {
-    invariant every other: Int {
-      paths.any(path => path.0 == other)
-        == (is_in_view(other, survey, found, kept)
-          and (shows_implied or not implied.has(other))
-          and not _rest.has(other))
-    }
-
-    if found.standings[id] == :set_aside or (implied.has(id) and not shows_implied) { continue }
-    :link(link) = observation.finding else continue
-    if is_among(link, kept) { paths.push((id, plan.add_path(link))) }
-  }
-
-  (width, height, middles) = plan.placed()
-  layout = Layout {
-    width,
-    height,
-    courses: plan.courses,
-    boxes: Map.of(plan.stops.keys(), work => (work, plan.stops[work].point(middles))),
-    wires: wires.trace_all(paths.map(((id, stops)) => Route {
-      id,
-      points: stops.map(it => it.point(middles)),
-    })),
-    implied,
-  }
-
-  prove every id: Int { layout.wire_ids().has(id) == paths.any(path => path.0 == id) }
-
-  prove if identical(found, analyze(survey)) and not shows_implied {
-    found.leaves_out(layout.wire_ids(), between, layout.implied)
+  var plan = choose_plan(survey, found, kept)
+  paths = plan.add_paths(shown)
+  layout = plan.sheet(paths, implied)
+  prove if not shows_implied {
+    found.leaves_out(layout.wire_ids(), links.keys(), layout.implied)
   }
 
   layout
 }
 
-// The ids of the links between these works.
-fn links_between(survey: Survey, kept: Set<Int>) -> List<Int> {
-  claim every id: Int { result.has(id) == is_between(id, survey, kept) }
+// The links between these works that aren't set aside, by their ids.
+fn links_in_view(survey: Survey, kept: Set<Int>) -> Map<Int, Link> {
+  claim every id: Int { result.has(id) == is_in_view(id, survey, kept) }
 
-  survey.observations.keys()
-    .filter(id => survey.observations[id].finding is :link(link) and is_among(link, kept))
+  var links = Map<Int, Link>()
+  for id, observation in survey.observations {
+    invariant every other: Int {
+      links.has(other) == (is_in_view(other, survey, kept) and not _rest.has(other))
+    }
+
+    :link(link) = observation.finding else continue
+    is_kept = kept.has(link.subject) and kept.has(link.object)
+    if is_kept and not observation.is_set_aside { links[id] = link }
+  }
+
+  links
 }
 
-fn is_among(link: Link, kept: Set<Int>) -> Bool { kept.has(link.subject) and kept.has(link.object) }
-
-spec fn Layout.wire_ids(self) -> [Int] { @wires.map(wire => wire.id) }
-
-spec fn is_between(id: Int, survey: Survey, kept: Set<Int>) -> Bool {
-  survey.observations.get(id)?.finding is some(:link(link))
+spec fn is_in_view(id: Int, survey: Survey, kept: Set<Int>) -> Bool {
+  survey.observations.get(id) is some(observation)
+    and not observation.is_set_aside
+    and observation.finding is :link(link)
     and kept.has(link.subject)
     and kept.has(link.object)
 }
 
-spec fn is_in_view(id: Int, survey: Survey, found: Analysis, kept: Set<Int>) -> Bool {
-  is_between(id, survey, kept)
-    and found.standings.get(id) is some(standing)
-    and standing != :set_aside
+spec fn Layout.wire_ids(self) -> [Int] { @wires.map(wire => wire.id) }
+
+// A few boxes of one phase would be too small to read in one row. So a view that leaves boxes out
+// is folded, if its sheet has the rows to spare.
+fn choose_plan(survey: Survey, found: Analysis, kept: Set<Int>) -> Plan {
+  if kept.size < survey.works.size {
+    folded = plan_for(found, kept, true)
+    if folded.row_count <= least_rows { return folded }
+  }
+
+  plan_for(found, kept, false)
 }
 
 fn plan_for(found: Analysis, kept: Set<Int>, folds: Bool) -> Plan {
@@ -207,6 +193,21 @@ fn Plan.add_row(edit self, row: Int, works: [Int], found: Analysis) {
   }
 }
 
+fn Plan.add_paths(edit self, links: Map<Int, Link>) -> List<LinkPath> {
+  claim every id: Int { result.any(path => path.id == id) == links.has(id) }
+
+  var paths = List<LinkPath>()
+  for id, link in links {
+    invariant every other: Int {
+      paths.any(path => path.id == other) == (links.has(other) and not _rest.has(other))
+    }
+
+    paths.push(LinkPath { id, stops: @add_path(link) })
+  }
+
+  paths
+}
+
 // Keeps a lane clear in each row that the link passes, so that it never runs behind a box.
 fn Plan.add_path(edit self, link: Link) -> List<Stop> {
   (start, end) = (@stops[link.subject], @stops[link.object])
@@ -226,6 +227,26 @@ fn Plan.add_path(edit self, link: Link) -> List<Stop> {
   }
 
   stops
+}
+
+// Gives each box its place, and each path its wire.
+fn Plan.sheet(self, paths: [LinkPath], implied: Set<Int>) -> Layout {
+  claim every id: Int {
+    result.wire_ids().has(id) == paths.any(path => path.id == id)
+  }
+
+  claim result.implied == implied
+
+  (width, height, middles) = @placed()
+  routes = paths.map(path => Route { id: path.id, points: path.stops.map(it => it.point(middles)) })
+  Layout {
+    width,
+    height,
+    courses: @courses,
+    boxes: Map.of(@stops.keys(), work => (work, @stops[work].point(middles))),
+    wires: wires.trace_all(routes),
+    implied,
+  }
 }
 
 // Returns the sheet's width and height, and the middle of each item on it.
