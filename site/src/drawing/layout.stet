@@ -1,9 +1,12 @@
 // Where each box and link of the diagram goes. Phases are rows, laid like courses of stone with
 // the oldest at the bottom. Works that have no place yet wait in rows above them all.
 import ../rules/analysis { Analysis, analyze }
+import ../rules/pasts { is_sound }
 import ../rules/survey { Link, Survey }
 import ./rows { Item, Tie }
 import ./wires { Point, Route, Wire, box_height, box_width }
+
+part promises
 
 pub const row_height = 112.0
 
@@ -63,14 +66,9 @@ data Plan {
 
 // Only the works that are `kept` get a box.
 pub fn lay_out(survey: Survey, found: Analysis, kept: Set<Int>, shows_implied: Bool) -> Layout {
-  // A link is left out only if one of its boxes is, or it's set aside, or it's implied and those
-  // aren't wanted.
-  claim every id: Int {
-    result.wire_ids().has(id)
-      == (is_in_view(id, survey, kept) and (shows_implied or not result.implied.has(id)))
-  }
+  claim result.has_lines_for(survey, kept, shows_implied)
 
-  // So the switch counts just the links that it would add, and none of them is disputed.
+  // The switch counts just the links that it would add, and none of them is disputed.
   claim result.implied == found.implied_among(links_in_view(survey, kept).keys())
   claim every id in result.implied {
     is_in_view(id, survey, kept) and found.is_undisputed_link(id)
@@ -81,7 +79,16 @@ pub fn lay_out(survey: Survey, found: Analysis, kept: Set<Int>, shows_implied: B
     found.are_just_enough(result.wire_ids(), links_in_view(survey, kept).keys())
   }
 
+  // The whole diagram hides just the links that Evidence calls implied.
+  claim if identical(found, analyze(survey)) and keeps_every_work(kept, survey) {
+    found.calls_implied(result.implied) and every id: Int {
+      result.wire_ids().has(id)
+        == (survey.has_link(id) and (shows_implied or found.standings.get(id) != :implied))
+    }
+  }
+
   links = links_in_view(survey, kept)
+  proof whole_view_has_every_link(survey, found, kept, links.keys())
   implied = found.implied_among(links.keys())
   shown = links.filter((id, _) => shows_implied or not implied.has(id))
 
@@ -112,16 +119,6 @@ fn links_in_view(survey: Survey, kept: Set<Int>) -> Map<Int, Link> {
 
   links
 }
-
-spec fn is_in_view(id: Int, survey: Survey, kept: Set<Int>) -> Bool {
-  survey.observations.get(id) is some(observation)
-    and not observation.is_set_aside
-    and observation.finding is :link(link)
-    and kept.has(link.subject)
-    and kept.has(link.object)
-}
-
-spec fn Layout.wire_ids(self) -> [Int] { @wires.map(wire => wire.id) }
 
 // A few boxes of one phase would be too small to read in one row. So a view that leaves boxes out
 // is folded, if its sheet has the rows to spare.

@@ -117,6 +117,20 @@ fn implied_in(found: Analysis) -> Set<Int> {
   Set.of(found.standings.filter((_, it) => it == :implied).keys())
 }
 
+test "photographs that contradict nothing change no line, in any view" (
+  entries: List<Entry>,
+  truth: Truth,
+  left_out: List<WorkNumber>,
+) {
+  var survey = survey_of(entries.map(entry => made_true(entry, truth)))
+  kept = all_but(survey, left_out[..min(2, left_out.size)])
+  with_photographs = lay_out(survey, analyze(survey), kept, false)
+  for photograph in survey.photographs.keys() { survey.remove(photograph) }
+  without = lay_out(survey, analyze(survey), kept, false)
+  expect with_photographs.wires.map(wire => wire.id) == without.wires.map(wire => wire.id)
+  expect with_photographs.implied == without.implied
+}
+
 test "implied links and those set aside are left out, and disputed ones are drawn" {
   var survey = example_survey()
   survey.set_aside(12, true)

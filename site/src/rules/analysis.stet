@@ -134,7 +134,7 @@ pub fn analyze(survey: Survey) -> Analysis {
 
 // While nothing is contradicted, adding a photograph never widens a range, loses an order or
 // changes which links are implied. The survey's methods claim `adds_no_link_to` of each step in
-// adding one.
+// adding one, and `photographs_change_no_line` carries this on to the diagram.
 pub proof fn photographs_only_narrow(was: Survey, now: Survey) {
   require now.adds_no_link_to(was) and is_sound(now)
 
