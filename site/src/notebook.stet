@@ -6,7 +6,7 @@ import ./drawing/time_scale { scale_for }
 import ./example { example_survey }
 import ./rules/analysis { analyze }
 import ./rules/edits { Outdated, change_as_seen }
-import ./rules/survey { Survey }
+import ./rules/survey { Gone, Survey }
 import ./turns { in_turn }
 
 var history = undo.History<Survey>.new(max_steps: 200)
@@ -47,10 +47,11 @@ pub fn change<R: Owned, E>(
   })
 }
 
-// Returns false, and says why, if it's refused.
+// Returns false, and says so, if it's refused. Only another tab can be the cause of that, since a
+// button is drawn just for what's in the survey.
 fn try_change(
   seen: Survey,
-  make_change: pure fn(edit Survey) fails Outdated,
+  make_change: pure fn(edit Survey) fails Gone,
   continues: Bool = false,
 ) -> ignorable Bool {
   await change(seen, make_change, continues: continues) catch _ {
@@ -63,7 +64,7 @@ fn try_change(
 
 // For a button, which is always about the survey that's showing.
 pub fn change_shown(
-  make_change: pure fn(edit Survey) fails Outdated,
+  make_change: pure fn(edit Survey) fails Gone,
   continues: Bool = false,
 ) -> ignorable Bool {
   await try_change(copy @survey, make_change, continues: continues)

@@ -223,11 +223,18 @@ pub fn Survey.change_work(edit self, number: Int, work: Work) {
   @works[number] = Work { ..work, spot: before.spot }
 }
 
+// The work, mark or observation that a change was for isn't in the survey.
+pub data Gone {}
+
+pub fn Survey.mark_of(self, number: Int) -> Spot { @works.get(number)?.spot else fail Gone {} }
+
 pub fn Survey.move_mark(edit self, number: Int, spot: Spot?) {
+  claim succeeds == (old @works).has(number)
   claim @works.get(number) == (old @works).get(number).map(was => Work { ..was, spot })
   claim changes_only_work(old self, self, number)
 
-  if edit @works.get(number) is some(work) { work.spot = spot }
+  edit work = @works.get(number) else fail Gone {}
+  work.spot = spot
 }
 
 // Returns the photograph's number.
@@ -370,11 +377,13 @@ fn Survey.check(self, id: Int, observation: Observation) {
 }
 
 pub fn Survey.set_aside(edit self, id: Int, is_set_aside: Bool) {
+  claim succeeds == (old @observations).has(id)
   claim @observations.get(id)
     == (old @observations).get(id).map(was => Observation { ..was, is_set_aside })
   claim changes_only_observation(old self, self, id)
 
-  if edit @observations.get(id) is some(observation) { observation.is_set_aside = is_set_aside }
+  edit observation = @observations.get(id) else fail Gone {}
+  observation.is_set_aside = is_set_aside
 }
 
 pub fn Survey.remove_observation(edit self, id: Int) {

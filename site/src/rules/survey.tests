@@ -112,6 +112,14 @@ test "a changed work keeps its mark, and may keep its name" {
   expect survey.change_work(9, Work { name: "Cope" }) fails :is_gone
 }
 
+test "what isn't in the survey can't be marked or set aside" {
+  var survey = pier()
+  expect survey.move_mark(9, none) fails Gone {}
+  expect survey.set_aside(9, true) fails Gone {}
+  expect survey.mark_of(1) fails Gone {}
+  expect survey == pier()
+}
+
 test "a photograph's name follows the rules for boxes, and can't be shared with one" {
   (name, refusal) = each(
     (" ", NameRefusal.blank),

@@ -2,7 +2,6 @@
 import page
 import ../drawing/elevation { nearest_spot, springing, width }
 import ../notebook
-import ../rules/edits { Outdated }
 import ../rules/survey { Spot, Work }
 import ../rules/years { Presence }
 import ../selection
@@ -19,10 +18,7 @@ pub fn add_mark(number: Int) {
 }
 
 pub fn move_mark(number: Int, spot: Spot?) {
-  await notebook.change_shown(survey => {
-    if not survey.works.has(number) { fail Outdated {} }
-    survey.move_mark(number, spot)
-  })
+  await notebook.change_shown(survey => survey.move_mark(number, spot))
 }
 
 // It starts from where the mark is when its turn comes, so that quick presses add up. A key that's
@@ -31,7 +27,7 @@ action nudge(number: Int, right: Int, down: Int, is_held: Bool) {
   overlap if running
 
   await notebook.change_shown(survey => {
-    saved = survey.works.get(number)?.spot else fail Outdated {}
+    saved = survey.mark_of(number)
     spot = nearest_spot(saved.x, saved.y, survey.arches)
     survey.move_mark(number, nearest_spot(spot.x + right, spot.y + down, survey.arches))
   }, continues: is_held)

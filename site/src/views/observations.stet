@@ -3,7 +3,6 @@ import icons
 import ../forms/forms
 import ../notebook
 import ../rules/analysis { Standing }
-import ../rules/edits { Outdated }
 import ../rules/survey { Finding }
 import ../selection
 import ./icon_button { IconButton }
@@ -110,10 +109,7 @@ pub view ObservationButtons(id: Int) {
 action set_aside(id: Int, is_set_aside: Bool) {
   overlap if running
 
-  await notebook.change_shown(survey => {
-    if not survey.observations.has(id) { fail Outdated {} }
-    survey.set_aside(id, is_set_aside)
-  })
+  await notebook.change_shown(survey => survey.set_aside(id, is_set_aside))
 }
 
 action remove(id: Int) {
