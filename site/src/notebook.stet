@@ -4,6 +4,7 @@ import extra/undo
 import widgets/toasts
 import ./drawing/time_scale { scale_for }
 import ./example { example_survey }
+import ./refusals { outdated }
 import ./rules/analysis { analyze }
 import ./rules/edits { Outdated, change_as_seen }
 import ./rules/survey { Gone, Survey }
@@ -28,11 +29,9 @@ pub live is_unreadable = @store.is_unreadable
 pub live can_undo = @history.can_undo()
 pub live can_redo = @history.can_redo()
 
-pub const outdated =
-  "This has been changed in another tab, so nothing was done. Look at it, and start again."
-
-// Every change comes through here, so each is saved and can be undone. `seen` is the survey as it
-// was when the person began on the change. If it `continues` the last, Undo takes back both.
+// Every change but Undo and Redo, which `step` makes, comes through here to be checked, saved and
+// added to the history. `seen` is the survey as it was when the person began on the change. If it
+// `continues` the last, Undo takes back both.
 pub fn change<R: Owned, E>(
   seen: Survey,
   make_change: pure fn(edit Survey) -> R fails E,
@@ -84,6 +83,7 @@ pub fn unreadable_text() -> Text? {
 
 pub type Direction = back | forward
 
+// It puts back a whole survey, so it's refused if another tab has saved anything meanwhile.
 pub action step(direction: Direction) {
   overlap if running
 

@@ -1,24 +1,19 @@
-// Enters observations, and tells the person when one doesn't simply go into use.
+// Enters observations, and tells the person when one doesn't simply go into use. Like any
+// change, these fail if they're refused.
 import widgets/toasts
 import ./notebook
-import ./rules/edits { Outdated }
-import ./rules/survey { Answer, Finding, Photograph, Refusal, Survey }
+import ./rules/survey { Answer, Finding, Photograph, Survey }
 import ./show_only
 
 const contradicts = "Recorded, but it contradicts other evidence."
 
-// With an `id`, it corrects that observation. Returns the reason if the survey refuses it.
-pub fn record(seen: Survey, finding: Finding, source: Str = "", id: Int? = none) -> Text? {
+// With an `id`, it corrects that observation.
+pub fn record(seen: Survey, finding: Finding, source: Str = "", id: Int? = none) {
   saved = await notebook.change(seen, survey => {
     corrected = id else return survey.observe(finding, source: source)
     survey.correct(corrected, finding, source)
     corrected
-  }) catch problem {
-    return match problem {
-      Refusal(refusal) => explain(refusal)
-      Outdated(_) => notebook.outdated
-    }
-  }
+  })
 
   match notebook.found.standings[saved] {
     :implied => {
@@ -28,8 +23,6 @@ pub fn record(seen: Survey, finding: Finding, source: Str = "", id: Int? = none)
     :disputed => toasts.show(contradicts)
     :in_use | :set_aside => {}
   }
-
-  none
 }
 
 // With a `number`, it changes that photograph. It's all one step for Undo. Returns the number.
@@ -49,10 +42,4 @@ pub fn record_photograph(
   ids = answers.keys().filter_map(work => notebook.survey.find_sighting(work, saved))
   if ids.any(id => notebook.found.standings[id] == :disputed) { toasts.show(contradicts) }
   saved
-}
-
-pub table explain(refusal: Refusal) -> Str {
-  :already_recorded  => "That has already been recorded."
-  :already_set_aside => "That has already been recorded, and set aside. Put it back to use it."
-  :makes_no_sense    => "Part of this has been removed in another tab."
 }

@@ -2,6 +2,7 @@
 import widgets/dialog
 import ../notebook
 import ../recording
+import ../refusals
 import ../rules/edits { Outdated }
 import ../rules/survey { Finding, NameRefusal, Refusal, Survey }
 import ../rules/years { Span }
@@ -123,26 +124,13 @@ view Layer(title: Str, on.escape, children: view()) {
 
 // Closes the form once it's stored, or else returns the reason that it wasn't.
 pub fn submit(store: fn() fails NameRefusal | Refusal | Outdated) -> Text {
-  await store() catch problem {
-    return match problem {
-      NameRefusal(refusal) => explain(refusal, @current is some(:photograph(_)))
-      Refusal(refusal) => recording.explain(refusal)
-      Outdated(_) => notebook.outdated
-    }
+  is_of_photograph = @current is some(:photograph(_))
+  if await refusals.attempt(store, is_of_photograph: is_of_photograph) is some(reason) {
+    return reason
   }
 
   close()
   ""
-}
-
-table explain(refusal: NameRefusal, is_of_photograph: Bool) -> Str {
-  :blank               | _     => "Give it a name."
-  :taken               | false => "Another box has that name. Add where this one is, to tell them apart."
-  :taken               | true  => "A box has that name."
-  :taken_by_photograph | false => "A photograph has that name."
-  :taken_by_photograph | true  => "Another photograph has that name."
-  :is_gone             | false => "This box has been removed in another tab."
-  :is_gone             | true  => "This photograph has been removed in another tab."
 }
 
 // What an observation's fields add up to so far.
@@ -162,7 +150,7 @@ pub view ObservationFrame<T: Copy + Equal + Owned>(
   fn save() {
     @problem = match entry {
       :ready(finding) =>
-        await recording.record(@seen, finding, source: @source.trim(), id: id) else return close()
+        await submit(() => await recording.record(@seen, finding, source: @source.trim(), id: id))
       :mistake(mistake) => mistake
     }
   }

@@ -6,6 +6,7 @@ import ../drawing/layout { Layout }
 import ../drawing/wires { Point }
 import ../notebook
 import ../recording
+import ../refusals
 import ../rules/survey { Finding, link }
 import ../selection
 
@@ -90,5 +91,6 @@ view Choice(finding: Finding) {
 action record(finding: Finding) {
   overlap if running
 
-  if await recording.record(copy notebook.survey, finding) is some(refusal) { toasts.show(refusal) }
+  refusal = await refusals.attempt(() => await recording.record(copy notebook.survey, finding))
+  if refusal is some(reason) { toasts.show(reason) }
 }

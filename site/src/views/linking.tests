@@ -27,6 +27,14 @@ test "dragging one box onto another asks how they meet, and records the answer" 
   expect tab.count(css(".cuts[data-link='5-7']")) == 1
 }
 
+test "a link that's refused says why" {
+  tab = open_tab("/")
+  drag_over(tab, 7, box(4))
+  tab.pointer_up()
+  tab.click(role(:menuitem, "Whinstone patch cuts through Lime repointing"))
+  expect tab.has_text(css(".toast"), "That has already been recorded.") and tab.is_disabled("Undo")
+}
+
 test "a drag that's dropped elsewhere, escaped or left unanswered records nothing" {
   tab = open_tab("/")
   drag_over(tab, 7, css(".course-name", text: "Phase 2"))
