@@ -17,6 +17,13 @@ pub view DatingForm(id: Int?, subject: Int, first_years: Span) {
   var last_year = text_of(first_years.to)
   live verb = if forms.seen.photographs.has(subject) { "taken" } else { "made" }
 
+  // The name keeps up with another tab, which may rename or remove the subject.
+  live name: Text = if notebook.survey.has(subject) {
+    notebook.survey.name_of(subject)
+  } else {
+    "It"
+  }
+
   <ObservationFrame
     noun="date"
     id={id}
@@ -25,7 +32,7 @@ pub view DatingForm(id: Int?, subject: Int, first_years: Span) {
     hint="A ledger, a datestone or a photograph"
   >
     <label>
-      "{if notebook.survey.has(subject) { notebook.survey.name_of(subject) } else { "It" }} was {@verb}"
+      "{@name} was {@verb}"
       <select aria-label="When it was {@verb}" value={edit @wording}>
         for choice in Wording.all { <option value={choice.name}>{choice.label}</option> }
       </select>

@@ -24,7 +24,8 @@ pub type Form =
 
 var current: Form? = none
 
-// The survey as it was when the form was opened.
+// The survey as it was when the form was opened. Every form's fields start from this, since its
+// Save is checked against it. A form reads `notebook.survey` only to keep up with other tabs.
 pub var seen = Survey("")
 
 pub fn open(form: Form) { (@current, @seen) = (form, notebook.survey) }
@@ -166,6 +167,4 @@ pub view ObservationFrame<T: Copy + Equal + Owned>(
   </Frame>
 }
 
-fn source_of(id: Int?) -> Text {
-  notebook.survey.observations.get(id else return "")?.source else ""
-}
+fn source_of(id: Int?) -> Text { @seen.observations.get(id else return "")?.source else "" }

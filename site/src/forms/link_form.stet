@@ -36,6 +36,7 @@ pub view LinkForm(id: Int?, first_subject: Int, first_contact: Contact, first_ob
   </ObservationFrame>
 }
 
+// It offers the newest survey's boxes, so that one that another tab has just added can be picked.
 view WorkField(label: Str, edit name: Text, has_focus: Bool = false) {
   live names = notebook.survey.works.values().map(work => work.name)
   live matches = @names.filter(it => text_search.contains(it, unicode.trim(@name)))
@@ -57,6 +58,7 @@ view WorkField(label: Str, edit name: Text, has_focus: Bool = false) {
   </Combobox>
 }
 
+// The names are looked up in the survey that they were offered from.
 fn entry_for(subject_name: Str, contact: Contact, object_name: Str) -> forms.Entry {
   (some(subject), some(object)) = (
     notebook.survey.find(subject_name),
@@ -70,6 +72,4 @@ fn entry_for(subject_name: Str, contact: Contact, object_name: Str) -> forms.Ent
   }
 }
 
-fn name_of(number: Int?) -> Text {
-  notebook.survey.works.get(number else return "")?.name else ""
-}
+fn name_of(number: Int?) -> Text { forms.seen.works.get(number else return "")?.name else "" }

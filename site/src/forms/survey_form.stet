@@ -4,8 +4,8 @@ import ../rules/survey { ArchCount }
 import ./forms { Frame, submit }
 
 pub view SurveyForm() {
-  var typed_title = copy notebook.survey.title
-  var typed_arches: ArchCount? = notebook.survey.arches
+  var typed_title = copy forms.seen.title
+  var typed_arches: ArchCount? = forms.seen.arches
   var problem = ""
 
   fn save() {

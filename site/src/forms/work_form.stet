@@ -47,7 +47,7 @@ pub view WorkForm(number: Int?) {
 }
 
 fn first_draft(number: Int?) -> Work {
-  if number is some(known) and notebook.survey.works.get(known) is some(work) { return work }
+  if number is some(known) and forms.seen.works.get(known) is some(work) { return work }
   Work { name: "" }
 }
 
