@@ -31,7 +31,8 @@ pub fn in_turn<R: Owned, E>(save: nonblocking fn() -> R fails E) -> R fails E {
   @last_ticket += 1
   ticket = @last_ticket
 
-  // The first side never ends. It's stopped, which lets go of the lock, however the second does.
+  // The first side gets the turn and holds it. The second saves, and when it ends, even by failing,
+  // the race stops the first. That's the only way that a turn is given up.
   await race(
     () => await hold_turn(ticket),
     () => {
@@ -44,21 +45,25 @@ pub fn in_turn<R: Owned, E>(save: nonblocking fn() -> R fails E) -> R fails E {
 }
 
 fn hold_turn(ticket: Int) -> never {
-  if navigator.supports("locks") {
-    _ = await navigator.locks.request("survey", _ => {
-      await catch_up()
-      await serve(ticket)
-    }) catch _ {
-      none
-    }
-  }
+  if navigator.supports("locks") { await hold_turn_with_lock(ticket) }
 
-  // The browser has no lock for this page, so all that it can do is let the news in first.
+  // There's no lock for this page, so all that it can do is let the news in first.
   await sleep(pause)
-  await serve(ticket)
+  await serve_until_stopped(ticket)
 }
 
-fn serve(ticket: Int) -> never {
+// Returns only if the browser refuses the page its locks.
+fn hold_turn_with_lock(ticket: Int) {
+  _ = await navigator.locks.request("survey", _ => {
+    await catch_up()
+    await serve_until_stopped(ticket)
+  }) catch _ {
+    none
+  }
+}
+
+// Lets the ticket's save go ahead. If this returned, the lock would be let go before that had run.
+fn serve_until_stopped(ticket: Int) -> never {
   @now_serving = ticket
   await until false
   never
