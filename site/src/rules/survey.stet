@@ -561,14 +561,6 @@ spec fn Survey.is_free_name(self, name: Str, owner: Int?) -> Bool {
 
 fn is_blank(name: Str) -> Bool { unicode.trim(name).is_empty() }
 
-pub fn Survey.sentence(self, finding: Finding) -> Text {
-  match finding {
-    :link(link) => "{@name_of(link.subject)} {link.contact.verb} {@name_of(link.object)}"
-    :dating(dating) => "{@name_of(dating.subject)} is dated {dating.years.label()}"
-    :sighting(it) => "{@name_of(it.work)} is {it.answer().label} in {@name_of(it.photograph)}"
-  }
-}
-
 pub fn link(subject: Int, contact: Contact, object: Int) -> Finding {
   :link(Link { subject, contact, object })
 }

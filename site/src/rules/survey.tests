@@ -1,3 +1,5 @@
+import ./wording { sentence }
+
 fn pier() -> Survey {
   var survey = Survey("Pier")
   for name in ["Wall", "Patch", "Tie"] { survey.add_work(Work { name }) }
@@ -8,7 +10,7 @@ fn pier() -> Survey {
 }
 
 fn sentences(survey: Survey) -> List<Text> {
-  survey.observations.values().map(it => survey.sentence(it.finding))
+  survey.observations.values().map(it => sentence(survey, it.finding))
 }
 
 expect sentences(pier())

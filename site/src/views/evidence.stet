@@ -2,6 +2,7 @@
 import fields
 import extra/data_table { DataTable, actions_column, column }
 import ../notebook
+import ../rules/wording
 import ./observations { ObservationButtons, Sentence, StandingBadge }
 
 data Row { id: Int, sentence: Text, source: Text, standing: Text }
@@ -30,7 +31,7 @@ pub view Evidence() {
 
 fn row_for(id: Int) -> Row {
   observation = notebook.survey.observations[id]
-  sentence = notebook.survey.sentence(observation.finding)
+  sentence = wording.sentence(notebook.survey, observation.finding)
   Row { id, sentence, source: observation.source, standing: notebook.found.standings[id].label }
 }
 

@@ -8,6 +8,7 @@ import ../notebook
 import ../recording
 import ../refusals
 import ../rules/survey { Finding, link }
+import ../rules/wording { sentence }
 import ../selection
 
 // A press that moves less than this many pixels is a click.
@@ -85,7 +86,7 @@ pub view LinkMenu() {
 }
 
 view Choice(finding: Finding) {
-  <menus.MenuItem on.click={record(finding)}>{notebook.survey.sentence(finding)}</menus.MenuItem>
+  <menus.MenuItem on.click={record(finding)}>{sentence(notebook.survey, finding)}</menus.MenuItem>
 }
 
 action record(finding: Finding) {

@@ -4,27 +4,17 @@ import ../forms/forms
 import ../notebook
 import ../rules/analysis { Standing }
 import ../rules/survey { Finding }
+import ../rules/wording { Wording }
 import ../selection
 import ./icon_button { IconButton }
 
 pub view Sentence(finding: Finding) {
+  Wording { subject, words, object } = Wording.of(finding)
+
   <span class="sentence">
-    match finding {
-      :link(link) => {
-        <Name number={link.subject}/>
-        " {link.contact.verb} "
-        <Name number={link.object}/>
-      }
-      :dating(dating) => {
-        <Name number={dating.subject}/>
-        " is dated {dating.years.label()}"
-      }
-      :sighting(sighting) => {
-        <Name number={sighting.work}/>
-        " is {sighting.answer().label} in "
-        <Name number={sighting.photograph}/>
-      }
-    }
+    <Name number={subject}/>
+    {words}
+    if object is some(number) { <Name number={number}/> }
   </span>
 }
 
@@ -77,7 +67,7 @@ pub view StandingBadge(standing: Standing) {
 
 pub view ObservationButtons(id: Int) {
   observation = notebook.survey.observations.get(id) else return
-  sentence = notebook.survey.sentence(observation.finding)
+  sentence = wording.sentence(notebook.survey, observation.finding)
   is_aside = observation.is_set_aside
   toggle = if is_aside { "Put back" } else { "Set aside" }
 
