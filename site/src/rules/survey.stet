@@ -179,6 +179,13 @@ fn free_number(used: [Int], last: Int) -> Int {
   never
 }
 
+// Returns a number for a new work or photograph.
+fn Survey.take_number(edit self) -> Int {
+  number = free_number(@numbers(), @last_number)
+  @last_number = max(@last_number, number)
+  number
+}
+
 pub type NameRefusal = blank | taken | taken_by_photograph | is_gone
 
 pub fn Survey.describe(edit self, title: Str, arches: ArchCount) {
@@ -202,8 +209,7 @@ pub fn Survey.add_work(edit self, take work: Work) -> ignorable Int {
   claim identical(self, Survey { ..old self, works: @works, last_number: @last_number })
 
   @check_name(work.name, none)
-  number = free_number(@numbers(), @last_number)
-  @last_number = max(@last_number, number)
+  number = @take_number()
   @works[number] = work
   number
 }
@@ -251,8 +257,7 @@ pub fn Survey.add_photograph(edit self, take photograph: Photograph) -> ignorabl
   claim @adds_no_link_to(old self)
 
   @check_name(photograph.name, none)
-  number = free_number(@numbers(), @last_number)
-  @last_number = max(@last_number, number)
+  number = @take_number()
   @photographs[number] = photograph
   number
 }
