@@ -344,42 +344,43 @@ fn places_of(survey: Survey, positions: Map<Int, Size>, arranged: Chronology) ->
   places
 }
 
-// Whether the survey has this work or photograph. Years, order and reasons are given for either.
+// Whether the survey has this work or photograph. Years, order and reasons are given for either, so
+// in the methods below, `number` and `other` may each be a work's or a photograph's.
 pub fn Analysis.has(self, number: Int) -> Bool {
   claim result == @survey.has(number)
 
   @positions.has(number)
 }
 
-pub fn Analysis.years(self, work: Int) -> Span {
-  require @has(work)
+pub fn Analysis.years(self, number: Int) -> Span {
+  require @has(number)
 
-  // The range has every year in which the work could have been done, and no other.
+  // The range has every year in which it could have been made or taken, and no other.
   claim every year: Int {
-    result.has(year) == any past: Past { @allows(past) and came_in(past, work, year) }
+    result.has(year) == any past: Past { @allows(past) and came_in(past, number, year) }
   } by {
-    years_are_exact(self, work, year)
+    years_are_exact(self, number, year)
   }
 
-  @known.spans[@positions[work]]
+  @known.spans[@positions[number]]
 }
 
-// Where `work` stands relative to `other`.
-pub fn Analysis.order(self, work: Int, other: Int) -> Order {
-  require @has(work) and @has(other)
-  claim (result == :earlier) == @is_surely_before(work, other)
-  claim (result == :later) == @is_surely_before(other, work)
-  claim (result == :together) == @are_surely_together(work, other)
+// Where `number` stands relative to `other`.
+pub fn Analysis.order(self, number: Int, other: Int) -> Order {
+  require @has(number) and @has(other)
+  claim (result == :earlier) == @is_surely_before(number, other)
+  claim (result == :later) == @is_surely_before(other, number)
+  claim (result == :together) == @are_surely_together(number, other)
 
   // They're unordered exactly when either could have come first.
-  claim (result == :unordered) == (@may_be_before(work, other) and @may_be_before(other, work))
+  claim (result == :unordered) == (@may_be_before(number, other) and @may_be_before(other, number))
 
-  // Nothing puts a work in order but evidence about it.
-  claim if work != other and not has_evidence(@survey, work) { result == :unordered }
+  // Nothing puts it in order but evidence about it.
+  claim if number != other and not has_evidence(@survey, number) { result == :unordered }
 
-  proof order_is_exact(self, work, other)
+  proof order_is_exact(self, number, other)
   proof lone_works_are_unordered(self)
-  compare(@known, @positions[work], @positions[other])
+  compare(@known, @positions[number], @positions[other])
 }
 
 // Of the undisputed links that have these ids, those that a view with no other links should hide.
@@ -409,16 +410,16 @@ pub fn Analysis.answer(self, work: Int, photograph: Int) -> Answer {
   }
 }
 
-// The ids of some observations that are enough to put the two works in their order.
-pub fn Analysis.why_ordered(self, work: Int, other: Int) -> List<Int> {
-  require @has(work) and @has(other)
+// The ids of some observations that are enough to put the two in their order.
+pub fn Analysis.why_ordered(self, number: Int, other: Int) -> List<Int> {
+  require @has(number) and @has(other)
   claim every id in result { @counts(id) }
   claim every past: Past {
     if bears_out_each(past, @survey, result, none) {
-      match @order(work, other) {
-        :earlier => came_before(past, work, other)
-        :later => came_before(past, other, work)
-        :together => came_together(past, work, other)
+      match @order(number, other) {
+        :earlier => came_before(past, number, other)
+        :later => came_before(past, other, number)
+        :together => came_together(past, number, other)
         :unordered => result.is_empty()
       }
     }
@@ -426,27 +427,28 @@ pub fn Analysis.why_ordered(self, work: Int, other: Int) -> List<Int> {
     reasons_carry_over(self, result, past)
   }
 
-  (a, b) = (@positions[work], @positions[other])
-  reasons =
-    @evidence_against(if @order(work, other) == :earlier { :earlier(b, a) } else { :earlier(a, b) })
+  (a, b) = (@positions[number], @positions[other])
+  reasons = @evidence_against(
+    if @order(number, other) == :earlier { :earlier(b, a) } else { :earlier(a, b) }
+  )
   proof reasons_settle_the_order(self, reasons, a, b)
   reasons
 }
 
-// The same for the first of a work's years. They're a record of that year, and the links that carry
-// it to the work.
-pub fn Analysis.why_no_earlier(self, work: Int) -> List<Int> {
-  require @has(work)
+// The same for the first of its years. They're a record of that year, and the links and sightings
+// that carry it here.
+pub fn Analysis.why_no_earlier(self, number: Int) -> List<Int> {
+  require @has(number)
   claim every id in result { @counts(id) }
   claim every past: Past {
-    if bears_out_each(past, @survey, result, none) and @years(work).from is some(first) {
-      past[work].year >= first
+    if bears_out_each(past, @survey, result, none) and @years(number).from is some(first) {
+      past[number].year >= first
     }
   } by {
     reasons_carry_over(self, result, past)
   }
 
-  (at, limit) = (@positions[work], @years(work).from else return [])
+  (at, limit) = (@positions[number], @years(number).from else return [])
   for record in @trusted {
     :dated(source, span) = record.fact else continue
     if span.from == limit and not @known.admits(:earlier(at, source)) {
@@ -457,18 +459,18 @@ pub fn Analysis.why_no_earlier(self, work: Int) -> List<Int> {
   never
 }
 
-pub fn Analysis.why_no_later(self, work: Int) -> List<Int> {
-  require @has(work)
+pub fn Analysis.why_no_later(self, number: Int) -> List<Int> {
+  require @has(number)
   claim every id in result { @counts(id) }
   claim every past: Past {
-    if bears_out_each(past, @survey, result, none) and @years(work).to is some(last) {
-      past[work].year <= last
+    if bears_out_each(past, @survey, result, none) and @years(number).to is some(last) {
+      past[number].year <= last
     }
   } by {
     reasons_carry_over(self, result, past)
   }
 
-  (at, limit) = (@positions[work], @years(work).to else return [])
+  (at, limit) = (@positions[number], @years(number).to else return [])
   for record in @trusted {
     :dated(source, span) = record.fact else continue
     if span.to == limit and not @known.admits(:earlier(source, at)) {

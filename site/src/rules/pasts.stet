@@ -12,18 +12,18 @@ pub spec fn covers(past: Past, survey: Survey) -> Bool {
     and every number, _ in survey.photographs { past.has(number) }
 }
 
-pub spec fn came_before(past: Past, work: Int, other: Int) -> Bool {
-  past.get(work) is some(a)
+pub spec fn came_before(past: Past, number: Int, other: Int) -> Bool {
+  past.get(number) is some(a)
     and past.get(other) is some(b)
     and (a.year < b.year or (a.year == b.year and a.turn < b.turn))
 }
 
-pub spec fn came_together(past: Past, work: Int, other: Int) -> Bool {
-  past.has(work) and past.get(work) == past.get(other)
+pub spec fn came_together(past: Past, number: Int, other: Int) -> Bool {
+  past.has(number) and past.get(number) == past.get(other)
 }
 
-pub spec fn came_in(past: Past, work: Int, year: Int) -> Bool {
-  past.get(work) is some(time) and time.year == year
+pub spec fn came_in(past: Past, number: Int, year: Int) -> Bool {
+  past.get(number) is some(time) and time.year == year
 }
 
 pub spec fn bears_out(past: Past, finding: Finding) -> Bool {

@@ -20,20 +20,20 @@ pub spec fn Analysis.allows(self, past: Past) -> Bool {
   }
 }
 
-pub spec fn Analysis.is_surely_before(self, work: Int, other: Int) -> Bool {
+pub spec fn Analysis.is_surely_before(self, number: Int, other: Int) -> Bool {
   every past: Past {
-    if @allows(past) { came_before(past, work, other) }
+    if @allows(past) { came_before(past, number, other) }
   }
 }
 
-pub spec fn Analysis.are_surely_together(self, work: Int, other: Int) -> Bool {
+pub spec fn Analysis.are_surely_together(self, number: Int, other: Int) -> Bool {
   every past: Past {
-    if @allows(past) { came_together(past, work, other) }
+    if @allows(past) { came_together(past, number, other) }
   }
 }
 
-pub spec fn Analysis.may_be_before(self, work: Int, other: Int) -> Bool {
-  any past: Past { @allows(past) and came_before(past, work, other) }
+pub spec fn Analysis.may_be_before(self, number: Int, other: Int) -> Bool {
+  any past: Past { @allows(past) and came_before(past, number, other) }
 }
 
 // Nothing that's concluded rules out any one observation, even if that's in a contradiction.

@@ -172,27 +172,27 @@ proof fn pasts_are_histories(found: Analysis) {
   }
 }
 
-proof fn years_are_exact(found: Analysis, work: Int, year: Int) {
-  require found.positions.has(work)
-  claim found.known.spans[found.positions[work]].has(year)
-    == any past: Past { found.allows(past) and came_in(past, work, year) }
+proof fn years_are_exact(found: Analysis, number: Int, year: Int) {
+  require found.positions.has(number)
+  claim found.known.spans[found.positions[number]].has(year)
+    == any past: Past { found.allows(past) and came_in(past, number, year) }
 
   pasts_are_histories(found)
-  spans_are_exact(found.known, found.positions[work], year)
+  spans_are_exact(found.known, found.positions[number], year)
 }
 
-proof fn order_is_exact(found: Analysis, work: Int, other: Int) {
-  require found.positions.has(work) and found.positions.has(other)
+proof fn order_is_exact(found: Analysis, number: Int, other: Int) {
+  require found.positions.has(number) and found.positions.has(other)
 
-  spec order = compare(found.known, found.positions[work], found.positions[other])
-  claim (order == :earlier) == found.is_surely_before(work, other)
-  claim (order == :later) == found.is_surely_before(other, work)
-  claim (order == :together) == found.are_surely_together(work, other)
+  spec order = compare(found.known, found.positions[number], found.positions[other])
+  claim (order == :earlier) == found.is_surely_before(number, other)
+  claim (order == :later) == found.is_surely_before(other, number)
+  claim (order == :together) == found.are_surely_together(number, other)
   claim (order == :unordered)
-    == (found.may_be_before(work, other) and found.may_be_before(other, work))
+    == (found.may_be_before(number, other) and found.may_be_before(other, number))
 
   pasts_are_histories(found)
-  orders_are_exact(found.known, found.positions[work], found.positions[other])
+  orders_are_exact(found.known, found.positions[number], found.positions[other])
 }
 
 // Each statement is true of the history just if its observation is true of the past.

@@ -143,16 +143,16 @@ proof fn places_follow_phases(
   }
 }
 
-// A work that has no evidence can be moved to either side of any other.
+// A work or a photograph that has no evidence can be moved to either side of any other.
 proof fn lone_works_are_unordered(found: Analysis) {
-  claim every work, _ in found.positions {
+  claim every number, _ in found.positions {
     every other, _ in found.positions {
-      if work != other and not has_evidence(found.survey, work) {
-        is_ordered(found.known, found.positions, work, other, :unordered)
+      if number != other and not has_evidence(found.survey, number) {
+        is_ordered(found.known, found.positions, number, other, :unordered)
       }
     }
   } by {
-    (a, b) = (found.positions[work], found.positions[other])
+    (a, b) = (found.positions[number], found.positions[other])
     span = found.known.spans[b]
     year = span.from else (span.to else 1000)
     spans_are_exact(found.known, b, year)
