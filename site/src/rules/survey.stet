@@ -134,13 +134,28 @@ pub fn Survey.new(title: Str) -> Survey {
   Survey { title, works: Map(), observations: Map(), last_number: 0, last_observation: 0 }
 }
 
-// One observation mustn't pass for two. A second source may say the same thing.
-spec fn Survey.has_no_repeats(self) -> Bool {
-  every id, a in @observations {
-    every other_id, b in @observations {
-      id == other_id or a.finding != b.finding or a.source != b.source
-    }
+// Numbers count up, so that a form that's open on a removed work finds it gone. A file can set the
+// count as high as it will go, and only then is an old number given out again.
+fn free_number(used: [Int], last: Int) -> Int {
+  proved require every number in used { number <= last }
+  claim never panics
+  claim not used.has(result)
+  claim result > last or last == Int.max_value()
+
+  if last < Int.max_value() { return last + 1 }
+  for number in 1..used.size + 2 {
+    if not used.has(number) { return number }
   }
+
+  proof pigeonhole(range_list(1, used.size + 2), number => number, used)
+  never
+}
+
+// Returns a number for a new work or photograph.
+fn Survey.take_number(edit self) -> Int {
+  number = free_number(@numbers(), @last_number)
+  @last_number = max(@last_number, number)
+  number
 }
 
 // A work has at most one sighting in each photograph. Each read checks that, so it takes one pass.

@@ -38,6 +38,15 @@ pub spec fn Survey.is_well_named(self) -> Bool {
     and every number, photograph in @photographs { @is_free_name(photograph.name, number) }
 }
 
+// One observation mustn't pass for two. A second source may say the same thing.
+spec fn Survey.has_no_repeats(self) -> Bool {
+  every id, a in @observations {
+    every other_id, b in @observations {
+      id == other_id or a.finding != b.finding or a.source != b.source
+    }
+  }
+}
+
 spec fn Survey.is_free_name(self, name: Str, owner: Int?) -> Bool {
   not is_blank(name)
     and (every number, work in @works {

@@ -110,27 +110,3 @@ pub fn Survey.remove(edit self, number: Int) {
       and @photographs.has(other) == (other != number and (old @photographs).has(other))
   }
 }
-
-// Numbers count up, so that a form that's open on a removed work finds it gone. A file can set the
-// count as high as it will go, and only then is an old number given out again.
-fn free_number(used: [Int], last: Int) -> Int {
-  proved require every number in used { number <= last }
-  claim never panics
-  claim not used.has(result)
-  claim result > last or last == Int.max_value()
-
-  if last < Int.max_value() { return last + 1 }
-  for number in 1..used.size + 2 {
-    if not used.has(number) { return number }
-  }
-
-  proof pigeonhole(range_list(1, used.size + 2), number => number, used)
-  never
-}
-
-// Returns a number for a new work or photograph.
-fn Survey.take_number(edit self) -> Int {
-  number = free_number(@numbers(), @last_number)
-  @last_number = max(@last_number, number)
-  number
-}
