@@ -1,6 +1,6 @@
 // One work in the diagram.
 import ../drawing/wires { Point, box_height, box_width }
-import ../drawing/wrap { is_mostly_capitals, two_lines }
+import ../drawing/wrap { box_lines }
 import ../notebook
 import ../rules/ordering { Order }
 import ../selection
@@ -10,7 +10,7 @@ import ./swatch { Hatching }
 pub view WorkBox(number: Int, at: Point, ...g) {
   work = notebook.survey.works.get(number) else return
   years = notebook.found.years(number).label()
-  lines = two_lines(work.name, if is_mostly_capitals(work.name) { 12 } else { 17 })
+  lines = box_lines(work.name)
 
   <g
     class="box"
