@@ -19,19 +19,18 @@ pub table tint_of(answer: Answer) -> Order {
   :cant_tell     => :unordered
 }
 
+// The works that stand alike. `order` gives them their color.
+data Group { key order: Order, title: Text, works: List<Int> }
+
 pub view Comparison(work: Int) {
   others = notebook.survey.works.keys().filter(other => other != work)
+  groups = [Order.later, :together, :earlier, :unordered].map(order => Group {
+    order,
+    title: heading(order),
+    works: others.filter(other => notebook.found.order(other, work) == order),
+  })
 
-  if others.is_empty() { return }
-
-  <section class="stack">
-    <h3>"Before and after"</h3>
-    for order in [Order.later, :together, :earlier, :unordered] {
-      group = others.filter(other => notebook.found.order(other, work) == order)
-      if not group.is_empty() {
-        <Group order={order} title={heading(order)} works={group}/>
-      }
-    }
+  <Groups title="Before and after" groups={groups}>
     <div id="verdict" role="status">
       if selection.other is some(other) {
         <Verdict work={work} other={other}/>
@@ -39,39 +38,46 @@ pub view Comparison(work: Int) {
         <p class="muted">"Pick one of these to see why."</p>
       }
     </div>
-  </section>
+  </Groups>
 }
 
 // It says in words what the boxes' marks do.
 pub view Answers(photograph: Int) {
   works = notebook.survey.works.keys()
+  groups = Answer.all.map(answer => Group {
+    order: tint_of(answer),
+    title: answer.label,
+    works: works.filter(work => notebook.found.answer(work, photograph) == answer),
+  })
 
-  if works.is_empty() { return }
+  <Groups title="By all the evidence" groups={groups}/>
+}
+
+// An empty group is left out, and so is the whole section if they all are.
+view Groups(title: Str, groups: [Group], children: view()) {
+  if groups.all(group => group.works.is_empty()) { return }
 
   <section class="stack">
-    <h3>"By all the evidence"</h3>
-    for answer in Answer.all {
-      group = works.filter(work => notebook.found.answer(work, photograph) == answer)
-      if not group.is_empty() {
-        <Group order={tint_of(answer)} title={answer.label} works={group}/>
-      }
+    <h3>{title}</h3>
+    for group in groups {
+      if group.works.is_empty() { continue }
+      <div class="group order-{group.order.name}">
+        <h4>{group.title}</h4>
+        for number in group.works { <CompareButton number={number}/> }
+      </div>
     }
+    children()
   </section>
 }
 
-view Group(order: Order, title: Str, works: [Int]) {
-  <div class="group order-{order.name}">
-    <h4>{title}</h4>
-    for number in works {
-      <button
-        class="plain"
-        aria-pressed={selection.other == number}
-        on.click={selection.compare_with(number)}
-      >
-        {notebook.survey.name_of(number)}
-      </button>
-    }
-  </div>
+view CompareButton(number: Int) {
+  <button
+    class="plain"
+    aria-pressed={selection.other == number}
+    on.click={selection.compare_with(number)}
+  >
+    {notebook.survey.name_of(number)}
+  </button>
 }
 
 view Verdict(work: Int, other: Int) {

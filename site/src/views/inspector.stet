@@ -12,16 +12,15 @@ import ./swatch { Swatch }
 pub view Inspector(number: Int) {
   work = notebook.survey.works.get(number) else return
 
-  <section class="stack">
-    <header>
-      <h2><Swatch material={work.material}/>{work.name}</h2>
-      <IconButton icon={icons.pencil} tip="Edit this box" on.click={forms.open(:work(number))}/>
-      <IconButton icon={icons.trash_2} tip="Remove this box" on.click={perform(:remove)}/>
-      <IconButton icon={icons.x} tip="Close" on.click={perform(:deselect)}/>
-    </header>
-    <p class="muted about">"{work.material.label}. {work.note}"</p>
-    <Years number={number}/>
-  </section>
+  <Summary
+    number={number}
+    noun="box"
+    kind={work.material.label}
+    note={work.note}
+    form={:work(number)}
+  >
+    <Swatch material={work.material}/>{work.name}
+  </Summary>
   <Evidence number={number} ids={mentions_of(number)}/>
   <Comparison work={number}/>
 }
@@ -33,22 +32,31 @@ pub view PhotographInspector(number: Int) {
   ids = mentions_of(number)
     .sorted_by(id => notebook.survey.observations[id].finding is :sighting(_))
 
-  <section class="stack">
-    <header>
-      <h2><Icon name={icons.camera}/>{photograph.name}</h2>
-      <IconButton
-        icon={icons.pencil}
-        tip="Edit this photograph"
-        on.click={forms.open(:photograph(number))}
-      />
-      <IconButton icon={icons.trash_2} tip="Remove this photograph" on.click={perform(:remove)}/>
-      <IconButton icon={icons.x} tip="Close" on.click={perform(:deselect)}/>
-    </header>
-    <p class="muted about">"Photograph. {photograph.note}"</p>
-    <Years number={number}/>
-  </section>
+  <Summary
+    number={number}
+    noun="photograph"
+    kind="Photograph"
+    note={photograph.note}
+    form={:photograph(number)}
+  >
+    <Icon name={icons.camera}/>{photograph.name}
+  </Summary>
   <Evidence number={number} ids={ids}/>
   <Answers photograph={number}/>
+}
+
+// The top of the panel, whose heading is `children`. `form` is the one that edits it.
+view Summary(number: Int, noun: Str, kind: Str, note: Str, form: forms.Form, children: view()) {
+  <section class="stack">
+    <header>
+      <h2>children()</h2>
+      <IconButton icon={icons.pencil} tip="Edit this {noun}" on.click={forms.open(form)}/>
+      <IconButton icon={icons.trash_2} tip="Remove this {noun}" on.click={perform(:remove)}/>
+      <IconButton icon={icons.x} tip="Close" on.click={perform(:deselect)}/>
+    </header>
+    <p class="muted about">"{kind}. {note}"</p>
+    <Years number={number}/>
+  </section>
 }
 
 fn mentions_of(number: Int) -> List<Int> {
