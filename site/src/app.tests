@@ -1,6 +1,6 @@
 import test_tabs { css, open_tab, role }
 import ./rules/survey { Survey }
-import ./views/helpers { open_with, with_postcard }
+import ./views/helpers { open_with, open_with_postcard }
 
 with test_tabs
 
@@ -40,5 +40,5 @@ test "nothing that someone does at random breaks the page" {
 
 test "nor does it with a photograph chosen" {
   set_time_limit(5m)
-  with_postcard().run_random_steps(100)
+  open_with_postcard().run_random_steps(100)
 }

@@ -3,7 +3,7 @@ import test_tabs { BrowserTab, css, open_tab, role, wait }
 import ./rules/helpers as generated { Entry, survey_of }
 import ./rules/survey { Survey }
 import ./views/helpers {
-  add_box, add_date, add_link, add_photograph, box, box_years, open_with, piers,
+  add_box, add_date, add_link, add_photograph, box, box_years, open_text, open_with, piers,
 }
 
 with test_tabs
@@ -87,12 +87,6 @@ test "opening a survey or starting afresh empties the field, unless it's called 
 
   if boxes == 0 { tab.click("Save") }
   expect is_emptied(tab, boxes)
-}
-
-fn open_text(tab: BrowserTab, content: Str) {
-  tab.add_file("survey.json", "application/json", content.bytes)
-  tab.click("Survey menu")
-  tab.type(css("input[type=file]"), "survey.json")
 }
 
 test "a file empties it if it opens, even one with the same survey" {

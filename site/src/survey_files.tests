@@ -1,14 +1,8 @@
 import test_tabs { BrowserTab, css, open_tab, role }
 import ./rules/survey { Photograph }
-import ./views/helpers { add_box, add_date, add_link, box }
+import ./views/helpers { add_box, add_date, add_link, box, open_text }
 
 with test_tabs
-
-fn open_text(tab: BrowserTab, text: Str) {
-  tab.add_file("survey.json", "application/json", text.bytes)
-  tab.click("Survey menu")
-  tab.type(css("input[type=file]"), "survey.json")
-}
 
 test "a survey is begun from nothing, downloaded, and opened in another browser" {
   tab = open_tab("/")
@@ -116,7 +110,7 @@ test "a file's works may have any numbers, in any order, and marks that are off 
   expect tab.attribute(css(".pin"), "transform") == "translate(960 20)"
 }
 
-fn with_damaged_save(text: Str) -> BrowserTab {
+fn open_with_damaged_save(text: Str) -> BrowserTab {
   tab = open_tab("/")
   tab.store(:unsent, "survey", text)
   tab.reload()
@@ -131,14 +125,14 @@ fn rescued(tab: BrowserTab) -> List<Text> {
 
 test "a save that can't be read can still be downloaded" {
   damaged = json.encode(example_survey()).replace("1974", "974")
-  expect rescued(with_damaged_save(damaged)) == [damaged]
+  expect rescued(open_with_damaged_save(damaged)) == [damaged]
 }
 
 test "it's still there to download, exactly as it was, whatever is done next" {
   set_time_limit(5m)
   sound = json.encode(example_survey())
   damaged = each("\{}", sound.first_bytes(900), sound.replace("concrete", "shotcrète"))
-  tab = with_damaged_save(damaged)
+  tab = open_with_damaged_save(damaged)
   match each(0..3) {
     0 => add_box(tab, "Cope")
     1 => open_text(tab, sound.replace("Iron tie", "Cope"))

@@ -2,13 +2,13 @@ import json
 import test_tabs { BrowserTab, css, open_blank_tab, open_tab }
 import ../rules/survey { Survey, Work }
 import ../views/helpers {
-  add_box, add_photograph, box, box_years, listed, open_with, wall, with_postcard,
+  add_box, add_photograph, box, box_years, listed, open_with, wall, open_with_postcard,
 }
 
 with test_tabs
 
 test "a new photograph is chosen, and lists its dates and sightings" {
-  tab = with_postcard()
+  tab = open_with_postcard()
   expect tab.texts(css("aside h2, .when p")) == ["Postcard", "1908"]
   expect listed(tab)
     == ["Postcard is dated 1908", "Patch is there in Postcard", "Tie is not yet there in Postcard"]
@@ -20,7 +20,7 @@ test "a new photograph is chosen, and lists its dates and sightings" {
 }
 
 test "the form opens again as it was saved, and a work that was added since is \"can't tell\"" {
-  tab = with_postcard()
+  tab = open_with_postcard()
   add_box(tab, "Cope")
   tab.click(box(2))
   tab.click(css(".observations button", text: "Postcard"))
@@ -32,7 +32,7 @@ test "the form opens again as it was saved, and a work that was added since is \
 }
 
 test "saving the form is one step for Undo, however much it changes" {
-  tab = with_postcard()
+  tab = open_with_postcard()
   before = listed(tab)
   tab.click("Edit this photograph")
   tab.type("Name", " View ")
@@ -50,7 +50,7 @@ test "saving the form is one step for Undo, however much it changes" {
 }
 
 test "a name that's blank, a box's or a photograph's is refused" {
-  tab = with_postcard()
+  tab = open_with_postcard()
   refusals = [
     ("postcard", "Another photograph has that name."),
     ("WALL", "A box has that name."),
@@ -67,7 +67,7 @@ test "a name that's blank, a box's or a photograph's is refused" {
 }
 
 test "a sighting is corrected or removed by itself" {
-  tab = with_postcard()
+  tab = open_with_postcard()
   tab.click("Correct: Tie is not yet there in Postcard")
   tab.type("What it shows", "there")
   tab.type("Source", "Under a glass")
@@ -79,7 +79,7 @@ test "a sighting is corrected or removed by itself" {
 }
 
 test "the form shows a sighting that's set aside, and changing it puts it back in use" {
-  tab = with_postcard()
+  tab = open_with_postcard()
   tab.click("Set aside: Patch is there in Postcard")
   tab.click("Edit this photograph")
   expect tab.texts(css(".answer strong")) == ["Wall", "Patch Set aside", "Plug", "Tie"]
@@ -90,14 +90,14 @@ test "the form shows a sighting that's set aside, and changing it puts it back i
 }
 
 test "a form that brings in a contradiction says so" {
-  tab = with_postcard()
+  tab = open_with_postcard()
   expect tab.count(css(".toast")) == 0
   add_photograph(tab, "View", ["Wall: not yet there", "Plug: there"])
   expect tab.is_visible("Recorded, but it contradicts other evidence.")
 }
 
 test "Delete removes a chosen photograph" {
-  tab = with_postcard()
+  tab = open_with_postcard()
   tab.press("delete")
   expect tab.is_visible("Removed Postcard and 3 observations. You can undo that.")
   expect box_years(tab) == ["1862", "1862 or later", "1862 or later", "1862 or later"]
@@ -154,7 +154,7 @@ test "they're answered on a phone too, where a refusal and Save stay in sight" {
 
 // Returns two tabs that have Postcard chosen. The first has its form open, with Patch changed.
 fn two_tabs() -> (BrowserTab, BrowserTab) {
-  (one, two) = (with_postcard(), open_tab("/"))
+  (one, two) = (open_with_postcard(), open_tab("/"))
   one.click("Edit this photograph")
   one.click("Patch: can't tell")
   two.click(box(2))

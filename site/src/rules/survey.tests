@@ -150,7 +150,7 @@ test "a photograph has a number that no work has, and can't be linked" {
   expect survey.numbers() == [1, 2, 3, 5]
 }
 
-fn with_postcard() -> Survey {
+fn pier_with_postcard() -> Survey {
   var survey = pier()
   survey.add_photograph(Photograph { name: "Postcard" })
   survey.observe(sighting(2, true, 4))
@@ -159,11 +159,11 @@ fn with_postcard() -> Survey {
   survey
 }
 
-expect sentences(with_postcard())[3..]
+expect sentences(pier_with_postcard())[3..]
   == ["Patch is there in Postcard", "Tie is not yet there in Postcard", "Postcard is dated 1890"]
 
 test "a work has at most one sighting in each photograph, whatever its source or standing" {
-  var survey = with_postcard()
+  var survey = pier_with_postcard()
   expect survey.observe(sighting(2, false, 4), source: "A closer look") fails :already_recorded
   expect survey.correct(5, sighting(2, false, 4), "") fails :already_recorded
   survey.set_aside(4, true)
@@ -173,7 +173,7 @@ test "a work has at most one sighting in each photograph, whatever its source or
 }
 
 test "a sighting is of a work in a photograph, and goes when either does" {
-  var survey = with_postcard()
+  var survey = pier_with_postcard()
   expect survey.observe(sighting(4, true, 4)) fails :makes_no_sense
   expect survey.observe(sighting(1, true, 2)) fails :makes_no_sense
   survey.remove(3)
@@ -184,7 +184,7 @@ test "a sighting is of a work in a photograph, and goes when either does" {
 }
 
 test "an answer adds, changes or removes one sighting, and leaves an unchanged one set aside" {
-  var survey = with_postcard()
+  var survey = pier_with_postcard()
   survey.correct(4, sighting(2, true, 4), "Left of the signal")
   survey.set_aside(4, true)
   before = copy survey

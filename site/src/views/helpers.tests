@@ -33,6 +33,13 @@ pub fn open_with(survey: Survey) -> BrowserTab {
   tab
 }
 
+// Opens a file that has this text, from the Survey menu.
+pub fn open_text(tab: BrowserTab, text: Str) {
+  tab.add_file("survey.json", "application/json", text.bytes)
+  tab.click("Survey menu")
+  tab.type(css("input[type=file]"), "survey.json")
+}
+
 pub fn with_boxes(names: [Str]) -> Survey {
   var survey = Survey("Ours")
   for name in names { survey.add_work(Work { name }) }
@@ -90,7 +97,7 @@ pub fn add_photograph(tab: BrowserTab, name: Str, answers: [Str], year: Str? = n
 }
 
 // The wall, with a postcard of 1908 in which Patch is there and Tie isn't yet.
-pub fn with_postcard() -> BrowserTab {
+pub fn open_with_postcard() -> BrowserTab {
   tab = open_with(wall())
   add_photograph(tab, "Postcard", ["Patch: there", "Tie: not yet there"], year: "1908")
   tab

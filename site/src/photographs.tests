@@ -1,9 +1,9 @@
 // The worked cases for photographs, each entered in the page and read back from it.
 import test_tabs { BrowserTab, css, open_tab, role }
-import ../rules/survey { dating, link }
-import ./helpers {
-  add_box, add_date, add_photograph, box, box_years, exactly, listed, open_with, wall, with_boxes,
-  with_postcard,
+import ./rules/survey { dating, link }
+import ./views/helpers {
+  add_box, add_date, add_photograph, box, box_years, exactly, listed, open_text, open_with, wall,
+  with_boxes, open_with_postcard,
 }
 
 with test_tabs
@@ -38,7 +38,7 @@ fn expect_postcard_answers(tab: BrowserTab) {
 }
 
 test "a dated postcard narrows and orders the works, and hides no link" {
-  tab = with_postcard()
+  tab = open_with_postcard()
   expect_postcard_answers(tab)
   tab.click(role(:tab, "Viaduct"))
   tab.type("Year shown", "1908")
@@ -152,7 +152,7 @@ test "a contradiction holds back its own sighting, and the photograph's others s
 }
 
 test "a removed photograph comes back by one Undo, and outlasts a reload and a download" {
-  tab = with_postcard()
+  tab = open_with_postcard()
   tab.click("Remove this photograph")
   expect box_years(tab)[1..].all(it => it == "1862 or later")
   for work in [2, 3] {
@@ -172,8 +172,6 @@ test "a removed photograph comes back by one Undo, and outlasts a reload and a d
   tab.click("Survey menu")
   tab.click("Download a copy")
   other = open_tab("/", browser: "laptop")
-  other.add_file("survey.json", "application/json", tab.downloads()[0].text().bytes)
-  other.click("Survey menu")
-  other.type(css("input[type=file]"), "survey.json")
+  open_text(other, tab.downloads()[0].text())
   expect_postcard_answers(other)
 }
