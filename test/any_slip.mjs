@@ -3,13 +3,13 @@
 // ten photographs, and under ten with twice as many of each. Opening takes under ten with either.
 import { close, open_survey, open_window } from "./support/chromium.mjs";
 import { fill_in, save } from "./support/forms.mjs";
-import { larger, smaller } from "./support/surveys.mjs";
+import { seeded } from "./support/random.mjs";
+import { larger, smaller, survey_of } from "./support/surveys.mjs";
 
-let seed = Number(process.env.SEED ?? 7);
-const draw = choices => choices[(seed = seed * 48271 % 2147483647) % choices.length];
+const { pick } = seeded(Number(process.env.SEED ?? 7));
 
 function misdate({ years }) {
-  years.from = years.to = years.to + draw([-200, -100, -40, 40, 100, 200]);
+  years.from = years.to = years.to + pick([-200, -100, -40, 40, 100, 200]);
 }
 
 // Each picks the findings that it could spoil, and spoils one.
@@ -23,11 +23,10 @@ const slips = [
 function with_slip(survey, [applies, spoil], title) {
   const findings = structuredClone(survey.observations.map(([_, it]) => it.finding));
   findings.at(-1).dating.years = { from: 2008, to: 2008 };
-  const wrong = draw(findings.filter(applies));
+  const wrong = pick(findings.filter(applies));
   spoil(wrong);
-  if (draw([true, false])) findings.reverse();
-  const observations = findings.map((finding, at) => [at + 1, { finding }]);
-  return [{ ...survey, title, observations }, JSON.stringify(wrong)];
+  if (pick([true, false])) findings.reverse();
+  return [survey_of({ ...survey, title, findings }), JSON.stringify(wrong)];
 }
 
 async function time(steps) {

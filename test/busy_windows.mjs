@@ -4,16 +4,16 @@
 // it, unless it clashed and its own window says so.
 import { setTimeout as sleep } from "node:timers/promises";
 import { close, open_survey, open_window } from "./support/chromium.mjs";
+import { seeded } from "./support/random.mjs";
+import { patches, survey_of } from "./support/surveys.mjs";
 
-let seed = 1;
-const draw = choices => choices[(seed = seed * 48271 % 2147483647) % choices.length];
+const { pick } = seeded(1);
 
 // Box n has one date, which is row n of Evidence.
 function dated_boxes(count) {
-  const numbers = Array.from({ length: count }, (_, at) => at + 1);
-  const works = numbers.map(work => [work, { name: `Patch ${work}` }]);
-  const observations = numbers.map(work => [work, { finding: { dating: { work, years: { from: 1900 } } } }]);
-  return { title: "Busy", works, observations, last_work: count, last_observation: count };
+  const works = patches(count);
+  const findings = works.map(([work]) => ({ dating: { work, years: { from: 1900 } } }));
+  return survey_of({ title: "Busy", works, findings });
 }
 
 // These three run in the page.
@@ -69,17 +69,17 @@ for (let round = 1; round <= 14; round++) {
   const changes = [];
   for (const [at, window] of windows.entries()) {
     // Two boxes of one name clash.
-    const name = draw([`Box ${round}`, `Box ${round}`, `Box ${round}.${at}`, undefined, undefined]);
+    const name = pick([`Box ${round}`, `Box ${round}`, `Box ${round}.${at}`, undefined, undefined]);
     changes.push(await (name ? add_box(window, name) : toggle_row(window, at + 1, before)));
   }
 
-  const timings = windows.map(() => [draw([0, 0, 100]), draw([0, 400, 400]), draw([0, 0, 400])]);
+  const timings = windows.map(() => [pick([0, 0, 100]), pick([0, 400, 400]), pick([0, 0, 400])]);
   await Promise.all(windows.map((window, at) => act(window, changes[at], timings[at])));
 
   // No window may still be at work on its change.
   for (const window of windows) {
     await window.run(async () => {
-      while (document.querySelector("[aria-busy=true]")) await new Promise(it => setTimeout(it, 20));
+      while (document.querySelector("[aria-busy=true]")) await pause(20);
     });
   }
 

@@ -3,14 +3,13 @@
 // a second, and so does each letter in "Show only". A page test's clock is simulated, so this times
 // the built page.
 import { close, in_new_tab, open_survey } from "./support/chromium.mjs";
+import { dated, patches, survey_of } from "./support/surveys.mjs";
 
 // Work n was made in 1860 + n, and the photographs were taken ten years apart.
 function large_survey() {
-  const works = [], photographs = [], findings = [];
-  const date = (work, year) => findings.push({ dating: { work, years: { from: year, to: year } } });
+  const photographs = [], findings = [];
   for (let work = 1; work <= 100; work++) {
-    works.push([work, { name: `Patch ${work}` }]);
-    if (work % 10 === 1) date(work, 1860 + work);
+    if (work % 10 === 1) findings.push(dated(work, 1860 + work));
     const object = Math.floor(work / 2);
     if (object > 0) findings.push({ link: { subject: work, contact: "overlies", object } });
   }
@@ -22,12 +21,10 @@ function large_survey() {
       findings.push({ sighting: { work, is_there: work <= nth * 10, photograph } });
     }
 
-    date(photograph, 1860 + nth * 10);
+    findings.push(dated(photograph, 1860 + nth * 10));
   }
 
-  const observations = findings.map((finding, at) => [at + 1, { finding }]);
-  const counts = { last_work: 110, last_observation: observations.length };
-  return { title: "Large", works, photographs, observations, ...counts };
+  return survey_of({ title: "Large", works: patches(100), photographs, findings });
 }
 
 // This runs in the page. It returns the milliseconds from each click until it has been drawn.
@@ -36,7 +33,7 @@ async function time_changes() {
   async function click(selector, text) {
     const target = await find(selector, text), start = performance.now();
     target.dispatchEvent(new MouseEvent("click", { bubbles: true }));
-    await new Promise(drawn => requestAnimationFrame(() => setTimeout(drawn)));
+    await next_frame();
     return Math.round(performance.now() - start);
   }
 
@@ -45,8 +42,8 @@ async function time_changes() {
     const saved = () => localStorage[Object.keys(localStorage).find(key => key.endsWith("/survey"))];
     const before = saved(), start = performance.now();
     await click(selector, text);
-    while (saved() === before) await new Promise(resume => setTimeout(resume));
-    await new Promise(drawn => requestAnimationFrame(() => setTimeout(drawn)));
+    while (saved() === before) await pause(0);
+    await next_frame();
     return Math.round(performance.now() - start);
   }
 
@@ -73,7 +70,7 @@ async function time_letters() {
     const start = performance.now();
     field.value = "patch 10".slice(0, size);
     field.dispatchEvent(new Event("input", { bubbles: true }));
-    await new Promise(drawn => requestAnimationFrame(() => setTimeout(drawn)));
+    await next_frame();
     const time = Math.round(performance.now() - start);
     letters.push({ time, boxes: document.querySelectorAll(".box").length });
   }

@@ -69,9 +69,10 @@ export async function open_window() {
   const load = () => send("Page.navigate", { url: `http://127.0.0.1:${server.address().port}/` });
   await load();
 
-  // Runs `steps` in the page. Returns undefined if it crashes or hangs.
+  // Runs `steps` in the page, where it can call `find`, `pause` and `next_frame`. Returns undefined
+  // if it crashes or hangs.
   async function run(steps, argument) {
-    const expression = `${find}; (${steps})(${JSON.stringify(argument)})`;
+    const expression = `${find}; ${pause}; ${next_frame}; (${steps})(${JSON.stringify(argument)})`;
     const evaluation = { expression, awaitPromise: true, returnByValue: true };
     return (await send("Runtime.evaluate", evaluation))?.result.value;
   }
@@ -102,12 +103,21 @@ export async function in_new_tab(steps, argument) {
   return answer;
 }
 
-// These two run in the page.
+// These four run in the page.
+function pause(time) {
+  return new Promise(resume => setTimeout(resume, time));
+}
+
+// Waits until the page has been drawn.
+function next_frame() {
+  return new Promise(drawn => requestAnimationFrame(() => setTimeout(drawn)));
+}
+
 async function find(selector, text = "") {
   for (;;) {
     const found = [...document.querySelectorAll(selector)].find(it => it.textContent.includes(text));
     if (found) return found;
-    await new Promise(resume => setTimeout(resume, 20));
+    await pause(20);
   }
 }
 

@@ -4,13 +4,13 @@ export async function fill_in([button, text]) {
   const field = await find("dialog input");
   field.value = text;
   field.dispatchEvent(new Event("input", { bubbles: true }));
-  await new Promise(drawn => requestAnimationFrame(() => setTimeout(drawn)));
+  await next_frame();
 }
 
-// Returns how many boxes there then are, and how many lists of contradictions.
 export async function save() {
   (await find("dialog button", "Save")).click();
-  while (document.querySelector("dialog")) await new Promise(resume => setTimeout(resume, 5));
-  await new Promise(drawn => requestAnimationFrame(() => setTimeout(drawn)));
-  return ["box", "doubts"].map(name => document.querySelectorAll(`.${name}`).length).join();
+  while (document.querySelector("dialog")) await pause(5);
+  await next_frame();
+  const count = selector => document.querySelectorAll(selector).length;
+  return { boxes: count(".box"), lists_contradictions: count(".doubts") > 0 };
 }

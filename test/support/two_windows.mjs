@@ -6,11 +6,10 @@ import { open_survey, open_window } from "./chromium.mjs";
 // This runs in the page. It waits a while for all three changes, and returns those that it has.
 async function read_changes() {
   const shown = selector => [...document.querySelectorAll(selector)];
-  const pause = () => new Promise(resume => setTimeout(resume, 100));
   async function on_screen(name, mark, read, wanted) {
     (await find("[role=tab]", name)).click();
     await find(mark);
-    for (let tries = 0; tries < 50 && read() !== wanted; tries++) await pause();
+    for (let tries = 0; tries < 50 && read() !== wanted; tries++) await pause(100);
     return read();
   }
 
