@@ -194,13 +194,7 @@ fn Plan.add_paths(edit self, links: Map<Int, Link>) -> List<LinkPath> {
   claim every id: Int { result.any(path => path.id == id) == links.has(id) }
 
   var paths = List<LinkPath>()
-  for id, link in links {
-    invariant every other: Int {
-      paths.any(path => path.id == other) == (links.has(other) and not _rest.has(other))
-    }
-
-    paths.push(LinkPath { id, stops: @add_path(link) })
-  }
+  for id, link in links { paths.push(LinkPath { id, stops: @add_path(link) }) }
 
   paths
 }

@@ -41,7 +41,6 @@ proof fn whole_view_has_every_link(survey: Survey, found: Analysis, kept: Set<In
   if identical(found, analyze(survey)) and keeps_every_work(kept, survey) {
     prove every id: Int { links.has(id) == survey.has_link(id) }
     analysis.same_links_hide_alike(found, links, found, survey.observations.keys())
-    prove found.calls_implied(found.implied_among(survey.observations.keys()))
     prove every id: Int {
       found.implied_among(links).has(id) == found.implied_among(survey.observations.keys()).has(id)
     }
@@ -85,8 +84,6 @@ proof fn views_hide_alike(
   claim after.implied_among(are) == before.implied_among(were)
 
   prove every id: Int { now.has_link(id) == was.has_link(id) }
-  prove every id: Int { is_in_view(id, now, kept) == is_in_view(id, was, kept) }
-  prove every id: Int { were.has(id) == are.has(id) }
   analysis.same_links_hide_alike(before, were, after, are)
 }
 

@@ -32,8 +32,6 @@ proof fn has_same_links(before: Analysis, after: Analysis) {
   prove every at in 0..were.size {
     were[at].id == are[at].id and before.trusted.has(were[at]) and after.trusted.has(are[at])
   }
-
-  prove every at in 0..were.size { were[at] == are[at] }
 }
 
 proof fn calls_the_same_implied(before: Analysis, after: Analysis) {
