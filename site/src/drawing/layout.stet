@@ -7,6 +7,7 @@ import ./rows { Item, Tie }
 import ./wires { Point, Route, Wire, box_height, box_width }
 
 part promises
+part proofs/layout
 
 pub const row_height = 112.0
 
