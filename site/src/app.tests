@@ -1,6 +1,8 @@
-import test_tabs { css, open_tab, role }
+import test_tabs { css, open_tab, role, wait }
 import ./rules/survey { Survey }
-import ./views/helpers { open_with, open_with_postcard }
+import ./views/helpers {
+  add_box, add_date, box, box_years, drag_over, open_with, open_with_postcard,
+}
 
 with test_tabs
 
@@ -8,6 +10,40 @@ test "the page opens with the example" {
   tab = open_tab("/")
   expect tab.texts(css("h1")) == ["Glen Darroch Viaduct"]
   expect tab.count(css(".box")) == 12
+}
+
+test "the first survey in README.md goes as it says" {
+  tab = open_tab("/")
+  tab.click("Survey menu")
+  tab.click("Start a new survey")
+  tab.type("Name", "Ours")
+  tab.click("Save")
+  for name in ["Wall", "Patch", "Plug", "Tie"] { add_box(tab, name) }
+  for (from, to, sentence) in [
+    (2, 1, "Patch overlies Wall"),
+    (3, 1, "Plug overlies Wall"),
+    (4, 2, "Tie cuts through Patch"),
+  ] {
+    wait(1s)
+    drag_over(tab, from, box(to))
+    tab.pointer_up()
+    tab.click(role(:menuitem, sentence))
+  }
+
+  for (number, year) in [(1, "1862"), (4, "1891")] {
+    tab.click(box(number))
+    add_date(tab, "in the year", year)
+  }
+
+  expect box_years(tab) == ["1862", "1862–1891", "1862 or later", "1891"]
+  expect tab.texts(css(".course-name")) == ["Phase 1", "Phase 2", "Phase 3"]
+  for at, phase in [1, 2, 2, 3] {
+    tab.click(box(at + 1))
+    expect tab.has_text(css(".when .phase"), "Phase {phase}")
+  }
+
+  tab.click(box(2))
+  expect tab.texts(css(".mark text")) == ["earlier", "unordered", "later"]
 }
 
 test "every view fits a phone" {

@@ -12,6 +12,13 @@ pub fn add_box(tab: BrowserTab, name: Str) {
   tab.click("Save")
 }
 
+// The pointer is left down.
+pub fn drag_over(tab: BrowserTab, from: Int, to: Str) {
+  tab.point_at(box(from), 40.0, 20.0)
+  tab.pointer_down()
+  tab.point_at(to, 20.0, 12.0)
+}
+
 // These two add to the box that's chosen.
 pub fn add_link(tab: BrowserTab, verb: Str, object: Str) {
   tab.click("Add a link")

@@ -1,13 +1,7 @@
 import test_tabs { BrowserTab, css, open_blank_tab, open_tab, role, wait }
-import ./helpers { box }
+import ./helpers { box, drag_over }
 
 with test_tabs
-
-fn drag_over(tab: BrowserTab, from: Int, to: Str) {
-  tab.point_at(box(from), 40.0, 20.0)
-  tab.pointer_down()
-  tab.point_at(to, 20.0, 12.0)
-}
 
 test "dragging one box onto another asks how they meet, and records the answer" {
   tab = open_tab("/")
